@@ -1,0 +1,13 @@
+test "the bits of each kind of word, worked by hand" {
+  expect Word.of(:pointer(5)).bits == 0b101_00
+  expect Word.of(:number(5)).bits == 0b101_01
+  expect Word.of(:number(-1)).bits == -3
+  expect Word.of(:operator(:s)).bits == 0b0_10
+  expect Word.of(:operator(:at_least)).bits == 0b10010_10
+  expect Word.of(:truth(false)).bits == 0b0_11
+  expect Word.of(:truth(true)).bits == 0b1_11
+}
+
+test "bits that mean nothing are refused" {
+  expect Word.from_bits(each(-4, max_cells * 4, -2, 19 * 4 + 2, -1, 3 * 4 + 3)) is none
+}
