@@ -1,0 +1,93 @@
+// Two ways for a test to make a graph: from its notation, or at random.
+import random
+import ./graph { Graph }
+import ./operator { Operator }
+import ./word { Cell, Word }
+
+const max_labels = 64
+
+// Reads the notation that notation.stet writes.
+pub fn graph_of(text: Str) -> Graph {
+  zero = Word.of(:number(0))
+  var cells = List.filled(max_labels, Cell { function: zero, argument: zero })
+  (main, definitions) = text.cut_text(" where ")
+  root = read_term(main, edit cells)
+  if definitions is some(listed) {
+    for definition in listed.split_text("; ") {
+      (label, some(body)) = definition.cut_text(" = ") else panic("a definition has a body")
+      term = read_term(body, edit cells)
+      cells[address_of(read_word(label))] = cells[address_of(term)]
+    }
+  }
+
+  Graph.reachable(root, cells)
+}
+
+fn read_term(text: Str, edit cells: List<Cell>) -> Word {
+  var open: List<Word?> = [none]
+  for token in text.replace("(", "( ").replace(")", " )").words() {
+    if token == "(" {
+      open.push(none)
+      continue
+    }
+
+    argument = if token == ")" { pop_term(edit open) } else { read_word(token) }
+    if open[open.size - 1] is some(function) {
+      cells.push(Cell { function, argument })
+      open[open.size - 1] = Word.of(:pointer(cells.size - 1))
+    } else {
+      open[open.size - 1] = argument
+    }
+  }
+
+  pop_term(edit open)
+}
+
+fn pop_term(edit open: List<Word?>) -> Word { open.remove(open.size - 1) else panic("it's empty") }
+
+fn read_word(token: Str) -> Word {
+  if token.to_int() is some(number) { return Word.of(:number(number)) }
+  if token.strip_prefix("#")?.to_int() is some(label) { return Word.of(:pointer(label)) }
+  if token is "true" | "false" { return Word.of(:truth(token == "true")) }
+  Word.of(
+    :operator(Operator.all.first_where(each => each.symbol == token) else panic("no such word"))
+  )
+}
+
+fn address_of(word: Word) -> Int {
+  :pointer(address) = word.meaning() else panic("it isn't an application")
+  address
+}
+
+// A graph of up to 24 cells that's wired at random, so it often has sharing, cycles and faults.
+pub data Sample { seed: u32 }
+
+pub fn Sample.graph(self) -> Graph {
+  var rng = random.new(@seed)
+  count = 1 + rng.below(24)
+  var cells = List<Cell>()
+  for at in 0..count {
+    function = if at + 1 < count and rng.below(3) > 0 {
+      Word.of(:pointer(at + 1))
+    } else {
+      any_operator(edit rng)
+    }
+
+    argument = match rng.below(10) {
+      0..=3 => Word.of(:pointer(rng.below(count)))
+      4..=6 => any_operator(edit rng)
+      7..=8 => Word.of(:number(rng.below(4)))
+      else => Word.of(:truth(rng.below(2) == 0))
+    }
+
+    cells.push(Cell { function, argument })
+  }
+
+  Graph.reachable(Word.of(:pointer(0)), cells)
+}
+
+// Favors the combinators, with which a run goes on for longer.
+fn any_operator(edit rng: random.Rng) -> Word {
+  choices = if rng.below(4) == 0 { Operator.all.size } else { Int(Operator.choose) + 2 }
+  Word.of(:operator(Operator.all[rng.below(choices)]))
+}

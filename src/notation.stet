@@ -1,0 +1,81 @@
+// Writes a graph for people to read. A cell that's shared is written once, and named by its
+// address:
+//
+//   * #2 #2 where #2 = + 3 4
+import ./word { Address, Cell, Word }
+
+pub fn word_text(word: Word) -> Text {
+  match word.meaning() {
+    :pointer(address) => "#{address}"
+    :number(number) => "{number}"
+    :operator(operator) => operator.symbol
+    :truth(truth) => "{truth}"
+    :forward => "forward"
+  }
+}
+
+pub fn expression(root: Word, cells: [Cell]) -> Text {
+  uses = count_uses(root, cells)
+  var text = "", separator = " where "
+  add_term(edit text, [:function(root)], cells, uses)
+  for address, count in uses {
+    if count == 1 { continue }
+    text.add("{separator}#{address} = ")
+    separator = "; "
+    cell = cells[address]
+    add_term(edit text, [:argument(cell.argument), :function(cell.function)], cells, uses)
+  }
+
+  text
+}
+
+// Counts the pointers to each cell that the root leads to.
+fn count_uses(root: Word, cells: [Cell]) -> Map<Address, Int> {
+  var uses = Map<Address, Int>(), pending: List<Word> = [root]
+  while pending.pop() is some(word) {
+    :pointer(address) = past_forwards(word, cells).meaning() else continue
+    if not uses.has(address) {
+      pending.extend([cells[address].argument, cells[address].function])
+    }
+
+    uses.increment(address)
+  }
+
+  uses
+}
+
+type Piece = function(Word) | argument(Word) | closing_bracket
+
+// Writes the pieces, last first. It keeps its own stack, since a graph can be as deep as the pool.
+fn add_term(edit text: Text, take pieces: List<Piece>, cells: [Cell], uses: Map<Address, Int>) {
+  while pieces.pop() is some(piece) {
+    word = match piece {
+      :function(word) | :argument(word) => past_forwards(word, cells)
+      :closing_bracket => {
+        text.add(")")
+        continue
+      }
+    }
+
+    if piece is :argument(_) { text.add(" ") }
+    if word.meaning() is :pointer(address) and uses.get(address) == 1 {
+      if piece is :argument(_) {
+        text.add("(")
+        pieces.push(:closing_bracket)
+      }
+
+      pieces.extend([:argument(cells[address].argument), :function(cells[address].function)])
+    } else {
+      text.add(word_text(word))
+    }
+  }
+}
+
+fn past_forwards(word: Word, cells: [Cell]) -> Word {
+  var at = word
+  while at.meaning() is :pointer(address) and cells[address].is_forward() {
+    at = cells[address].argument
+  }
+
+  at
+}
