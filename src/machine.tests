@@ -1,0 +1,88 @@
+import ./helpers { graph_of }
+
+fn load(text: Str, pool_size: PoolSize = 100) -> Machine { Machine(graph_of(text), pool_size) }
+
+fn Machine.run_quietly(edit self, rewrite_limit: Int = 1000) -> Outcome {
+  @run(rewrite_limit, (_, _) => {})
+}
+
+fn outcome_of(text: Str) -> Outcome {
+  var machine = load(text)
+  machine.run_quietly()
+}
+
+fn after_one_rewrite(text: Str) -> Text {
+  var machine = load(text)
+  _ = machine.run_quietly(1)
+  machine.expression()
+}
+
+test after_one_rewrite {
+  "S + - 3"           => "+ 3 (- 3)"
+  "K 1 2"             => "1"
+  "I 1"               => "1"
+  "B + - 3"           => "+ (- 3)"
+  "C - 1 3"           => "- 3 1"
+  "W + 3"             => "+ 3 3"
+  "Y +"               => "#0 where #0 = + #0"
+  "if true 1 2"       => "1"
+  "if false 1 2"      => "2"
+  "- (+ 1 2) (+ 3 4)" => "- 3 (+ 3 4)"
+  "K I 1 2"           => "I 2"
+}
+
+test outcome_of {
+  "7"                  => :answer(:number(7))
+  "< 1 2"              => :answer(:truth(true))
+  "+ (/ 1 0)"          => :answer(:function)
+  "+ 1 (/ 1 0)"        => :fault(:division_by_zero)
+  "+ true (/ 1 0)"     => :fault(:not_a_number)
+  "+ 1 (K 2)"          => :fault(:not_a_number)
+  "if 1 2 3"           => :fault(:not_a_truth)
+  "if (K 1) 2 3"       => :fault(:not_a_truth)
+  "+ 1 2 3"            => :fault(:not_a_function)
+  "Y I"                => :fault(:self_dependent)
+  "Y (+ 1)"            => :fault(:self_dependent)
+  "#0 where #0 = #0 1" => :fault(:self_dependent)
+  "W W W"              => :rewrite_limit
+}
+
+test "cycles, counted by hand" {
+  var machine = load("W * (+ 3 4)")
+  expect machine.run_quietly() == :answer(:number(49))
+
+  // W reads 2 cells and writes 2. The walk reads 1 to reach *, and 2 to reach +, which writes 1.
+  // The second operand is 1 read of that result, and * writes 1.
+  expect machine.rewrites == 3 and machine.memory.cycles == 10
+}
+
+test "a shared expression is evaluated once, even when it's reached through a rule that selects it" {
+  var machine = load(each("+ (K #1 0) (I #1)", "+ (if true #1 0) (I #1)") + " where #1 = * 6 7")
+  expect machine.run_quietly() == :answer(:number(84)) and machine.rewrites == 4
+}
+
+test "an argument that isn't needed is left alone" {
+  unneeded = each("(W W W)", "(Y I)", "(/ 1 0)")
+  var machine = load(each("K 1 {unneeded}", "if true 1 {unneeded}", "if false {unneeded} 1"))
+  expect machine.run_quietly() == :answer(:number(1)) and machine.rewrites == 1
+}
+
+test "a function that's in use twice on the spine doesn't depend on itself" {
+  var machine = load("#1 (#1 (#1 (#1 0))) where #1 = + 1", pool_size: 5)
+  expect machine.run_quietly() == :answer(:number(4))
+}
+
+test "a rewrite that has only one of its two cells isn't begun" {
+  var machine = load("S + I 4", pool_size: 4)
+  expect machine.run_quietly() == :out_of_cells and machine.rewrites == 0
+  graph = machine.into_graph()
+  expect graph == graph_of("S + I 4")
+
+  var resumed = Machine(graph, 5)
+  expect resumed.run_quietly() == :answer(:number(8))
+}
+
+test "a loop that keeps nothing runs for as long as it likes in a small pool" {
+  var machine = load("W W W", pool_size: 3)
+  expect machine.run_quietly() == :rewrite_limit and machine.rewrites == 1000
+}
