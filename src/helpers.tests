@@ -49,9 +49,7 @@ fn read_word(token: Str) -> Word {
   if token.to_int() is some(number) { return Word.of(:number(number)) }
   if token.strip_prefix("#")?.to_int() is some(label) { return Word.of(:pointer(label)) }
   if token is "true" | "false" { return Word.of(:truth(token == "true")) }
-  Word.of(
-    :operator(Operator.all.first_where(each => each.symbol == token) else panic("no such word"))
-  )
+  Word.of(:operator(Operator.from_symbol(token) else panic("no such word")))
 }
 
 fn address_of(word: Word) -> Int {

@@ -25,3 +25,7 @@ pub table Operator | symbol: Str | arity: Int | operands: Int | new_cells: Int {
   greater          | ">"         | 2          | 2             | 0
   at_least         | ">="        | 2          | 2             | 0
 }
+
+pub fn Operator.from_symbol(symbol: Str) -> Operator? {
+  Operator.all.first_where(operator => operator.symbol == symbol)
+}
