@@ -40,6 +40,8 @@ spec fn holds_cells(bytes: [u8], cells: [Cell]) -> Bool {
   }
 }
 
+pub fn is_meant_as_image(bytes: [u8]) -> Bool { bytes.first() == signature[0] }
+
 pub fn encode(graph: Graph) -> List<u8> {
   claim is_image_of(result, graph)
 

@@ -1,6 +1,7 @@
 import cli
 import io
 import system
+import ./compiler
 import ./graph { Graph }
 import ./image
 import ./machine { Answer, Machine }
@@ -8,7 +9,8 @@ import ./memory { PoolSize }
 
 // A graph reduction processor, which runs a program by rewriting its graph in place.
 type Command =
-  | run(file: cli.File, RunOptions)  // run an image, and print its answer and what that took
+  | run(file: cli.File, RunOptions)      // run a program or an image, and print its answer and cost
+  | build(file: cli.File, BuildOptions)  // compile a program to an image of binary cells
 
 data RunOptions {
   cells: PoolSize = 1_000_000,  // how many cells the pool has
@@ -16,10 +18,15 @@ data RunOptions {
   save: cli.File?,              // where a run that stops leaves its graph (default: stopped.grp)
 }
 
+data BuildOptions {
+  out: cli.File,  // where to save the image
+}
+
 type RewriteLimit = Int where it >= 0, "can't be negative"
 
 Command is cli.Cli
 RunOptions is cli.Cli
+BuildOptions is cli.Cli { out as "-o --out" }
 
 table Status    | code: u8 {
   done          | 0
@@ -47,14 +54,31 @@ fn perform(command: Command) -> Status {
   match command {
     :run(file, options) => {
       save_to: Path = options.save?.path() else "stopped.grp"
-      run(load(file.path()), options, save_to)
+      run(load(file.path(), output: save_to), options, save_to)
+    }
+    :build(file, options) => {
+      out = options.out.path()
+      io.save(out, image.encode(load(file.path(), output: out)))
+      :done
     }
   }
 }
 
-fn load(path: Path) -> Graph {
+// Reads an image, or compiles a program. `output` is where the command may go on to save an image.
+fn load(path: Path, output: Path) -> Graph {
   bytes = io.read(path)
-  image.decode(bytes) catch e { fail Refusal { message: "{path} is damaged: {e}" } }
+  if image.is_meant_as_image(bytes) {
+    return image.decode(bytes) catch e { fail Refusal { message: "{path} is damaged: {e}" } }
+  }
+
+  source = bytes.utf8() else fail Refusal { message: "{path} is neither an image nor UTF-8 text" }
+  if io.is_same_file(path, output) {
+    fail Refusal { message: "saving to {output} would overwrite the program's text" }
+  }
+
+  compiler.compile(source.trim_prefix("\u{feff}")) catch e {
+    fail Refusal { message: "{path}:{e.line}:{e.column}: {e.message}" }
+  }
 }
 
 fn run(graph: Graph, options: RunOptions, save_to: Path) -> Status {

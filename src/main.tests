@@ -4,10 +4,13 @@ import server/scenarios {
 }
 import ./helpers { graph_of }
 
+const square = "square x = x * x\nmain = square (3 + 4)\n"
+
 fn with_tool(scene: fn()) {
   scenarios.run(main, autostart: false, () => {
     write_file("square.grp", image.encode(graph_of("W * (+ 3 4)")))
     write_file("sum.grp", image.encode(graph_of("I (S + I (+ 1 2))")))
+    write_file("square.lazy", square)
     scene()
   })
 }
@@ -79,6 +82,51 @@ test "what can't be run or saved is refused" with scenarios {
     for option in ["--cells 0", "--cells 4294967297", "--max-rewrites -1"] {
       expect run_command("run sum.grp {option}").exit_code == 2
     }
+  })
+}
+
+test "a program runs directly, or from the image that it builds to" with scenarios {
+  with_tool(() => {
+    expect run_command("build square.lazy -o built.grp") == CommandResult {}
+    expect read_file_bytes("built.grp") == read_file_bytes("square.grp")
+    expect run_command("run square.lazy") == run_command("run built.grp")
+
+    write_file("marked.lazy", "\u{feff}{square}")
+    expect run_command("run marked.lazy") == run_command("run built.grp")
+  })
+}
+
+test "a program that uses every part of the language" with scenarios {
+  source = """
+    -- A comment.
+    twice f x = f (f x)
+    main = let down n = if n <= 0 || n >= 99 && true then -1 else down (n - 1) in
+      twice (\\x -> x * 7 / 2 % 100) (S (+) I 5) + down 3
+    """
+  with_tool(() => {
+    write_file("all.lazy", source)
+    expect run_command("run all.lazy --max-rewrites 1000").stdout.starts_with("answer: 21\n")
+  })
+}
+
+test "a mistake in a program is refused, with its place" with scenarios {
+  with_tool(() => {
+    write_file("bad.lazy", "main =\n  sqare 2")
+    expect run_command("build bad.lazy -o bad.grp") == refused("bad.lazy:2:3: sqare isn't defined")
+    expect read_file_bytes("bad.grp") is none
+    write_file("bad.lazy", [u8(0xff)])
+    expect run_command("run bad.lazy") == refused("bad.lazy is neither an image nor UTF-8 text")
+  })
+}
+
+test "a program's text is never overwritten by its own graph" with scenarios {
+  with_tool(() => {
+    for command in ["build square.lazy -o", "run square.lazy --max-rewrites 0 --save"] {
+      expect run_command("{command} ./square.lazy")
+        == refused("saving to ./square.lazy would overwrite the program's text")
+    }
+
+    expect read_file_bytes("square.lazy") == square.bytes
   })
 }
 
