@@ -4,18 +4,21 @@ import system
 import ./compiler
 import ./graph { Graph }
 import ./image
-import ./machine { Answer, Machine }
+import ./machine { Answer, Machine, Outcome }
 import ./memory { PoolSize }
+import ./notation
 
 // A graph reduction processor, which runs a program by rewriting its graph in place.
 type Command =
   | run(file: cli.File, RunOptions)      // run a program or an image, and print its answer and cost
   | build(file: cli.File, BuildOptions)  // compile a program to an image of binary cells
+  | show(file: cli.File)                 // list the cells of a program or an image
 
 data RunOptions {
   cells: PoolSize = 1_000_000,  // how many cells the pool has
   max_rewrites: RewriteLimit?,  // stop after N rewrites
   save: cli.File?,              // where a run that stops leaves its graph (default: stopped.grp)
+  trace: Bool,                  // print the graph after each rewrite
 }
 
 data BuildOptions {
@@ -61,19 +64,23 @@ fn perform(command: Command) -> Status {
       io.save(out, image.encode(load(file.path(), output: out)))
       :done
     }
+    :show(file) => {
+      print_listing(load(file.path(), output: none))
+      :done
+    }
   }
 }
 
 // Reads an image, or compiles a program. `output` is where the command may go on to save an image.
-fn load(path: Path, output: Path) -> Graph {
+fn load(path: Path, output: Path?) -> Graph {
   bytes = io.read(path)
   if image.is_meant_as_image(bytes) {
     return image.decode(bytes) catch e { fail Refusal { message: "{path} is damaged: {e}" } }
   }
 
   source = bytes.utf8() else fail Refusal { message: "{path} is neither an image nor UTF-8 text" }
-  if io.is_same_file(path, output) {
-    fail Refusal { message: "saving to {output} would overwrite the program's text" }
+  if output is some(out) and io.is_same_file(path, out) {
+    fail Refusal { message: "saving to {out} would overwrite the program's text" }
   }
 
   compiler.compile(source.trim_prefix("\u{feff}")) catch e {
@@ -94,7 +101,13 @@ fn run(graph: Graph, options: RunOptions, save_to: Path) -> Status {
   }
 
   var machine = Machine(graph, options.cells)
-  outcome = machine.run(options.max_rewrites else Int.max_value(), (_, _) => {})
+  limit = options.max_rewrites else Int.max_value()
+  outcome = if options.trace {
+    run_traced(edit machine, limit)
+  } else {
+    machine.run(limit, (_, _) => {})
+  }
+
   counts = counts_text(machine)
   match outcome {
     :answer(answer) => {
@@ -119,6 +132,24 @@ fn run(graph: Graph, options: RunOptions, save_to: Path) -> Status {
       explain(:rewrite_limit, "reached the rewrite limit: to resume, run {save_to}")
     }
   }
+}
+
+fn run_traced(edit machine: Machine, limit: Int) -> Outcome {
+  Console.print("rewrite  cycles  rule  graph")
+  print_trace_line(machine, "")
+  machine.run(limit, (rewritten, operator) => print_trace_line(rewritten, operator.symbol))
+}
+
+fn print_trace_line(machine: Machine, rule: Str) {
+  rewrites = "{machine.rewrites}".pad_start(7)
+  cycles = "{machine.memory.cycles}".pad_start(7)
+  Console.print("{rewrites} {cycles}  {rule.pad_end(4)}  {machine.expression()}")
+}
+
+fn print_listing(graph: Graph) {
+  Console.print("graph: {notation.expression(graph.root, graph.cells)}")
+  Console.print("root: {notation.word_text(graph.root)}")
+  for address, cell in graph.cells { Console.print(notation.cell_line(address, cell)) }
 }
 
 fn leave_graph(take machine: Machine, path: Path, reason: Str) {

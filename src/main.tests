@@ -130,6 +130,34 @@ test "a program's text is never overwritten by its own graph" with scenarios {
   })
 }
 
+test "a trace shows the sum being shared, and evaluated once" with scenarios {
+  trace = """
+    rewrite  cycles  rule  graph
+          0       0        W * (+ 3 4)
+          1       4  W     * #2 #2 where #2 = + 3 4
+          2       8  +     * 7 7
+          3      10  *     49
+    answer: 49
+    """
+  with_tool(() => {
+    expect run_command("run square.lazy --trace")
+      == CommandResult { stdout: "{trace}\n{counts(3, 10)}" }
+  })
+}
+
+test "show lists each cell's bits and meaning" with scenarios {
+  listing = """
+    graph: + 3 -1
+    root: #0
+        #0  0000000000000004 fffffffffffffffd  #1 -1
+        #1  0000000000000022 000000000000000d  + 3
+    """
+  with_tool(() => {
+    write_file("small.lazy", "main = 3 + -1")
+    expect run_command("show small.lazy") == CommandResult { stdout: "{listing}\n" }
+  })
+}
+
 test "whatever fails during a save, the file has the old graph or the new one" with scenarios {
   with_tool(() => check_all_or_nothing("run sum.grp --cells 6 --save sum.grp"))
 }

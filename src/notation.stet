@@ -14,6 +14,13 @@ pub fn word_text(word: Word) -> Text {
   }
 }
 
+// A cell's address, its two words in hex, and what they mean.
+pub fn cell_line(address: Address, cell: Cell) -> Text {
+  label = "#{address}".pad_start(6)
+  bits = "{u64.wrap(cell.function.bits).hex(16)} {u64.wrap(cell.argument.bits).hex(16)}"
+  "{label}  {bits}  {word_text(cell.function)} {word_text(cell.argument)}"
+}
+
 pub fn expression(root: Word, cells: [Cell]) -> Text {
   uses = count_uses(root, cells)
   var text = "", separator = " where "
