@@ -165,3 +165,26 @@ test "whatever fails during a save, the file has the old graph or the new one" w
 test "two runs that stop at once leave one whole graph" with scenarios {
   with_tool(() => check_concurrent("run sum.grp --cells 6", "run square.grp --max-rewrites 1"))
 }
+
+const examples = embed "../examples/"
+
+test "each example gives its answer" with scenarios {
+  with_tool(() => {
+    for (name, source) in examples {
+      // test/large.sh runs this one, which is slow in a test's build.
+      if name == "fibonacci.lazy" { continue }
+      write_file("example", source)
+      answer = match name {
+        "doubling.lazy" => 1 << 60
+        "primes.lazy" => 541
+        "square.lazy" => 49
+        "sum.lazy" => 500_500
+        "unneeded.lazy" => 42
+        else => panic("{name} needs an answer here")
+      }
+
+      result = run_command("run example --cells 10000 --max-rewrites 200000")
+      expect result.stdout.starts_with("answer: {answer}\n")
+    }
+  })
+}

@@ -1,0 +1,56 @@
+#!/bin/sh
+# Runs the built program, $PROGRAM, on long runs and deep graphs.
+set -eu
+
+examples=$(dirname "$0")/../examples
+
+# Runs the program, saves what it prints in out and err, and checks its exit code.
+expect_exit() {
+  expected=$1
+  shift
+  code=0
+  "$PROGRAM" "$@" > out 2> err || code=$?
+  [ "$code" = "$expected" ] || { echo "$*: exited with $code, not $expected: $(cat err)"; exit 1; }
+}
+
+field() { sed -n "s/^$1: //p" out; }
+
+expect_field() {
+  [ "$(field "$1")" = "$2" ] || { echo "expected $1: $2, but got: $(cat out)"; exit 1; }
+}
+
+# 28 million rewrites are the same in a tiny pool as in a large one.
+expect_exit 0 run "$examples/fibonacci.lazy"
+expect_field answer 832040
+rewrites=$(field rewrites)
+expect_exit 0 run "$examples/fibonacci.lazy" --cells 300
+expect_field answer 832040
+expect_field rewrites "$rewrites"
+
+# A million additions wait at once. The run stops twice, and its parts add up to the whole.
+printf 'sum n = if n == 0 then 0 else n + sum (n - 1)\nmain = sum 1000000\n' > deep.lazy
+expect_exit 0 run deep.lazy --cells 20000000
+rewrites=$(field rewrites)
+expect_exit 3 run deep.lazy --cells 1000
+rewrites=$((rewrites - $(field rewrites)))
+expect_exit 3 run stopped.grp
+rewrites=$((rewrites - $(field rewrites)))
+expect_exit 0 show stopped.grp
+expect_exit 0 run stopped.grp --cells 3000000
+expect_field answer 500000500000
+expect_field rewrites "$rewrites"
+
+# A loop of a million turns keeps nothing.
+printf 'down n = if n == 0 then true else down (n - 1)\nmain = down 1000000\n' > loop.lazy
+expect_exit 0 run loop.lazy --cells 50
+expect_field answer true
+
+# A program with 100,000 definitions, and an expression with as many terms.
+awk 'BEGIN {
+  for (i = 0; i < 100000; i++) print "v" i " = 1 + v" i + 1
+  printf "v100000 = 0\nf x = 0"
+  for (i = 0; i < 100000; i++) printf " + x"
+  print "\nmain = f v0"
+}' > long.lazy
+expect_exit 0 run long.lazy
+expect_field answer 10000000000
