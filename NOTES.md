@@ -16,3 +16,19 @@
    the live graph and the next rewrite don't fit.
 5. An answer is never a wrong number: arithmetic is exact, or the machine faults.
 6. A file that isn't a valid image or program is refused with a reason, and never crashes the command.
+
+## Other rules that a user would notice
+- Division rounds toward zero, and a remainder has the sign of the number that was divided.
+- Comparisons take only numbers, and types are checked as the program runs. A first operand of the
+  wrong type faults before the second is evaluated.
+- A value that needs itself, as in `x = x + 1`, is a fault. Any other endless loop runs until it's
+  out of cells, reaches `--max-rewrites` or is interrupted. A fault or an interrupt saves nothing.
+- An answer that's a function is printed as `a function`, and nothing inside it is evaluated.
+- A run that finishes in exactly `--max-rewrites` rewrites prints its answer.
+- The answer and the number of rewrites don't depend on the pool's size. Memory cycles and collections
+  do. Loading and saving cost no cycles.
+- A pool has 1 to 2^32 cells. One that's smaller than the starting graph is refused with exit code 2,
+  and one that the computer has no memory for ends the command with 102.
+- A command whose output is its own program's text is refused. An image may be saved over itself.
+- If a stopped run can't save its graph, it says so and exits with 2.
+- A program's expressions may be nested 1,000 deep, and its names are ASCII.
