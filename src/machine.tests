@@ -56,6 +56,35 @@ test "cycles, counted by hand" {
   expect machine.rewrites == 3 and machine.memory.cycles == 10
 }
 
+fn cycles_of(text: Str, pool_size: PoolSize = 100) -> Int {
+  var machine = load(text, pool_size)
+  _ = machine.run_quietly()
+  machine.memory.cycles
+}
+
+// Each sum is the walk to the operator, its rewrite, and the walk from there to the answer.
+test cycles_of {
+  "S S K 1"          => 7  // 3 + 3 + 1
+  "K 1 2"            => 3  // 2 + 1 + 0
+  "I 1"              => 2  // 1 + 1 + 0
+  "I (K 1)"          => 4  // 1 + 2 + 1
+  "B K I 1"          => 5  // 3 + 2 + 0
+  "C S 1 2"          => 6  // 3 + 2 + 1
+  "W S 1"            => 5  // 2 + 2 + 1
+  "Y K"              => 2  // 1 + 1 + 0
+  "if true 1 (K 2)"  => 4  // 3 + 1 + 0
+  "if false 1 (K 2)" => 6  // 3 + 2 + 1
+  "% 7 2"            => 3  // 2 + 1 + 0
+  "<= 7 2"           => 3  // 2 + 1 + 0
+  "/ 7 0"            => 2  // 2 + 0 + 0
+}
+
+test "a collection's cycles, counted by hand" {
+  // The walk reads 3 cells, and I writes 1. W has no cell, so the collector reads all 3, and writes
+  // the 1 that led to the forwarding cell. The walk starts again, and costs what `W S 1` does.
+  expect cycles_of("I W S 1", 3) == 3 + 1 + 3 + 1 + 5
+}
+
 test "a shared expression is evaluated once, even when it's reached through a rule that selects it" {
   var machine = load(each("+ (K #1 0) (I #1)", "+ (if true #1 0) (I #1)") + " where #1 = * 6 7")
   expect machine.run_quietly() == :answer(:number(84)) and machine.rewrites == 4

@@ -1,0 +1,190 @@
+// Checks the counts of cycles and collections, against a recursive evaluator that charges the
+// prices in README.md. The plain machine can't, since it has no forwarding cells and no collector.
+import ./arithmetic { calculate }
+import ./compiler
+import ./graph { Graph }
+import ./helpers { Sample }
+import ./machine { Answer, Machine, Outcome }
+import ./operator { Operator }
+import ./random_programs { random_program }
+import ./word { Cell, Word }
+
+// `rewrites` has each rule, and the cycles that had passed when it was done.
+data Bill { cycles: Int = 0, collections: Int = 0, rewrites: List<(Operator, Int)> = [] }
+
+// `cells` has those that are in use. An address is never used again.
+type Meter {
+  cells: Map<Int, Cell> = Map(),
+  next_address: Int = 0,
+  pool_size: Int,
+  limit: Int,
+  bill: Bill = Bill {},
+}
+
+fn Meter.run(edit self, start: Word) -> Outcome {
+  var root = start, collected_at = -1
+  loop {
+    head = @evaluate(root, 0) catch outcome {
+      if outcome is not :out_of_cells or collected_at == @bill.rewrites.size { return outcome }
+      collected_at = @bill.rewrites.size
+      root = @collect(root)
+      continue
+    }
+
+    return :answer(answer_of(head))
+  }
+}
+
+fn answer_of(head: Word) -> Answer {
+  match head.meaning() {
+    :number(number) => :number(number)
+    :truth(truth) => :truth(truth)
+    else => :function
+  }
+}
+
+// Returns a value, or the operator of a function. `depth` counts the cells on the way here.
+fn Meter.evaluate(edit self, word: Word, depth: Int) -> Word fails Outcome {
+  var head = word, path = List<Int>()
+  loop {
+    head = @follow(head)
+    match head.meaning() {
+      :pointer(address) => {
+        path.insert(0, address)
+        if depth + path.size > 3 * @cells.size { fail :fault(:self_dependent) }
+        head = @cells[address].function
+      }
+      :operator(operator) => {
+        if path.size < operator.arity { return head }
+        var arguments = path[..operator.arity].map(address => @cells[address].argument)
+        for edit operand in arguments[..operator.operands] {
+          operand = @evaluate(operand, depth + path.size)
+          check_operand(operator, answer_of(operand))
+        }
+
+        at = path[operator.arity - 1]
+        @rewrite(operator, at, arguments)
+        result = @cells[at]
+        path.remove_range(0, if result.is_forward() { operator.arity } else { operator.arity - 1 })
+        head = if result.is_forward() { result.argument } else { result.function }
+      }
+      else => return if path.is_empty() { head } else { fail :fault(:not_a_function) }
+    }
+  }
+}
+
+fn check_operand(operator: Operator, value: Answer) fails Outcome {
+  if operator is :choose and value is not :truth(_) { fail :fault(:not_a_truth) }
+  if operator is not :choose and value is not :number(_) { fail :fault(:not_a_number) }
+}
+
+fn Meter.rewrite(edit self, operator: Operator, at: Int, arguments: [Word]) fails Outcome {
+  if @bill.rewrites.size == @limit { fail :rewrite_limit }
+  if @cells.size + operator.new_cells > @pool_size { fail :out_of_cells }
+  itself = Word.of(:pointer(at))
+  (result, writes) = match (operator, arguments) {
+    (:s, [f, g, x]) => (Cell { function: @add(f, x), argument: @add(g, x) }, 3)
+    (:b, [f, g, x]) => (Cell { function: f, argument: @add(g, x) }, 2)
+    (:c, [f, g, x]) => (Cell { function: @add(f, x), argument: g }, 2)
+    (:w, [f, x]) => (Cell { function: @add(f, x), argument: x }, 2)
+    (:y, [f]) => (Cell { function: f, argument: itself }, 1)
+    else => (Cell.forward_to(@follow(existing_result(operator, arguments))), 1)
+  }
+
+  if result == Cell.forward_to(itself) { fail :fault(:self_dependent) }
+  @cells[at] = result
+  @bill.cycles += writes
+  @bill.rewrites.push((operator, @bill.cycles))
+}
+
+fn existing_result(operator: Operator, arguments: [Word]) -> Word fails Outcome {
+  match (operator, arguments.map(answer_of)) {
+    (:k | :i, _) => arguments[0]
+    (:choose, [:truth(truth), _, _]) => arguments[if truth { 1 } else { 2 }]
+    (_, [:number(a), :number(b)]) => calculate(operator, a, b) catch fault { fail :fault(fault) }
+    else => panic("no rule matches")
+  }
+}
+
+fn Meter.add(edit self, function: Word, argument: Word) -> Word {
+  @cells[@next_address] = Cell { function, argument }
+  @next_address += 1
+  Word.of(:pointer(@next_address - 1))
+}
+
+// Reads each forwarding cell on the way and any cell at the end, and writes all but the last of the
+// forwarding cells, so that each skips one.
+fn Meter.follow(edit self, word: Word) -> Word {
+  var end = word, chain = List<Int>()
+  while end.meaning() is :pointer(address) and @cells[address].is_forward() {
+    chain.push(address)
+    end = @cells[address].argument
+  }
+
+  for at in 1..chain.size { @cells[chain[at - 1]] = @cells[chain[at]] }
+  @bill.cycles += chain.size + Int(end.meaning() is :pointer(_)) + max(chain.size - 1, 0)
+  end
+}
+
+fn Meter.collect(edit self, root: Word) -> Word {
+  var found = List<Int>()
+  new_root = @find(root, edit found)
+  if not found.is_empty() { @visit(found[0], edit found) }
+  @cells.retain((address, _) => found.has(address))
+  @bill.collections += 1
+  new_root
+}
+
+// A pointer straight to a cell that's been found costs nothing.
+fn Meter.find(edit self, word: Word, edit found: List<Int>) -> Word {
+  if word.meaning() is :pointer(address) and found.has(address) { return word }
+  end = @follow(word)
+  if end.meaning() is :pointer(address) { found.push_unique(address) }
+  end
+}
+
+fn Meter.visit(edit self, address: Int, edit found: List<Int>) {
+  cell = @cells[address]
+  known = found.size
+  @cells[address] = Cell {
+    function: @find(cell.function, edit found),
+    argument: @find(cell.argument, edit found),
+  }
+
+  @bill.cycles += Int(@cells[address] != cell)
+  for part in found[known..].reversed() { @visit(part, edit found) }
+}
+
+// Returns what both charged.
+fn check_bill(graph: Graph, spare_cells: Int, limit: Int) -> Bill {
+  pool_size = max(graph.cells.size + spare_cells, 1)
+  var meter = Meter { pool_size, limit }
+  for cell in graph.cells { _ = meter.add(cell.function, cell.argument) }
+
+  var machine = Machine(graph, pool_size), rewrites = List<(Operator, Int)>()
+  outcome = machine.run(limit, (after, operator) => rewrites.push((operator, after.memory.cycles)))
+  expect outcome == meter.run(graph.root)
+  expect Bill { cycles: machine.memory.cycles, collections: machine.collections, rewrites }
+    == meter.bill
+  meter.bill
+}
+
+test "a run costs what the meter says, at every rewrite and at its end" (
+  sample: Sample,
+  spare_cells: u8,
+) {
+  _ = check_bill(sample.graph(), spare_cells, 100)
+}
+
+test "that holds for 20,000 graphs and 5,000 programs, which use every rule and often collect" {
+  var bills =
+    List.filled_by(20_000, seed => check_bill(Sample { seed: u32(seed) }.graph(), seed % 8, 60))
+  for seed in 0..5000 {
+    bills.push(check_bill(compiler.compile(random_program(u32(seed), 6).source()), seed % 16, 300))
+  }
+
+  expect bills.count(bill => bill.collections > 1) > 1000
+  for operator in Operator.all {
+    expect bills.count(bill => bill.rewrites.any(((rule, _)) => rule == operator)) >= 20
+  }
+}
