@@ -64,6 +64,11 @@ pub fn decode(bytes: [u8]) -> Graph fails Damaged {
   claim never panics
   claim if succeeds { is_image_of(bytes, result) }
 
+  // No valid image is refused, or read as some other graph.
+  claim every graph: Graph {
+    if is_image_of(bytes, graph) { succeeds and result == graph }
+  }
+
   if not bytes.starts_with(signature) { fail :no_signature }
   count = bytes.le_i64(count_offset) else fail :wrong_size
   if not 0 <= count <= max_cells or bytes.size != header_size + count * cell_size {
@@ -86,6 +91,9 @@ pub fn decode(bytes: [u8]) -> Graph fails Damaged {
 
   Graph { root, cells }
 }
+
+// Every graph can be read back from its image.
+pub proof fn graph_reads_back(graph: Graph) { claim decode(encode(graph)) == graph }
 
 fn read_word(bytes: [u8], offset: Int, cell_count: Int) -> Word fails Damaged {
   bits = bytes.le_i64(offset) else fail :wrong_size
