@@ -193,7 +193,7 @@ inline fn Machine.apply(edit self, function: Word, argument: Word) -> Word {
 // Ends a rewrite whose result is a new application. The walk goes on into it, without reading it.
 inline fn Machine.overwrite(edit self, arity: Int, function: Word, argument: Word) {
   top = @spine.size - arity
-  @memory.write(@spine[top].address, Cell { function, argument })
+  @memory.overwrite(@spine[top].address, Cell { function, argument })
   @spine[top].argument = argument
   @spine.truncate(top + 1)
   @focus = function
@@ -208,7 +208,7 @@ inline fn Machine.forward(edit self, arity: Int, to: Word) fails Fault {
   target = @memory.fetch(to).word()
   if target == Word.of(:pointer(address)) { fail Fault.self_dependent }
 
-  @memory.write(address, Cell.forward_to(target))
+  @memory.forward(address, target)
   @spine.truncate(top)
   @focus = target
 }

@@ -2,7 +2,11 @@
 //
 // Reading or writing a cell takes one memory cycle. The collector's marks are kept beside the pool,
 // and cost none.
-import ./word { Address, Cell, Word, max_cells }
+import ./graph { fits_in }
+import ./model {
+  Slot, count_used, has_terms, is_closed, is_node, is_term, redirect, redirected, resolve,
+}
+import ./word { Address, Cell, Meaning, Word, max_cells }
 
 pub type PoolSize = Int where 1 <= it <= max_cells
 
@@ -16,6 +20,49 @@ pub type Memory {
   marks: List<u64>,
   groups_opened: Int = 0,
   free_in_group: u64 = 0,
+
+  pub readonly slots: ProofOnly<List<Slot>>,
+}
+
+// The slots say what the cells mean, and the free ones are just those that `allocate` may hand out.
+pub spec fn Memory.is_sound(self) -> Bool {
+  is_model(@slots, @cells)
+    and @used == count_used(@slots)
+    and @marks.size == (@cells.size + 63) / 64
+    and (@groups_opened > 0 or @groups_opened == 0 and @free_in_group == 0)
+    and every address, slot in @slots {
+      (slot is :free) == is_spare(@marks, @groups_opened, @free_in_group, address)
+    }
+}
+
+pub spec fn is_model(slots: [Slot], cells: [Cell]) -> Bool {
+  slots.size == cells.size
+    and is_closed(slots)
+    and every address, slot in slots { describes(slots, slot, cells[address]) }
+}
+
+spec fn describes(slots: [Slot], slot: Slot, cell: Cell) -> Bool {
+  match slot {
+    :free => true
+    :node(_, _) => slot == node_for(slots, cell)
+    :alias(target) =>
+      cell.function.meaning() is :forward and target == term_for(slots, cell.argument)
+  }
+}
+
+pub spec fn term_for(slots: [Slot], word: Word) -> Meaning { resolve(slots, word.meaning()) }
+
+pub spec fn node_for(slots: [Slot], cell: Cell) -> Slot {
+  :node(term_for(slots, cell.function), term_for(slots, cell.argument))
+}
+
+spec fn is_spare(marks: [u64], groups_opened: Int, free_in_group: u64, address: Int) -> Bool {
+  if address / 64 >= groups_opened { return not has_mark(marks, address) }
+  address / 64 == groups_opened - 1 and has_bit(free_in_group, address % 64)
+}
+
+spec fn has_mark(marks: [u64], address: Int) -> Bool {
+  0 <= address / 64 < marks.size and has_bit(marks[address / 64], address % 64)
 }
 
 // Where a word leads, once any forwarding cells have been passed.
@@ -31,17 +78,42 @@ pub inline fn Fetched.word(self) -> Word {
 // Loads the cells at the bottom of a new pool, which takes no cycles.
 pub fn Memory.new(loaded: [Cell], pool_size: PoolSize) -> Memory {
   require loaded.size <= pool_size
+  proved require every cell in loaded {
+    fits_in(cell.function, loaded.size) and fits_in(cell.argument, loaded.size)
+  }
+
+  claim result.is_sound() and result.cycles == 0
+  claim result.slots == loaded_slots(loaded, pool_size)
 
   blank = Word.of(:pointer(0))
   var memory = Memory {
     cells: List.filled(pool_size, Cell { function: blank, argument: blank }),
     used: loaded.size,
     marks: List.filled(pool_size.ceil_div(64), u64(0)),
+    slots: proof_only(loaded_slots(loaded, pool_size)),
   }
 
   memory.cells[..loaded.size].copy_from(loaded)
-  for address in 0..loaded.size { memory.set_mark(address) }
+  for address in 0..loaded.size {
+    invariant every other in 0..pool_size { has_mark(memory.marks, other) == (other < address) }
+
+    memory.set_mark(address)
+  }
+
   memory
+}
+
+pub spec fn loaded_slots(loaded: [Cell], pool_size: Int) -> [Slot] {
+  claim result.size == max(pool_size, 0) and count_used(result) == min(loaded.size, result.size)
+  claim every address, slot in result { slot == loaded_slot(loaded, address) }
+
+  if pool_size <= 0 { return [] }
+  loaded_slots(loaded, pool_size - 1) + [loaded_slot(loaded, pool_size - 1)]
+}
+
+spec fn loaded_slot(loaded: [Cell], address: Int) -> Slot {
+  if not 0 <= address < loaded.size { return :free }
+  :node(loaded[address].function.meaning(), loaded[address].argument.meaning())
 }
 
 pub inline fn Memory.free(self) -> Int { @cells.size - @used }
@@ -51,16 +123,48 @@ inline fn Memory.read(edit self, address: Address) -> Cell {
   @cells[address]
 }
 
-pub inline fn Memory.write(edit self, address: Address, cell: Cell) {
+inline fn Memory.write(edit self, address: Address, cell: Cell) {
   @cycles += 1
   @cells[address] = cell
+}
+
+// Makes an application into another one.
+pub inline fn Memory.overwrite(edit self, address: Address, cell: Cell) {
+  proved require @is_sound(), is_node(@slots, :pointer(address))
+  proved require has_terms(@slots, node_for(@slots, cell))
+  claim @is_sound()
+  claim @slots == (old @slots).with_item_at(address, node_for(old @slots, cell))
+
+  @write(address, cell)
+  @slots = proof_only(@slots.with_item_at(address, node_for(@slots, cell)))
+}
+
+// Makes an application into a forwarding cell.
+pub inline fn Memory.forward(edit self, address: Address, target: Word) {
+  proved require @is_sound(), is_node(@slots, :pointer(address))
+  proved require is_term(@slots, target.meaning()), target.meaning() != :pointer(address)
+  claim @is_sound()
+  claim @slots == redirected(old @slots, address, target.meaning())
+
+  @write(address, Cell.forward_to(target))
+  @slots = proof_only(redirected(@slots, address, target.meaning()))
 }
 
 // Writes a free cell, and returns a pointer to it.
 pub inline fn Memory.allocate(edit self, cell: Cell) -> Word {
   require @free() > 0
+  proved require @is_sound(), @free() > 0, has_terms(@slots, node_for(@slots, cell))
+  claim @is_sound() and @used == old @used + 1
+
+  // A cell that's in use is never handed out.
+  claim result.meaning() is :pointer(taken)
+    and taken < @slots.size
+    and (old @slots).get(taken) == :free
+    and @slots == (old @slots).with_item_at(taken, node_for(old @slots, cell))
 
   while @free_in_group == 0 {
+    invariant @is_sound()
+
     @free_in_group = ~@marks[@groups_opened]
     @groups_opened += 1
   }
@@ -69,6 +173,7 @@ pub inline fn Memory.allocate(edit self, cell: Cell) -> Word {
   @free_in_group &= @free_in_group - 1
   @used += 1
   @write(address, cell)
+  @slots = proof_only(@slots.with_item_at(address, node_for(@slots, cell)))
   Word.of(:pointer(address))
 }
 
@@ -76,8 +181,26 @@ pub inline fn Memory.allocate(edit self, cell: Cell) -> Word {
 // chain. Each pass makes the cells on it skip their successors, or all who share that result would
 // pay for the whole chain.
 pub inline fn Memory.fetch(edit self, word: Word) -> Fetched {
+  proved require is_model(@slots, @cells), is_term(@slots, term_for(@slots, word))
+
+  // Shortening a chain changes no cell's meaning.
+  claim is_model(@slots, @cells) and @slots == old @slots
+  claim match result {
+    :atom(atom) => atom.meaning() == term_for(@slots, word) and atom.meaning() is not :pointer(_)
+    :application(found, contents) =>
+      term_for(@slots, word) == :pointer(found) and @cells.get(found) == contents
+  }
+
+  claim every other, slot in @slots { slot is :alias(_) or @cells[other] == (old @cells)[other] }
+
   var at = word, previous: Address? = none
   while at.meaning() is :pointer(address) {
+    invariant is_model(@slots, @cells) and term_for(@slots, at) == term_for(@slots, word)
+    invariant if previous is some(passed) { @slots.get(passed) == :alias(term_for(@slots, word)) }
+    invariant every other, slot in @slots {
+      slot is :alias(_) or @cells[other] == (old @cells)[other]
+    }
+
     cell = @read(address)
     if not cell.is_forward() { return :application(address, cell) }
     if previous is some(skipping) { @write(skipping, cell) }
@@ -122,9 +245,15 @@ inline fn Memory.keep(edit self, word: Word, edit pending: List<(Address, Cell)>
 }
 
 inline fn Memory.is_marked(self, address: Address) -> Bool {
+  claim result == has_mark(@marks, address)
+
   (@marks[address / 64] >> (address % 64)) & 1 == 1
 }
 
 inline fn Memory.set_mark(edit self, address: Address) {
+  claim every other in 0..max_cells {
+    has_mark(@marks, other) == (other == address or has_mark(old @marks, other))
+  }
+
   @marks[address / 64] |= u64(1) << (address % 64)
 }

@@ -77,4 +77,8 @@ pub inline fn Cell.forward_to(target: Word) -> Cell {
   Cell { function: Word.of(:forward), argument: target }
 }
 
-pub inline fn Cell.is_forward(self) -> Bool { @function == Word.of(:forward) }
+pub inline fn Cell.is_forward(self) -> Bool {
+  claim result == (@function.meaning() is :forward)
+
+  @function == Word.of(:forward)
+}
