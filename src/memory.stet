@@ -2,9 +2,12 @@
 //
 // Reading or writing a cell takes one memory cycle. The collector's marks are kept beside the pool,
 // and cost none.
+part proofs/memory
+
 import ./graph { fits_in }
 import ./model {
-  Slot, count_used, has_terms, is_closed, is_node, is_term, redirect, redirected, resolve,
+  Slot, count_used, has_terms, is_closed, is_collection, is_live, is_node, is_term, redirect,
+  redirected, resolve,
 }
 import ./word { Address, Cell, Meaning, Word, max_cells }
 
@@ -214,29 +217,73 @@ pub inline fn Memory.fetch(edit self, word: Word) -> Fetched {
 // Frees every cell that the root doesn't lead to, and every forwarding cell. Returns the new root.
 // Any other pointer that the caller holds may now lead to a free cell.
 pub fn Memory.collect(edit self, root: Word) -> Word {
+  spec start = term_for(old @slots, root)
+  proved require @is_sound(), is_term(@slots, start)
+  claim @is_sound() and is_collection(old @slots, start, @slots)
+  claim result.meaning() == start and is_term(@slots, start)
+  claim every slot in @slots { slot is not :alias(_) }
+
   @marks.fill(0)
   @used = 0
   @groups_opened = 0
   @free_in_group = 0
+  prove every other in 0..@slots.size { not has_mark(@marks, other) }
+  proof model.root_is_live(@slots, start)
 
   var pending = List<(Address, Cell)>()
   new_root = @keep(root, edit pending)
   while pending.pop() is some((address, cell)) {
+    invariant @is_marking() and is_kept(@marks, new_root)
+    invariant every (found, contents) in pending {
+      has_mark(@marks, found) and @slots.get(found) == node_for(@slots, contents)
+    }
+
+    invariant every other in 0..@slots.size {
+      if has_mark(@marks, other) { is_live(@slots, start, :pointer(other)) }
+    }
+
+    invariant every other, contents in @cells {
+      if has_mark(@marks, other) {
+        is_kept(@marks, contents.function) and is_kept(@marks, contents.argument)
+          or pending.has((other, contents))
+      }
+    }
+
+    proof model.part_is_live(@slots, start, :pointer(address), term_for(@slots, cell.function))
+    proof model.part_is_live(@slots, start, :pointer(address), term_for(@slots, cell.argument))
     function = @keep(cell.function, edit pending)
     argument = @keep(cell.argument, edit pending)
     direct = Cell { function, argument }
     if direct != cell { @write(address, direct) }
   }
 
+  proof marking_is_complete(@slots, @cells, @marks, new_root)
+  @slots = proof_only(marked_slots(@slots, @marks))
   new_root
 }
 
 // Marks the cell that a word leads to, and returns a word that leads straight there.
 inline fn Memory.keep(edit self, word: Word, edit pending: List<(Address, Cell)>) -> Word {
+  spec term = term_for(old @slots, word)
+  proved require @is_marking(), is_term(@slots, term)
+  claim @is_marking() and result.meaning() == term
+  claim every other, slot in @slots { slot is :alias(_) or @cells[other] == (old @cells)[other] }
+  claim every other in 0..max_cells {
+    has_mark(@marks, other) == (term == :pointer(other) or has_mark(old @marks, other))
+  }
+
+  claim if term is :pointer(found) and not has_mark(old @marks, found) {
+    pending == old pending + [(found, @cells[found])]
+  } else {
+    pending == old pending
+  }
+
   if word.meaning() is :pointer(address) and @is_marked(address) { return word }
   fetched = @fetch(word)
   if fetched is :application(address, cell) and not @is_marked(address) {
+    spec before = marked_slots(@slots, @marks)
     @set_mark(address)
+    prove marked_slots(@slots, @marks) == before.with_item_at(address, @slots[address])
     @used += 1
     pending.push((address, cell))
   }
