@@ -1,0 +1,161 @@
+// What the machine has to do, on the model of its pool: which rewrite is next, what that makes of
+// the graph, and when a run may stop. The machine's claims are in these terms. None of it is
+// compiled.
+import ./arithmetic { Fault, calculate }
+import ./model {
+  Slot, count_used, is_collection, is_node, redirect, redirect_slot, redirected, slot_of,
+}
+import ./operator { Operator }
+import ./word { Address, Meaning }
+
+pub spec data State { root: Meaning, slots: List<Slot> }
+
+pub spec data Call { operator: Operator, arguments: List<Meaning> }
+
+// The term as an operator that's applied to at most three arguments, if it is one.
+pub spec fn call_at(slots: [Slot], term: Meaning) -> Call? {
+  if term is :operator(operator) { return Call { operator, arguments: [] } }
+  :node(f, z) = slot_of(slots, term) else return none
+  if f is :operator(operator) { return Call { operator, arguments: [z] } }
+  :node(g, y) = slot_of(slots, f) else return none
+  if g is :operator(operator) { return Call { operator, arguments: [y, z] } }
+  :node(:operator(operator), x) = slot_of(slots, g) else return none
+  Call { operator, arguments: [x, y, z] }
+}
+
+pub spec fn is_function(slots: [Slot], term: Meaning) -> Bool {
+  call_at(slots, term) is some(call) and call.arguments.size < call.operator.arity
+}
+
+// A redex is an operator with exactly its number of arguments.
+pub spec fn redex_at(slots: [Slot], term: Meaning) -> Call? {
+  call = try call_at(slots, term)
+  if call.arguments.size == call.operator.arity { call } else { none }
+}
+
+// The first operand that isn't a value of the right type. A combinator waits for nothing.
+pub spec fn Call.awaited(self) -> Meaning? {
+  match (@operator, @arguments) {
+    (:s | :k | :i | :b | :c | :w | :y, _) => none
+    (:choose, [condition, _, _]) => if condition is :truth(_) { none } else { condition }
+    (_, [a, b]) => if a is not :number(_) { a } else if b is not :number(_) { b } else { none }
+    else => none
+  }
+}
+
+// What has to be evaluated before this term can be. No other argument is ever needed.
+pub spec fn needed_by(slots: [Slot], term: Meaning) -> Meaning? {
+  if is_function(slots, term) { return none }
+  if redex_at(slots, term) is some(call) { return call.awaited() }
+  if slot_of(slots, term) is :node(function, _) { function } else { none }
+}
+
+// The root, what that needs, and so on.
+pub spec fn State.needed_at(self, depth: Int) -> Meaning? {
+  if depth <= 0 { @root } else { needed_by(@slots, try @needed_at(depth - 1)) }
+}
+
+pub spec fn State.needs(self, term: Meaning) -> Bool {
+  opaque
+
+  any depth: Size { @needed_at(depth) == term }
+}
+
+pub spec fn State.is_next(self, at: Address, call: Call) -> Bool {
+  @needs(:pointer(at)) and redex_at(@slots, :pointer(at)) == call and call.awaited() is none
+}
+
+// The graph alone decides which rewrite is next.
+pub proof fn one_rewrite_is_next(
+  state: State,
+  at: Address,
+  call: Call,
+  other_at: Address,
+  other: Call,
+) {
+  require state.is_next(at, call), state.is_next(other_at, other)
+  claim at == other_at and call == other
+
+  prove every depth: Size {
+    every other_depth: Size {
+      if state.needed_at(depth) == :pointer(at)
+          and state.needed_at(other_depth) == :pointer(other_at) {
+        at == other_at
+      }
+    }
+  } by {
+    needs_end(state, depth, other_depth)
+    needs_end(state, other_depth, depth)
+  }
+}
+
+proof fn needs_end(state: State, depth: Int, deeper: Int) {
+  decreases deeper
+  claim if 0 <= depth < deeper
+      and state.needed_at(depth) is some(term)
+      and needed_by(state.slots, term) is none {
+    state.needed_at(deeper) is none
+  }
+
+  if 0 <= depth < deeper { needs_end(state, depth, deeper - 1) }
+}
+
+// A rewrite of the redex at an address, with the cells that it takes from the pool.
+pub spec data Rewrite { at: Address, call: Call, taken: List<Address> }
+
+// The rules, as README.md has them. This is none for a rewrite that fits no rule.
+pub spec fn State.after(self, rewrite: Rewrite) -> State? {
+  Rewrite { at, call, taken } = rewrite
+  match (call.operator, call.arguments, taken) {
+    (:s, [f, g, x], [p, q]) =>
+      @with_node(p, f, x).with_node(q, g, x).with_node(at, :pointer(p), :pointer(q))
+    (:b, [f, g, x], [p]) => @with_node(p, g, x).with_node(at, f, :pointer(p))
+    (:c, [f, g, x], [p]) => @with_node(p, f, x).with_node(at, :pointer(p), g)
+    (:w, [f, x], [p]) => @with_node(p, f, x).with_node(at, :pointer(p), x)
+    (:y, [f], []) => @with_node(at, f, :pointer(at))
+    (_, _, []) => @with_alias(at, try call.existing_result())
+    else => none
+  }
+}
+
+// The result of a rule that makes no application.
+pub spec fn Call.existing_result(self) -> Meaning? {
+  match (@operator, @arguments) {
+    (:k, [x, _]) | (:i, [x]) => x
+    (:choose, [:truth(condition), a, b]) => if condition { a } else { b }
+    (_, [:number(a), :number(b)]) if @operator.operands == 2 => {
+      word = calculate(@operator, a, b) catch _ { return none }
+      word.meaning()
+    }
+    else => none
+  }
+}
+
+pub spec fn State.with_node(self, at: Address, function: Meaning, argument: Meaning) -> State {
+  if at >= @slots.size { return self }
+  State { root: @root, slots: @slots.with_item_at(at, :node(function, argument)) }
+}
+
+pub spec fn State.with_alias(self, at: Address, target: Meaning) -> State {
+  if at >= @slots.size { return self }
+  State { root: redirect(@root, at, target), slots: redirected(@slots, at, target) }
+}
+
+// It's the next rewrite, and it has its cells.
+pub spec fn State.allows(self, rewrite: Rewrite) -> Bool {
+  @is_next(rewrite.at, rewrite.call)
+    and rewrite.taken.size == rewrite.call.operator.new_cells
+    and rewrite.taken.all_distinct(address => address)
+    and every address in rewrite.taken { @slots.get(address) == :free }
+}
+
+// A rewrite changes no other application, except that those which shared the redex share its
+// result.
+pub proof fn others_are_left_alone(state: State, rewrite: Rewrite, after: State, other: Address) {
+  spec result_term = rewrite.call.existing_result() else Meaning.pointer(rewrite.at)
+
+  require state.allows(rewrite), state.after(rewrite) == after
+  require is_node(state.slots, :pointer(other)), other != rewrite.at
+
+  claim after.slots.get(other) == redirect_slot(state.slots[other], rewrite.at, result_term)
+}
