@@ -4,12 +4,16 @@
 //
 // The graph is the whole state of a program. The spine and the waiting list only remember the walk,
 // and walking again from the root rebuilds them.
+part proofs/walk
+
 import ./arithmetic { Fault, calculate }
 import ./graph { Graph }
-import ./memory { Memory, PoolSize }
+import ./memory { Memory, PoolSize, loaded_slots, term_for }
+import ./model { Distance, Slot, is_collection, is_node, is_term, redirect, redirect_slot, slot_of }
 import ./notation
 import ./operator { Operator }
-import ./word { Address, Cell, Number, Word }
+import ./rules { Call, Rewrite, State, is_function, needed_by, redex_at }
+import ./word { Address, Cell, Meaning, Number, Word }
 
 // A function is an operator that doesn't have all of its arguments.
 pub type Answer = number(Number) | truth(Bool) | function
@@ -32,9 +36,20 @@ pub type Machine {
   base: Int = 0,  // The steps below this belong to operators that are waiting.
   waiting: List<Waiting> = [],
 }
+  claim @memory.is_sound()
+  claim is_term(@memory.slots, @state().root) and is_term(@memory.slots, @walked().focus)
+  claim has_arguments(@memory.slots, @spine)
+  claim is_walk(@state(), @walked())
+
+pub spec fn Machine.state(self) -> State {
+  State { root: term_for(@memory.slots, @root), slots: @memory.slots }
+}
 
 pub fn Machine.new(graph: Graph, pool_size: PoolSize) -> Machine {
   require graph.cells.size <= pool_size
+  claim result.state()
+    == State { root: graph.root.meaning(), slots: loaded_slots(graph.cells, pool_size) }
+  claim result.rewrites == 0 and result.collections == 0
 
   Machine { memory: Memory(graph.cells, pool_size), root: graph.root, focus: graph.root }
 }
@@ -77,6 +92,9 @@ pub fn Machine.expression(self) -> Text { notation.expression(@root, @memory.cel
 
 // The spine may point to forwarding cells that this frees, so the walk starts again.
 fn Machine.collect(edit self) {
+  claim @state().root == (old self).state().root
+    and is_collection(old @memory.slots, @state().root, @memory.slots)
+
   @root = @memory.collect(@root)
   @collections += 1
   @focus = @root
@@ -89,7 +107,12 @@ type Found = ready(Operator) | done(Answer)
 
 // Walks to the next operator that can be rewritten, and leaves its arguments on top of the spine.
 inline fn Machine.walk(edit self) -> Found fails Fault {
+  claim @state() == (old self).state()
+  claim if succeeds and result is :ready(operator) { @can_rewrite(operator) }
+
   loop {
+    invariant @state() == (old self).state()
+
     match @focus.meaning() {
       :pointer(_) => @descend()
       :operator(operator) => {
@@ -108,6 +131,9 @@ inline fn Machine.walk(edit self) -> Found fails Fault {
 }
 
 inline fn Machine.descend(edit self) fails Fault {
+  claim @state() == (old self).state()
+
+  spec before = @walked()
   match @memory.fetch(@focus) {
     :atom(word) => @focus = word
     :application(address, cell) => {
@@ -116,13 +142,21 @@ inline fn Machine.descend(edit self) fails Fault {
       if @spine.size >= 3 * @memory.used { fail Fault.self_dependent }
       @spine.push(Step { address, argument: cell.argument })
       @focus = cell.function
+      prove @walked().back_to(before.path.size) == before
     }
   }
 }
 
 // If an operand isn't a value yet, this makes the operator wait and turns the walk to that operand.
 inline fn Machine.has_operands(edit self, operator: Operator) -> Bool fails Fault {
+  proved require @walked().is_at(operator)
+  claim @state() == (old self).state()
+  claim if succeeds and result { @can_rewrite(operator) }
+
+  spec before = @walked()
   for position in 1..=operator.operands {
+    invariant identical(self, old self)
+
     slot = @spine.size - position
     operand = @spine[slot].argument
     match operand.meaning() {
@@ -130,6 +164,7 @@ inline fn Machine.has_operands(edit self, operator: Operator) -> Bool fails Faul
         @waiting.push(Waiting { operator, base: @base, slot })
         @base = @spine.size
         @focus = operand
+        prove @walked().resumed() == before
         return false
       }
       :number(_) if operator is not :choose => {}
@@ -147,17 +182,25 @@ fn wrong_operand(operator: Operator) -> Fault {
 
 // Hands the value in focus to the operator that's waiting for it. Returns false if none is.
 inline fn Machine.deliver(edit self) -> Bool fails Fault {
+  proved require @focus.meaning() is :number(_) | :truth(_)
+  claim @state() == (old self).state()
+
+  spec before = @walked()
   if @spine.size > @base { fail Fault.not_a_function }
   waiting = @waiting.pop() else return false
   @spine[waiting.slot].argument = @focus
   @base = waiting.base
   @focus = Word.of(:operator(waiting.operator))
+  prove @walked() == before.resumed()
   true
 }
 
 // The rules. Each takes its arguments as they are, so a rule that uses one twice shares it, and one
 // that drops an argument never looks at it.
 inline fn Machine.rewrite(edit self, operator: Operator) fails Fault {
+  proved require @can_rewrite(operator), @memory.free() >= operator.new_cells
+
+  proof redex_is_needed(@state(), @walked(), operator)
   first = @argument(1)
   match operator {
     :s => {
@@ -179,7 +222,12 @@ inline fn Machine.rewrite(edit self, operator: Operator) fails Fault {
   }
 }
 
-inline fn Machine.argument(self, position: Int) -> Word { @spine[@spine.size - position].argument }
+inline fn Machine.argument(self, position: Int) -> Word {
+  proved require 1 <= position <= @spine.size
+  claim @holds(result) and @term(result) == argument_on(@memory.slots, @walked().path, position)
+
+  @spine[@spine.size - position].argument
+}
 
 inline fn number_in(operand: Word) -> Number {
   :number(number) = operand.meaning() else panic("the walk has checked the operands")
@@ -187,20 +235,56 @@ inline fn number_in(operand: Word) -> Number {
 }
 
 inline fn Machine.apply(edit self, function: Word, argument: Word) -> Word {
-  @memory.allocate(Cell { function, argument })
+  spec before = old self
+  proved require @memory.free() > 0, @holds(function), @holds(argument)
+  claim result.meaning() is :pointer(taken)
+    and before.memory.slots.get(taken) == :free
+    and @state() == before.state().with_node(taken, before.term(function), before.term(argument))
+  claim @memory.free() == before.memory.free() - 1
+    and @holds(result)
+    and @term(result) == result.meaning()
+  claim every word: Word {
+    @term(word) == before.term(word) and (@holds(word) or not before.holds(word))
+  }
+
+  pointer = @memory.allocate(Cell { function, argument })
+  proof if pointer.meaning() is :pointer(taken) {
+    walk_survives(before.state(), @state(), before.walked(), taken, :pointer(taken))
+  }
+
+  pointer
 }
 
 // Ends a rewrite whose result is a new application. The walk goes on into it, without reading it.
 inline fn Machine.overwrite(edit self, arity: Int, function: Word, argument: Word) {
+  spec before = old self
+  proved require @can_replace(arity), @holds(function), @holds(argument)
+  claim @state()
+    == before.state().with_node(before.redex(arity), before.term(function), before.term(argument))
+
   top = @spine.size - arity
   @memory.overwrite(@spine[top].address, Cell { function, argument })
   @spine[top].argument = argument
   @spine.truncate(top + 1)
   @focus = function
+  proof {
+    above = before.walked().back_to(top)
+    step_back(before.state(), before.walked(), top)
+    walk_survives(before.state(), @state(), above, before.redex(arity), above.focus)
+    prove @walked().back_to(top) == above
+  }
 }
 
 // Ends a rewrite whose result already exists. Copying that result's cell would evaluate it twice.
 inline fn Machine.forward(edit self, arity: Int, to: Word) fails Fault {
+  spec before = old self
+  proved require @can_replace(arity), @holds(to)
+  claim if before.term(to) == :pointer(before.redex(arity)) {
+    fails :self_dependent and @state() == before.state()
+  } else {
+    succeeds and @state() == before.state().with_alias(before.redex(arity), before.term(to))
+  }
+
   top = @spine.size - arity
   address = @spine[top].address
 
@@ -211,4 +295,10 @@ inline fn Machine.forward(edit self, arity: Int, to: Word) fails Fault {
   @memory.forward(address, target)
   @spine.truncate(top)
   @focus = target
+  proof {
+    above = before.walked().back_to(top)
+    step_back(before.state(), before.walked(), top)
+    walk_survives(before.state(), @state(), above, address, target.meaning())
+    prove @walked() == Walk { ..above, focus: target.meaning() }
+  }
 }

@@ -3,7 +3,7 @@
 // compiled.
 import ./arithmetic { Fault, calculate }
 import ./model {
-  Slot, count_used, is_collection, is_node, redirect, redirect_slot, redirected, slot_of,
+  Distance, Slot, count_used, is_collection, is_node, redirect, redirect_slot, redirected, slot_of,
 }
 import ./operator { Operator }
 import ./word { Address, Meaning }
@@ -58,7 +58,12 @@ pub spec fn State.needed_at(self, depth: Int) -> Meaning? {
 pub spec fn State.needs(self, term: Meaning) -> Bool {
   opaque
 
-  any depth: Size { @needed_at(depth) == term }
+  any depth: Distance { @needed_at(depth.steps) == term }
+}
+
+pub proof fn is_needed_at(state: State, term: Meaning, depth: Distance) {
+  require state.needed_at(depth.steps) == term
+  claim state.needs(term)
 }
 
 pub spec fn State.is_next(self, at: Address, call: Call) -> Bool {
@@ -76,16 +81,16 @@ pub proof fn one_rewrite_is_next(
   require state.is_next(at, call), state.is_next(other_at, other)
   claim at == other_at and call == other
 
-  prove every depth: Size {
-    every other_depth: Size {
-      if state.needed_at(depth) == :pointer(at)
-          and state.needed_at(other_depth) == :pointer(other_at) {
+  prove every one: Distance {
+    every two: Distance {
+      if state.needed_at(one.steps) == :pointer(at)
+          and state.needed_at(two.steps) == :pointer(other_at) {
         at == other_at
       }
     }
   } by {
-    needs_end(state, depth, other_depth)
-    needs_end(state, other_depth, depth)
+    needs_end(state, max(one.steps, 0), two.steps)
+    needs_end(state, max(two.steps, 0), one.steps)
   }
 }
 
@@ -147,6 +152,17 @@ pub spec fn State.allows(self, rewrite: Rewrite) -> Bool {
     and rewrite.taken.size == rewrite.call.operator.new_cells
     and rewrite.taken.all_distinct(address => address)
     and every address in rewrite.taken { @slots.get(address) == :free }
+}
+
+pub spec fn State.rewrites_to(self, after: State) -> Bool {
+  opaque
+
+  any rewrite: Rewrite { @allows(rewrite) and @after(rewrite) == after }
+}
+
+pub proof fn is_rewritten_by(state: State, rewrite: Rewrite, after: State) {
+  require state.allows(rewrite), state.after(rewrite) == after
+  claim state.rewrites_to(after)
 }
 
 // A rewrite changes no other application, except that those which shared the redex share its
