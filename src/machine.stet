@@ -61,8 +61,21 @@ pub fn Machine.run<E>(
   rewrite_limit: Int,
   on_rewrite: fn(Machine, Operator) fails E,
 ) -> Outcome {
+  spec start = (old self).state()
+
+  // The graph changes only by the rules, at the redex that's needed next, and by collections. The
+  // counts say how often.
+  claim start.becomes(@state(), @rewrites - old @rewrites, @collections - old @collections)
+  claim @rewrites <= max(rewrite_limit, old @rewrites)
+
+  proof rules.history_begins(start)
   var collected_at: Int? = none
   loop {
+    invariant start.becomes(@state(), @rewrites - old @rewrites, @collections - old @collections)
+    invariant @rewrites <= max(rewrite_limit, old @rewrites)
+
+    spec last = @state()
+    spec (made, collected) = (@rewrites - old @rewrites, @collections - old @collections)
     operator = match @walk() catch fault { return :fault(fault) } {
       :ready(operator) => operator
       :done(answer) => return :answer(answer)
@@ -73,11 +86,13 @@ pub fn Machine.run<E>(
       if collected_at == @rewrites { return :out_of_cells }
       collected_at = @rewrites
       @collect()
+      proof rules.history_goes_on(start, last, @state(), made, collected)
       continue
     }
 
     @rewrite(operator) catch fault { return :fault(fault) }
     @rewrites += 1
+    proof rules.history_goes_on(start, last, @state(), made, collected)
     on_rewrite(self, operator)
   }
 }
@@ -92,8 +107,7 @@ pub fn Machine.expression(self) -> Text { notation.expression(@root, @memory.cel
 
 // The spine may point to forwarding cells that this frees, so the walk starts again.
 fn Machine.collect(edit self) {
-  claim @state().root == (old self).state().root
-    and is_collection(old @memory.slots, @state().root, @memory.slots)
+  claim (old self).state().collects_to(@state())
 
   @root = @memory.collect(@root)
   @collections += 1
@@ -198,7 +212,15 @@ inline fn Machine.deliver(edit self) -> Bool fails Fault {
 // The rules. Each takes its arguments as they are, so a rule that uses one twice shares it, and one
 // that drops an argument never looks at it.
 inline fn Machine.rewrite(edit self, operator: Operator) fails Fault {
+  spec before = (old self).state()
   proved require @can_rewrite(operator), @memory.free() >= operator.new_cells
+  claim if succeeds { before.rewrites_to(@state()) } else { @state() == before }
+
+  spec var made = Rewrite {
+    at: @redex(operator.arity),
+    call: call_on(@memory.slots, @walked().path, operator),
+    taken: [],
+  }
 
   proof redex_is_needed(@state(), @walked(), operator)
   first = @argument(1)
@@ -206,13 +228,26 @@ inline fn Machine.rewrite(edit self, operator: Operator) fails Fault {
     :s => {
       function = @apply(first, @argument(3))
       argument = @apply(@argument(2), @argument(3))
+      spec made.taken = [address_in(function), address_in(argument)]
       @overwrite(3, function, argument)
     }
     :k => @forward(2, first)
     :i => @forward(1, first)
-    :b => @overwrite(3, first, @apply(@argument(2), @argument(3)))
-    :c => @overwrite(3, @apply(first, @argument(3)), @argument(2))
-    :w => @overwrite(2, @apply(first, @argument(2)), @argument(2))
+    :b => {
+      argument = @apply(@argument(2), @argument(3))
+      spec made.taken = [address_in(argument)]
+      @overwrite(3, first, argument)
+    }
+    :c => {
+      function = @apply(first, @argument(3))
+      spec made.taken = [address_in(function)]
+      @overwrite(3, function, @argument(2))
+    }
+    :w => {
+      function = @apply(first, @argument(2))
+      spec made.taken = [address_in(function)]
+      @overwrite(2, function, @argument(2))
+    }
     :y => @overwrite(1, first, Word.of(:pointer(@spine[@spine.size - 1].address)))
     :choose => @forward(3, @argument(if first == Word.of(:truth(true)) { 2 } else { 3 }))
     :add | :subtract | :multiply | :divide | :remainder | :equal | :unequal | :less | :at_most
@@ -220,6 +255,9 @@ inline fn Machine.rewrite(edit self, operator: Operator) fails Fault {
       @forward(2, calculate(operator, number_in(first), number_in(@argument(2))))
     }
   }
+
+  prove before.after(made) == @state() by { cases operator }
+  proof rules.is_rewritten_by(before, made, @state())
 }
 
 inline fn Machine.argument(self, position: Int) -> Word {

@@ -175,3 +175,65 @@ pub proof fn others_are_left_alone(state: State, rewrite: Rewrite, after: State,
 
   claim after.slots.get(other) == redirect_slot(state.slots[other], rewrite.at, result_term)
 }
+
+pub spec fn State.collects_to(self, after: State) -> Bool {
+  after.root == @root and is_collection(@slots, @root, after.slots)
+}
+
+// Whether exactly these many rewrites and collections, in some order, lead to the end.
+pub spec fn State.becomes(self, end: State, rewrites: Int, collections: Int) -> Bool {
+  opaque
+
+  any history: History {
+    is_history(self, history.earlier, end, rewrites, collections)
+  }
+}
+
+spec data History { earlier: List<State> }
+
+spec fn is_history(
+  start: State,
+  earlier: [State],
+  end: State,
+  rewrites: Int,
+  collections: Int,
+) -> Bool {
+  last = earlier.last() else return end == start and rewrites == 0 and collections == 0
+  rest = earlier[..earlier.size - 1]
+  last.rewrites_to(end) and is_history(start, rest, last, rewrites - 1, collections)
+    or last.collects_to(end) and is_history(start, rest, last, rewrites, collections - 1)
+}
+
+pub proof fn history_begins(start: State) {
+  claim start.becomes(start, 0, 0)
+
+  becomes_by(start, History { earlier: [] }, start, 0, 0)
+}
+
+pub proof fn history_goes_on(
+  start: State,
+  last: State,
+  end: State,
+  rewrites: Int,
+  collections: Int,
+) {
+  spec goes_on = (if last.rewrites_to(end) { start.becomes(end, rewrites + 1, collections) })
+    and (if last.collects_to(end) { start.becomes(end, rewrites, collections + 1) })
+
+  require start.becomes(last, rewrites, collections)
+
+  claim goes_on
+
+  prove every history: History {
+    if is_history(start, history.earlier, last, rewrites, collections) { goes_on }
+  } by {
+    longer = History { earlier: history.earlier + [last] }
+    if last.rewrites_to(end) { becomes_by(start, longer, end, rewrites + 1, collections) }
+    if last.collects_to(end) { becomes_by(start, longer, end, rewrites, collections + 1) }
+  }
+}
+
+proof fn becomes_by(start: State, history: History, end: State, rewrites: Int, collections: Int) {
+  require is_history(start, history.earlier, end, rewrites, collections)
+  claim start.becomes(end, rewrites, collections)
+}

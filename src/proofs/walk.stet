@@ -17,7 +17,11 @@ spec fn Machine.term(self, word: Word) -> Meaning { term_for(@memory.slots, word
 spec fn Machine.holds(self, word: Word) -> Bool { is_term(@memory.slots, @term(word)) }
 
 spec fn Machine.can_rewrite(self, operator: Operator) -> Bool {
-  @walked().is_at(operator) and call_on(@memory.slots, @walked().path, operator).awaited() is none
+  @walked().is_at(operator)
+    and call_on(@memory.slots, @walked().path, operator).awaited() is none
+    and every at in @spine.size - operator.operands..@spine.size {
+      @spine[at].argument.meaning() is not :pointer(_)
+    }
 }
 
 spec fn Machine.can_replace(self, arity: Int) -> Bool {
@@ -29,6 +33,12 @@ spec fn Machine.redex(self, arity: Int) -> Address {
   require 1 <= arity <= @spine.size
 
   @spine[@spine.size - arity].address
+}
+
+spec fn address_in(word: Word) -> Address {
+  require word.meaning() is :pointer(_)
+
+  if word.meaning() is :pointer(address) { address } else { never }
 }
 
 spec fn path_of(spine: [Step]) -> [Address] { spine.map(step => step.address) }
