@@ -54,6 +54,14 @@ pub fn Machine.new(graph: Graph, pool_size: PoolSize) -> Machine {
   Machine { memory: Memory(graph.cells, pool_size), root: graph.root, focus: graph.root }
 }
 
+pub spec fn has_answer(state: State, answer: Answer) -> Bool {
+  match answer {
+    :number(number) => state.root == :number(number)
+    :truth(truth) => state.root == :truth(truth)
+    :function => is_function(state.slots, state.root)
+  }
+}
+
 // Runs until there's an outcome, which is `:rewrite_limit` if it would take the machine's count of
 // rewrites past the limit. Calls `on_rewrite` after each one.
 pub fn Machine.run<E>(
@@ -68,11 +76,24 @@ pub fn Machine.run<E>(
   claim start.becomes(@state(), @rewrites - old @rewrites, @collections - old @collections)
   claim @rewrites <= max(rewrite_limit, old @rewrites)
 
+  // It stops only for the reason that it gives.
+  claim if succeeds {
+    match result {
+      :answer(answer) => has_answer(@state(), answer)
+      :fault(_) => true
+      :out_of_cells => @state().is_full()
+      :rewrite_limit => @rewrites >= rewrite_limit and @state().has_next()
+    }
+  }
+
   proof rules.history_begins(start)
   var collected_at: Int? = none
   loop {
     invariant start.becomes(@state(), @rewrites - old @rewrites, @collections - old @collections)
     invariant @rewrites <= max(rewrite_limit, old @rewrites)
+    invariant if collected_at is some(count) {
+      count < @rewrites or count == @rewrites and @state().collects_to(@state())
+    }
 
     spec last = @state()
     spec (made, collected) = (@rewrites - old @rewrites, @collections - old @collections)
@@ -81,6 +102,7 @@ pub fn Machine.run<E>(
       :done(answer) => return :answer(answer)
     }
 
+    proof redex_is_needed(@state(), @walked(), operator)
     if @rewrites >= rewrite_limit { return :rewrite_limit }
     if @memory.free() < operator.new_cells {
       if collected_at == @rewrites { return :out_of_cells }
@@ -107,7 +129,7 @@ pub fn Machine.expression(self) -> Text { notation.expression(@root, @memory.cel
 
 // The spine may point to forwarding cells that this frees, so the walk starts again.
 fn Machine.collect(edit self) {
-  claim (old self).state().collects_to(@state())
+  claim (old self).state().collects_to(@state()) and @state().collects_to(@state())
 
   @root = @memory.collect(@root)
   @collections += 1
@@ -115,6 +137,7 @@ fn Machine.collect(edit self) {
   @spine.clear()
   @base = 0
   @waiting.clear()
+  proof model.collection_leaves_no_garbage(old @memory.slots, @state().root, @memory.slots)
 }
 
 type Found = ready(Operator) | done(Answer)
@@ -123,6 +146,7 @@ type Found = ready(Operator) | done(Answer)
 inline fn Machine.walk(edit self) -> Found fails Fault {
   claim @state() == (old self).state()
   claim if succeeds and result is :ready(operator) { @can_rewrite(operator) }
+  claim if succeeds and result is :done(answer) { has_answer(@state(), answer) }
 
   loop {
     invariant @state() == (old self).state()
@@ -131,6 +155,7 @@ inline fn Machine.walk(edit self) -> Found fails Fault {
       :pointer(_) => @descend()
       :operator(operator) => {
         if @spine.size - @base < operator.arity {
+          proof function_is_at_base(@state(), @walked(), operator)
           if @waiting.last() is some(waiting) { fail wrong_operand(waiting.operator) }
           return :done(:function)
         }
@@ -197,6 +222,7 @@ fn wrong_operand(operator: Operator) -> Fault {
 // Hands the value in focus to the operator that's waiting for it. Returns false if none is.
 inline fn Machine.deliver(edit self) -> Bool fails Fault {
   proved require @focus.meaning() is :number(_) | :truth(_)
+  claim if succeeds and not result { @state().root == (old @focus).meaning() }
   claim @state() == (old self).state()
 
   spec before = @walked()

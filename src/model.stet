@@ -143,3 +143,15 @@ proof fn path_stays_in_part(slots: [Slot], kept: [Slot], root: Meaning, term: Me
     }
   }
 }
+
+// A second collection would free nothing.
+pub proof fn collection_leaves_no_garbage(slots: [Slot], root: Meaning, kept: [Slot]) {
+  require is_collection(slots, root, kept), is_closed(kept), is_term(kept, root)
+  claim is_collection(kept, root, kept)
+
+  prove every address in 0..kept.size {
+    if is_live(slots, root, :pointer(address)) { is_live(kept, root, :pointer(address)) }
+  } by {
+    closed_part_has_live(slots, kept, root, :pointer(address))
+  }
+}

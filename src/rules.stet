@@ -237,3 +237,18 @@ proof fn becomes_by(start: State, history: History, end: State, rewrites: Int, c
   require is_history(start, history.earlier, end, rewrites, collections)
   claim start.becomes(end, rewrites, collections)
 }
+
+pub spec fn State.has_next(self) -> Bool {
+  any at: Address {
+    redex_at(@slots, :pointer(at)) is some(call) and @is_next(at, call)
+  }
+}
+
+// There's nothing to collect, and the next rewrite takes more cells than are free.
+pub spec fn State.is_full(self) -> Bool {
+  @collects_to(self) and any at: Address {
+    redex_at(@slots, :pointer(at)) is some(call)
+      and @is_next(at, call)
+      and count_used(@slots) + call.operator.new_cells > @slots.size
+  }
+}

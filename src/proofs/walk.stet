@@ -83,6 +83,10 @@ spec fn Walk.back_to(self, top: Int) -> Walk {
   Walk { ..self, path: @path[..top], focus: :pointer(@path[top]) }
 }
 
+spec fn Walk.back_to_base(self) -> Walk {
+  if 0 <= @base < @path.size { @back_to(@base) } else { self }
+}
+
 // The walk as it was before it turned to its last operand.
 spec fn Walk.resumed(self) -> Walk {
   require @waiting.size > 0
@@ -138,6 +142,15 @@ proof fn redex_is_above(state: State, walk: Walk, operator: Operator) {
   step_back(state, walk, size - 1)
   if operator.arity >= 2 { step_back(state, walk, size - 2) }
   if operator.arity >= 3 { step_back(state, walk, size - 3) }
+}
+
+// If an operator is short of arguments, then the root or the operand that led to it is a function.
+proof fn function_is_at_base(state: State, walk: Walk, operator: Operator) {
+  require is_walk(state, walk), walk.focus == :operator(operator), not walk.is_at(operator)
+  claim is_walk(state, walk.back_to_base()) and is_function(state.slots, walk.back_to_base().focus)
+
+  if walk.path.size > walk.base { step_back(state, walk, walk.base) }
+  if walk.path.size > walk.base + 1 { step_back(state, walk, walk.base + 1) }
 }
 
 proof fn step_back(state: State, walk: Walk, top: Int) {
