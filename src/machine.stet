@@ -4,7 +4,7 @@
 //
 // The graph is the whole state of a program. The spine and the waiting list only remember the walk,
 // and walking again from the root rebuilds them.
-part proofs/walk
+part proofs/faults, proofs/walk
 
 import ./arithmetic { Fault, calculate }
 import ./graph { Graph }
@@ -12,7 +12,7 @@ import ./memory { Memory, PoolSize, loaded_slots, term_for }
 import ./model { Distance, Slot, is_collection, is_node, is_term, redirect, redirect_slot, slot_of }
 import ./notation
 import ./operator { Operator }
-import ./rules { Call, Rewrite, State, is_function, needed_by, redex_at }
+import ./rules { Call, Rewrite, State, is_faulty, is_function, is_value, needed_by, redex_at }
 import ./word { Address, Cell, Meaning, Number, Word }
 
 // A function is an operator that doesn't have all of its arguments.
@@ -80,7 +80,7 @@ pub fn Machine.run<E>(
   claim if succeeds {
     match result {
       :answer(answer) => has_answer(@state(), answer)
-      :fault(_) => true
+      :fault(fault) => @state().has_fault(fault)
       :out_of_cells => @state().is_full()
       :rewrite_limit => @rewrites >= rewrite_limit and @state().has_next()
     }
@@ -147,6 +147,7 @@ inline fn Machine.walk(edit self) -> Found fails Fault {
   claim @state() == (old self).state()
   claim if succeeds and result is :ready(operator) { @can_rewrite(operator) }
   claim if succeeds and result is :done(answer) { has_answer(@state(), answer) }
+  claim if fails fault { @state().has_fault(fault) }
 
   loop {
     invariant @state() == (old self).state()
@@ -156,6 +157,7 @@ inline fn Machine.walk(edit self) -> Found fails Fault {
       :operator(operator) => {
         if @spine.size - @base < operator.arity {
           proof function_is_at_base(@state(), @walked(), operator)
+          proof function_is_awaited(@state(), @walked().back_to_base())
           if @waiting.last() is some(waiting) { fail wrong_operand(waiting.operator) }
           return :done(:function)
         }
@@ -171,6 +173,7 @@ inline fn Machine.walk(edit self) -> Found fails Fault {
 
 inline fn Machine.descend(edit self) fails Fault {
   claim @state() == (old self).state()
+  claim if fails fault { @state().has_fault(fault) }
 
   spec before = @walked()
   match @memory.fetch(@focus) {
@@ -178,6 +181,7 @@ inline fn Machine.descend(edit self) fails Fault {
     :application(address, cell) => {
       // Each operator on the spine has a cell of its own to overwrite, and at most two below that,
       // which others may share. A longer spine has come back to a cell that it's still evaluating.
+      proof long_spine_has_ring(@state(), before)
       if @spine.size >= 3 * @memory.used { fail Fault.self_dependent }
       @spine.push(Step { address, argument: cell.argument })
       @focus = cell.function
@@ -191,8 +195,10 @@ inline fn Machine.has_operands(edit self, operator: Operator) -> Bool fails Faul
   proved require @walked().is_at(operator)
   claim @state() == (old self).state()
   claim if succeeds and result { @can_rewrite(operator) }
+  claim if fails fault { @state().has_fault(fault) }
 
   spec before = @walked()
+  proof awaited_value_faults(@state(), before, operator)
   for position in 1..=operator.operands {
     invariant identical(self, old self)
 
@@ -223,9 +229,11 @@ fn wrong_operand(operator: Operator) -> Fault {
 inline fn Machine.deliver(edit self) -> Bool fails Fault {
   proved require @focus.meaning() is :number(_) | :truth(_)
   claim if succeeds and not result { @state().root == (old @focus).meaning() }
+  claim if fails fault { @state().has_fault(fault) }
   claim @state() == (old self).state()
 
   spec before = @walked()
+  proof applied_value_faults(@state(), before)
   if @spine.size > @base { fail Fault.not_a_function }
   waiting = @waiting.pop() else return false
   @spine[waiting.slot].argument = @focus
@@ -241,6 +249,7 @@ inline fn Machine.rewrite(edit self, operator: Operator) fails Fault {
   spec before = (old self).state()
   proved require @can_rewrite(operator), @memory.free() >= operator.new_cells
   claim if succeeds { before.rewrites_to(@state()) } else { @state() == before }
+  claim if fails fault { @state().has_fault(fault) }
 
   spec var made = Rewrite {
     at: @redex(operator.arity),
@@ -249,6 +258,12 @@ inline fn Machine.rewrite(edit self, operator: Operator) fails Fault {
   }
 
   proof redex_is_needed(@state(), @walked(), operator)
+  prove every fault: Fault {
+    if is_faulty(before.slots, :pointer(made.at), fault) { before.has_fault(fault) }
+  } by {
+    rules.faults_at(before, :pointer(made.at), fault)
+  }
+
   first = @argument(1)
   match operator {
     :s => {

@@ -27,6 +27,10 @@ pub spec fn is_function(slots: [Slot], term: Meaning) -> Bool {
   call_at(slots, term) is some(call) and call.arguments.size < call.operator.arity
 }
 
+pub spec fn is_value(slots: [Slot], term: Meaning) -> Bool {
+  term is :number(_) | :truth(_) or is_function(slots, term)
+}
+
 // A redex is an operator with exactly its number of arguments.
 pub spec fn redex_at(slots: [Slot], term: Meaning) -> Call? {
   call = try call_at(slots, term)
@@ -251,4 +255,121 @@ pub spec fn State.is_full(self) -> Bool {
       and @is_next(at, call)
       and count_used(@slots) + call.operator.new_cells > @slots.size
   }
+}
+
+// Only a term that's needed can fault.
+pub spec fn State.has_fault(self, fault: Fault) -> Bool {
+  opaque
+
+  fault is :self_dependent and @has_ring()
+    or any term: Meaning { @needs(term) and is_faulty(@slots, term, fault) }
+}
+
+// Some term needs itself.
+pub spec fn State.has_ring(self) -> Bool {
+  opaque
+
+  any again: Distance {
+    @needed_at(again.steps) is some(term)
+      and any depth in 0..again.steps { @needed_at(depth) == term }
+  }
+}
+
+// Reporting a ring never ends a run that could have gone on.
+pub proof fn ring_is_stuck(state: State, at: Address, call: Call) {
+  require state.has_ring()
+  claim not state.is_next(at, call) and not is_value(state.slots, state.root)
+
+  prove every again: Distance {
+    every depth in 0..again.steps {
+      every end: Distance {
+        if state.needed_at(again.steps) is some(term)
+            and state.needed_at(depth) == term
+            and state.needed_at(end.steps) is some(last) {
+          needed_by(state.slots, last) is not none
+        }
+      }
+    }
+  } by {
+    ring_has_no_end(state, depth, again.steps, max(end.steps, 0))
+  }
+
+  is_needed_at(state, state.root, Distance { steps: 0 })
+}
+
+proof fn ring_has_no_end(state: State, depth: Int, again: Int, end: Int) {
+  require 0 <= depth < again, 0 <= end
+  require state.needed_at(again) is not none, state.needed_at(depth) == state.needed_at(again)
+  decreases end - depth
+  claim state.needed_at(end) is some(last) and needed_by(state.slots, last) is not none
+
+  chain_has_no_gap(state, min(depth, end) + 1, again)
+  if end > depth { ring_has_no_end(state, depth + 1, again + 1, end) }
+}
+
+proof fn chain_has_no_gap(state: State, depth: Int, deeper: Int) {
+  require 0 <= depth <= deeper, state.needed_at(deeper) is not none
+  claim state.needed_at(depth) is not none
+}
+
+pub spec fn is_faulty(slots: [Slot], term: Meaning, fault: Fault) -> Bool {
+  if slot_of(slots, term) is :node(:number(_) | :truth(_), _) { return fault is :not_a_function }
+  call = redex_at(slots, term) else return false
+  if call.awaited() is some(operand) {
+    return is_value(slots, operand)
+      and if call.operator is :choose { fault is :not_a_truth } else { fault is :not_a_number }
+  }
+
+  if call.existing_result() == term { return fault is :self_dependent }
+  [:number(a), :number(b)] = call.arguments else return false
+  call.operator.operands == 2 and calculate(call.operator, a, b) fails found and found == fault
+}
+
+pub proof fn faults_at(state: State, term: Meaning, fault: Fault) {
+  require state.needs(term), is_faulty(state.slots, term, fault)
+  claim state.has_fault(fault)
+}
+
+// A chain of needs that has more cells than are in use has one of them twice.
+pub proof fn long_chain_has_ring(state: State, depth: Int) {
+  require depth >= count_used(state.slots),
+    state.needed_at(depth) is some(term) and is_node(state.slots, term)
+  claim state.has_fault(:self_dependent)
+
+  chain_is_of_nodes(state, depth)
+  chain_takes_cells(state, depth + 1, state.slots)
+}
+
+spec fn has_chain(slots: [Slot], state: State, length: Int) -> Bool {
+  every depth in 0..length {
+    state.needed_at(depth) is some(term) and is_node(slots, term)
+  }
+}
+
+proof fn chain_is_of_nodes(state: State, depth: Int) {
+  require depth >= 0, state.needed_at(depth) is some(term) and is_node(state.slots, term)
+  claim has_chain(state.slots, state, depth + 1)
+
+  if depth > 0 { chain_is_of_nodes(state, depth - 1) }
+}
+
+// This frees the chain's cells one at a time, from its end.
+proof fn chain_takes_cells(state: State, length: Int, slots: [Slot]) {
+  require has_chain(slots, state, length)
+  decreases length
+  claim state.has_ring() or length <= count_used(slots)
+
+  if length > 0 and state.needed_at(length - 1) is some(:pointer(last)) {
+    if any depth in 0..length - 1 { state.needed_at(depth) == :pointer(last) } {
+      ring_closes_at(state, Distance { steps: length - 1 }, :pointer(last))
+    } else {
+      chain_takes_cells(state, length - 1, slots.with_item_at(last, :free))
+    }
+  }
+}
+
+proof fn ring_closes_at(state: State, again: Distance, term: Meaning) {
+  require state.needed_at(again.steps) == term,
+    any depth in 0..again.steps { state.needed_at(depth) == term }
+  claim state.has_ring()
 }

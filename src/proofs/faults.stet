@@ -1,0 +1,72 @@
+// Why each fault that the walk reports is one that the graph has.
+part of machine
+
+proof fn applied_value_faults(state: State, walk: Walk) {
+  require is_walk(state, walk), walk.focus is :number(_) | :truth(_)
+  claim if walk.path.size > walk.base { state.has_fault(:not_a_function) }
+
+  if walk.path.size > walk.base {
+    above = walk.back_to(walk.path.size - 1)
+    step_back(state, walk, walk.path.size - 1)
+    focus_is_needed(state, above)
+    rules.is_needed_at(state, above.focus, Distance { steps: above.depth() })
+    rules.faults_at(state, above.focus, :not_a_function)
+  }
+}
+
+proof fn awaited_value_faults(state: State, walk: Walk, operator: Operator) {
+  spec is_wrong = call_on(state.slots, walk.path, operator).awaited() is some(operand)
+    and is_value(state.slots, operand)
+
+  require is_walk(state, walk), walk.is_at(operator)
+
+  claim if is_wrong { state.has_fault(wrong_operand(operator)) }
+
+  redex_is_needed(state, walk, operator)
+  redex = Meaning.pointer(walk.path[walk.path.size - operator.arity])
+  if is_wrong { rules.faults_at(state, redex, wrong_operand(operator)) }
+}
+
+proof fn function_is_awaited(state: State, walk: Walk) {
+  require is_walk(state, walk), walk.path.size == walk.base, is_function(state.slots, walk.focus)
+  claim if walk.waiting.last() is some(last) { state.has_fault(wrong_operand(last.operator)) }
+
+  if walk.waiting.last() is some(last) {
+    prove is_awaited(state.slots, walk, last) and is_walk(state, walk.resumed())
+    awaited_value_faults(state, walk.resumed(), last.operator)
+  }
+}
+
+// Each term that's needed adds at most three cells to the spine.
+proof fn long_spine_has_ring(state: State, walk: Walk) {
+  require is_walk(state, walk), is_node(state.slots, walk.focus)
+  claim if walk.path.size >= 3 * model.count_used(state.slots) { state.has_fault(:self_dependent) }
+
+  // A function may only be on the way to a redex, which is then one or two cells above it.
+  size = walk.path.size
+  needed_focus_has_ring(state, walk)
+  if size > walk.base {
+    step_back(state, walk, size - 1)
+    needed_focus_has_ring(state, walk.back_to(size - 1))
+  }
+
+  if size > walk.base + 1 {
+    step_back(state, walk, size - 2)
+    prove not is_function(state.slots, :pointer(walk.path[size - 2]))
+    needed_focus_has_ring(state, walk.back_to(size - 2))
+  }
+}
+
+proof fn needed_focus_has_ring(state: State, walk: Walk) {
+  spec is_needed = walk.path.size == walk.base or not is_function(state.slots, walk.focus)
+  spec is_deep = walk.path.size + 2 >= 3 * model.count_used(state.slots)
+
+  require is_walk(state, walk), is_node(state.slots, walk.focus)
+
+  claim if is_needed and is_deep { state.has_fault(:self_dependent) }
+
+  if is_needed and is_deep {
+    focus_is_needed(state, walk)
+    rules.long_chain_has_ring(state, walk.depth())
+  }
+}
