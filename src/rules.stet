@@ -150,9 +150,10 @@ pub spec fn State.with_alias(self, at: Address, target: Meaning) -> State {
   State { root: redirect(@root, at, target), slots: redirected(@slots, at, target) }
 }
 
-// It's the next rewrite, and it has its cells.
+// It's the next rewrite, its result isn't the redex itself, and it has its cells.
 pub spec fn State.allows(self, rewrite: Rewrite) -> Bool {
   @is_next(rewrite.at, rewrite.call)
+    and rewrite.call.existing_result() != :pointer(rewrite.at)
     and rewrite.taken.size == rewrite.call.operator.new_cells
     and rewrite.taken.all_distinct(address => address)
     and every address in rewrite.taken { @slots.get(address) == :free }
@@ -193,9 +194,9 @@ pub spec fn State.becomes(self, end: State, rewrites: Int, collections: Int) -> 
   }
 }
 
-spec data History { earlier: List<State> }
+pub spec data History { earlier: List<State> }
 
-spec fn is_history(
+pub spec fn is_history(
   start: State,
   earlier: [State],
   end: State,

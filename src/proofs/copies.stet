@@ -1,0 +1,186 @@
+// Why a copy has the same next rewrite as its original, and is a copy after it.
+part of resuming
+
+pub proof fn copied_by(state: State, original: State, copying: Copying) {
+  require is_copy_by(state, original, copying.origins)
+  claim is_copy(state, original)
+}
+
+spec fn is_same_call(origins: [Address?], call: Call, original: Call) -> Bool {
+  call.operator == original.operator
+    and call.arguments.size == original.arguments.size
+    and every at, argument in call.arguments {
+      origin_of(origins, argument) == original.arguments[at]
+    }
+}
+
+proof fn same_parts(
+  state: State,
+  original: State,
+  origins: [Address?],
+  term: Meaning,
+  origin: Meaning,
+) {
+  require is_copy_by(state, original, origins), origin_of(origins, term) == origin
+  claim if term is :pointer(_) {
+    is_same_node(origins, slot_of(state.slots, term), slot_of(original.slots, origin))
+  } else {
+    term == origin
+  }
+}
+
+proof fn same_call(
+  state: State,
+  original: State,
+  origins: [Address?],
+  term: Meaning,
+  origin: Meaning,
+) {
+  require is_copy_by(state, original, origins), origin_of(origins, term) == origin
+  claim match (call_at(state.slots, term), call_at(original.slots, origin)) {
+    (some(mine), some(theirs)) => is_same_call(origins, mine, theirs)
+    (none, none) => true
+    else => false
+  }
+
+  same_parts(state, original, origins, term, origin)
+  if slot_of(state.slots, term) is :node(f, _) and slot_of(original.slots, origin) is :node(g, _) {
+    same_parts(state, original, origins, f, g)
+    if slot_of(state.slots, f) is :node(inner_f, _)
+        and slot_of(original.slots, g) is :node(inner_g, _) {
+      same_parts(state, original, origins, inner_f, inner_g)
+    }
+  }
+}
+
+proof fn same_needs(state: State, original: State, origins: [Address?], depth: Int) {
+  require is_copy_by(state, original, origins)
+  decreases depth
+  claim if state.needed_at(depth) is some(term) {
+    original.needed_at(depth) is some(origin) and origin_of(origins, term) == origin
+  }
+
+  if depth > 0 {
+    same_needs(state, original, origins, depth - 1)
+    if state.needed_at(depth - 1) is some(term) and original.needed_at(depth - 1) is some(origin) {
+      same_parts(state, original, origins, term, origin)
+      same_call(state, original, origins, term, origin)
+    }
+  }
+}
+
+proof fn same_rewrite_is_next(
+  state: State,
+  original: State,
+  origins: [Address?],
+  mine: Rewrite,
+  theirs: Rewrite,
+) {
+  spec is_same_redex = origin_of(origins, :pointer(mine.at)) == :pointer(theirs.at)
+
+  require is_copy_by(state, original, origins)
+  require state.is_next(mine.at, mine.call), original.is_next(theirs.at, theirs.call)
+
+  claim is_same_redex and is_same_call(origins, mine.call, theirs.call)
+
+  prove every depth: Distance {
+    if state.needed_at(depth.steps) == :pointer(mine.at) { is_same_redex }
+  } by {
+    same_needs(state, original, origins, depth.steps)
+    if original.needed_at(depth.steps) is some(:pointer(there)) {
+      rules.is_needed_at(original, :pointer(there), depth)
+      same_call(state, original, origins, :pointer(mine.at), :pointer(there))
+      if redex_at(original.slots, :pointer(there)) is some(call) {
+        rules.one_rewrite_is_next(original, there, call, theirs.at, theirs.call)
+      }
+    }
+  }
+
+  same_call(state, original, origins, :pointer(mine.at), :pointer(theirs.at))
+}
+
+// Both cells are free, or else one stands for the other.
+proof fn node_keeps_copy(
+  state: State,
+  original: State,
+  origins: [Address?],
+  at: Address,
+  there: Address,
+  f: Meaning,
+  x: Meaning,
+) {
+  require is_copy_by(state, original, origins), at < origins.size
+  require origins[at] == there
+    or state.slots.get(at) == :free and original.slots.get(there) == :free
+  claim if origin_of(origins, f) is some(g) and origin_of(origins, x) is some(y) {
+    is_copy_by(
+      state.with_node(at, f, x),
+      original.with_node(there, g, y),
+      origins.with_item_at(at, there),
+    )
+  }
+
+  claim every term: Meaning {
+    origin_of(origins, term) is none
+      or origin_of(origins.with_item_at(at, there), term) == origin_of(origins, term)
+  }
+}
+
+proof fn alias_keeps_copy(
+  state: State,
+  original: State,
+  origins: [Address?],
+  at: Address,
+  there: Address,
+  target: Meaning,
+  origin: Meaning,
+) {
+  require is_copy_by(state, original, origins), at < origins.size, origins[at] == there
+  require origin_of(origins, target) == origin, target != :pointer(at)
+  claim is_copy(state.with_alias(at, target), original.with_alias(there, origin))
+
+  rest = origins.with_item_at(at, none)
+  prove every term: Meaning {
+    if origin_of(origins, term) is some(other) {
+      origin_of(rest, redirect(term, at, target)) == redirect(other, there, origin)
+    }
+  }
+
+  copied_by(state.with_alias(at, target), original.with_alias(there, origin), Copying {
+    origins: rest,
+  })
+}
+
+proof fn same_rule_keeps_copy(
+  state: State,
+  original: State,
+  origins: [Address?],
+  mine: Rewrite,
+  theirs: Rewrite,
+) {
+  require is_copy_by(state, original, origins), state.allows(mine), original.allows(theirs)
+  require origin_of(origins, :pointer(mine.at)) == :pointer(theirs.at),
+    is_same_call(origins, mine.call, theirs.call)
+  claim if state.after(mine) is some(after) and original.after(theirs) is some(other) {
+    is_copy(after, other)
+  }
+
+  if state.after(mine) is some(after) and original.after(theirs) is some(other) {
+    if mine.call.existing_result() is some(target)
+        and theirs.call.existing_result() is some(origin) {
+      alias_keeps_copy(state, original, origins, mine.at, theirs.at, target, origin)
+    } else {
+      copied_by(after, other, Copying { origins: with_taken(origins, mine.taken, theirs.taken) })
+    }
+  }
+}
+
+spec fn with_taken(origins: [Address?], mine: [Address], theirs: [Address]) -> [Address?] {
+  require every address in mine { address < origins.size }
+
+  match (mine, theirs) {
+    ([p], [r]) => origins.with_item_at(p, r)
+    ([p, q], [r, s]) => origins.with_item_at(p, r).with_item_at(q, s)
+    else => origins
+  }
+}
