@@ -1,9 +1,9 @@
 // Why a run doesn't depend on where its cells are, on the size of its pool or on when it collects,
 // and so can be stopped, copied and resumed. None of this is compiled.
-part proofs/copies
+part proofs/copies, proofs/runs
 
-import ./model { Distance, Slot, redirect, slot_of }
-import ./rules { Call, Rewrite, State, call_at, redex_at }
+import ./model { Distance, Slot, is_live, redirect, slot_of }
+import ./rules { Call, History, Rewrite, State, call_at, is_function, is_history, redex_at }
 import ./word { Address, Meaning, max_cells }
 
 // The two roots lead to graphs of the same shape, with the same atoms and the same sharing.
@@ -51,30 +51,59 @@ spec fn is_same_node(origins: [Address?], slot: Slot, original: Slot) -> Bool {
     and origin_of(origins, x) == y
 }
 
-// A copy is still a copy once both have made their next rewrite.
-pub proof fn rewrites_keep_copy(
-  state: State,
-  original: State,
-  after: State,
-  original_after: State,
-) {
-  require is_copy(state, original), state.rewrites_to(after), original.rewrites_to(original_after)
-  claim is_copy(after, original_after)
+// What `Machine.run` claims of each of its calls.
+pub spec data Run { start: State, end: State, rewrites: Int, collections: Int }
 
-  prove every copying: Copying {
-    every mine: Rewrite {
-      every theirs: Rewrite {
-        if is_copy_by(state, original, copying.origins)
-            and state.allows(mine)
-            and state.after(mine) == after
-            and original.allows(theirs)
-            and original.after(theirs) == original_after {
-          is_copy(after, original_after)
-        }
+pub spec fn Run.follows_rules(self) -> Bool { @start.becomes(@end, @rewrites, @collections) }
+
+// Two runs of a graph have the same graph after the same number of rewrites, in any two pools.
+pub proof fn pool_makes_no_difference(one: Run, other: Run) {
+  require one.follows_rules(), other.follows_rules()
+  require is_copy(one.start, other.start), one.rewrites == other.rewrites
+  claim is_copy(one.end, other.end)
+
+  prove every mine: History {
+    every theirs: History {
+      if one.has_history(mine.earlier) and other.has_history(theirs.earlier) {
+        is_copy(one.end, other.end)
       }
     }
   } by {
-    same_rewrite_is_next(state, original, copying.origins, mine, theirs)
-    same_rule_keeps_copy(state, original, copying.origins, mine, theirs)
+    histories_keep_copy(one, mine.earlier, other, theirs.earlier)
+  }
+}
+
+// A run that's stopped, and resumed from a copy, keeps in step with one that never stopped. So no
+// rewrite is lost or repeated.
+pub proof fn resuming_loses_nothing(stopped: Run, resumed: Run, whole: Run) {
+  require stopped.follows_rules(), resumed.follows_rules(), whole.follows_rules()
+  require is_copy(stopped.start, whole.start), is_copy(resumed.start, stopped.end)
+  require whole.rewrites == stopped.rewrites + resumed.rewrites
+  claim is_copy(resumed.end, whole.end)
+
+  run_splits(whole, stopped.rewrites)
+  prove every first: Run {
+    if first.rewrites == stopped.rewrites and whole.starts_with(first) {
+      is_copy(resumed.end, whole.end)
+    }
+  } by {
+    pool_makes_no_difference(stopped, first)
+    copy_of_copy(resumed.start, stopped.end, first.end)
+    pool_makes_no_difference(resumed, whole.after(first))
+  }
+}
+
+// A copy has an answer just when its original does, and it's the same one.
+pub proof fn copy_has_same_answer(state: State, original: State) {
+  require is_copy(state, original)
+  claim state.root == original.root or state.root is :pointer(_) and original.root is :pointer(_)
+  claim is_function(state.slots, state.root) == is_function(original.slots, original.root)
+
+  prove every copying: Copying {
+    if is_copy_by(state, original, copying.origins) {
+      is_function(state.slots, state.root) == is_function(original.slots, original.root)
+    }
+  } by {
+    same_call(state, original, copying.origins, state.root, original.root)
   }
 }

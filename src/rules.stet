@@ -203,6 +203,8 @@ pub spec fn is_history(
   rewrites: Int,
   collections: Int,
 ) -> Bool {
+  claim if result { rewrites >= 0 }
+
   last = earlier.last() else return end == start and rewrites == 0 and collections == 0
   rest = earlier[..earlier.size - 1]
   last.rewrites_to(end) and is_history(start, rest, last, rewrites - 1, collections)
@@ -238,7 +240,13 @@ pub proof fn history_goes_on(
   }
 }
 
-proof fn becomes_by(start: State, history: History, end: State, rewrites: Int, collections: Int) {
+pub proof fn becomes_by(
+  start: State,
+  history: History,
+  end: State,
+  rewrites: Int,
+  collections: Int,
+) {
   require is_history(start, history.earlier, end, rewrites, collections)
   claim start.becomes(end, rewrites, collections)
 }

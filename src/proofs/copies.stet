@@ -99,33 +99,6 @@ proof fn same_rewrite_is_next(
   same_call(state, original, origins, :pointer(mine.at), :pointer(theirs.at))
 }
 
-// Both cells are free, or else one stands for the other.
-proof fn node_keeps_copy(
-  state: State,
-  original: State,
-  origins: [Address?],
-  at: Address,
-  there: Address,
-  f: Meaning,
-  x: Meaning,
-) {
-  require is_copy_by(state, original, origins), at < origins.size
-  require origins[at] == there
-    or state.slots.get(at) == :free and original.slots.get(there) == :free
-  claim if origin_of(origins, f) is some(g) and origin_of(origins, x) is some(y) {
-    is_copy_by(
-      state.with_node(at, f, x),
-      original.with_node(there, g, y),
-      origins.with_item_at(at, there),
-    )
-  }
-
-  claim every term: Meaning {
-    origin_of(origins, term) is none
-      or origin_of(origins.with_item_at(at, there), term) == origin_of(origins, term)
-  }
-}
-
 proof fn alias_keeps_copy(
   state: State,
   original: State,
@@ -182,5 +155,28 @@ spec fn with_taken(origins: [Address?], mine: [Address], theirs: [Address]) -> [
     ([p], [r]) => origins.with_item_at(p, r)
     ([p, q], [r, s]) => origins.with_item_at(p, r).with_item_at(q, s)
     else => origins
+  }
+}
+
+// A copy is still a copy once both have made their next rewrite.
+proof fn rewrites_keep_copy(state: State, original: State, after: State, original_after: State) {
+  require is_copy(state, original), state.rewrites_to(after), original.rewrites_to(original_after)
+  claim is_copy(after, original_after)
+
+  prove every copying: Copying {
+    every mine: Rewrite {
+      every theirs: Rewrite {
+        if is_copy_by(state, original, copying.origins)
+            and state.allows(mine)
+            and state.after(mine) == after
+            and original.allows(theirs)
+            and original.after(theirs) == original_after {
+          is_copy(after, original_after)
+        }
+      }
+    }
+  } by {
+    same_rewrite_is_next(state, original, copying.origins, mine, theirs)
+    same_rule_keeps_copy(state, original, copying.origins, mine, theirs)
   }
 }
