@@ -7,11 +7,12 @@
 part proofs/faults, proofs/walk
 
 import ./arithmetic { Fault, calculate }
-import ./graph { Graph }
-import ./memory { Memory, PoolSize, loaded_slots, term_for }
+import ./graph { Graph, loaded_slots }
+import ./memory { Memory, PoolSize, term_for }
 import ./model { Distance, Slot, is_collection, is_node, is_term, redirect, redirect_slot, slot_of }
 import ./notation
 import ./operator { Operator }
+import ./resuming { is_copy }
 import ./rules { Call, Rewrite, State, is_faulty, is_function, is_value, needed_by, redex_at }
 import ./word { Address, Cell, Meaning, Number, Word }
 
@@ -47,8 +48,7 @@ pub spec fn Machine.state(self) -> State {
 
 pub fn Machine.new(graph: Graph, pool_size: PoolSize) -> Machine {
   require graph.cells.size <= pool_size
-  claim result.state()
-    == State { root: graph.root.meaning(), slots: loaded_slots(graph.cells, pool_size) }
+  claim result.state() == graph.in_pool(pool_size)
   claim result.rewrites == 0 and result.collections == 0
 
   Machine { memory: Memory(graph.cells, pool_size), root: graph.root, focus: graph.root }
@@ -121,8 +121,26 @@ pub fn Machine.run<E>(
 
 // The program as it now stands, which a new machine can carry on with.
 pub fn Machine.into_graph(take self) -> Graph {
+  claim result.resumes(@state())
+
+  spec stopped = @state()
   @collect()
-  Graph.reachable(@root, @memory.cells)
+  graph = Graph.reachable(@root, @memory.cells)
+
+  // With no forwarding cells left, the live cells mean just what their words say.
+  spec words = State {
+    root: @root.meaning(),
+    slots: loaded_slots(@memory.cells, @memory.cells.size),
+  }
+
+  proof resuming.shared_part_is_copy(words, stopped, @memory.slots)
+  prove every pool_size in graph.cells.size..=word.max_cells {
+    is_copy(graph.in_pool(pool_size), stopped)
+  } by {
+    resuming.copy_of_copy(graph.in_pool(pool_size), words, stopped)
+  }
+
+  graph
 }
 
 pub fn Machine.expression(self) -> Text { notation.expression(@root, @memory.cells) }
@@ -130,6 +148,7 @@ pub fn Machine.expression(self) -> Text { notation.expression(@root, @memory.cel
 // The spine may point to forwarding cells that this frees, so the walk starts again.
 fn Machine.collect(edit self) {
   claim (old self).state().collects_to(@state()) and @state().collects_to(@state())
+  claim every slot in @memory.slots { slot is not :alias(_) }
 
   @root = @memory.collect(@root)
   @collections += 1

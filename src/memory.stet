@@ -4,7 +4,7 @@
 // and cost none.
 part proofs/memory
 
-import ./graph { fits_in }
+import ./graph { fits_in, loaded_slots }
 import ./model {
   Slot, count_used, has_terms, is_closed, is_collection, is_live, is_node, is_term, redirect,
   redirected, resolve,
@@ -104,19 +104,6 @@ pub fn Memory.new(loaded: [Cell], pool_size: PoolSize) -> Memory {
   }
 
   memory
-}
-
-pub spec fn loaded_slots(loaded: [Cell], pool_size: Int) -> [Slot] {
-  claim result.size == max(pool_size, 0) and count_used(result) == min(loaded.size, result.size)
-  claim every address, slot in result { slot == loaded_slot(loaded, address) }
-
-  if pool_size <= 0 { return [] }
-  loaded_slots(loaded, pool_size - 1) + [loaded_slot(loaded, pool_size - 1)]
-}
-
-spec fn loaded_slot(loaded: [Cell], address: Int) -> Slot {
-  if not 0 <= address < loaded.size { return :free }
-  :node(loaded[address].function.meaning(), loaded[address].argument.meaning())
 }
 
 pub inline fn Memory.free(self) -> Int { @cells.size - @used }

@@ -121,8 +121,7 @@ pub proof fn closed_part_has_live(slots: [Slot], kept: [Slot], root: Meaning, te
 }
 
 pub spec fn is_part(kept: [Slot], slots: [Slot]) -> Bool {
-  kept.size == slots.size
-    and every address, slot in kept { slot is :free or slot == slots[address] }
+  every address, slot in kept { slot is :free or slots.get(address) == slot }
 }
 
 proof fn path_stays_in_part(slots: [Slot], kept: [Slot], root: Meaning, term: Meaning, steps: Int) {

@@ -1,6 +1,29 @@
 // Why a copy keeps in step with its original through a whole run.
 part of resuming
 
+// Two pools that differ only outside some part that has the root, and points nowhere else.
+pub proof fn shared_part_is_copy(state: State, original: State, shared: [Slot]) {
+  require shared.size == state.slots.size
+  require model.is_part(shared, state.slots), model.is_part(shared, original.slots)
+  require model.is_closed(shared), model.is_term(shared, state.root), state.root == original.root
+  claim is_copy(state, original)
+
+  copied_by(state, original, Copying { origins: own_origins(shared) })
+}
+
+spec fn own_origins(slots: [Slot]) -> [Address?] {
+  require slots.size <= max_cells
+  claim result.size == slots.size
+  claim every address, origin in result { origin == own_origin(slots[address], address) }
+
+  last = slots.last() else return []
+  own_origins(slots[..slots.size - 1]) + [own_origin(last, slots.size - 1)]
+}
+
+spec fn own_origin(slot: Slot, address: Address) -> Address? {
+  if slot is :node(_, _) { address } else { none }
+}
+
 pub proof fn copy_of_copy(state: State, middle: State, original: State) {
   require is_copy(state, middle), is_copy(middle, original)
   claim is_copy(state, original)
