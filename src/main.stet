@@ -7,6 +7,7 @@ import ./image
 import ./machine { Answer, Machine, Outcome }
 import ./memory { PoolSize }
 import ./notation
+import ./resuming { Run }
 
 // A graph reduction processor, which runs a program by rewriting its graph in place.
 type Command =
@@ -94,6 +95,15 @@ fn run(graph: Graph, options: RunOptions, save_to: Path) -> Status {
     io.save(save_to, _, _) returned _
   }
 
+  // What it saves is an image of the graph that the rules had reached when it had to stop.
+  claim before io.save(_, bytes, _) {
+    any stopped: Run {
+      is_stopped(stopped, graph, options) and image.decode(bytes).resumes(stopped.end)
+    }
+  }
+
+  claim never uses files except [io.save]
+
   if graph.cells.size > options.cells {
     fail Refusal {
       message: "the graph doesn't fit in the pool: it needs --cells {graph.cells.size} or more",
@@ -108,6 +118,14 @@ fn run(graph: Graph, options: RunOptions, save_to: Path) -> Status {
     machine.run(limit, (_, _) => {})
   }
 
+  spec so_far = Run {
+    start: graph.in_pool(options.cells),
+    end: machine.state(),
+    rewrites: machine.rewrites,
+    collections: machine.collections,
+  }
+
+  prove if outcome is :out_of_cells | :rewrite_limit { is_stopped(so_far, graph, options) }
   counts = counts_text(machine)
   match outcome {
     :answer(answer) => {
@@ -134,6 +152,12 @@ fn run(graph: Graph, options: RunOptions, save_to: Path) -> Status {
   }
 }
 
+spec fn is_stopped(stopped: Run, graph: Graph, options: RunOptions) -> Bool {
+  stopped.start == graph.in_pool(options.cells)
+    and stopped.follows_rules()
+    and (stopped.end.is_full() or stopped.rewrites == (options.max_rewrites else Int.max_value()))
+}
+
 fn run_traced(edit machine: Machine, limit: Int) -> Outcome {
   Console.print("rewrite  cycles  rule  graph")
   print_trace_line(machine, "")
@@ -153,6 +177,8 @@ fn print_listing(graph: Graph) {
 }
 
 fn leave_graph(take machine: Machine, path: Path, reason: Str) {
+  claim before io.save(_, bytes, _) { image.decode(bytes).resumes(machine.state()) }
+
   io.save(path, image.encode(machine.into_graph())) catch e {
     fail Refusal { message: "{reason}, and couldn't save the graph: {e.unquoted()}" }
   }
