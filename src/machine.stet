@@ -16,6 +16,8 @@ import ./resuming { is_copy }
 import ./rules { Call, Rewrite, State, is_faulty, is_function, is_value, needed_by, redex_at }
 import ./word { Address, Cell, Meaning, Number, Word }
 
+must only panic explicitly
+
 // A function is an operator that doesn't have all of its arguments.
 pub type Answer = number(Number) | truth(Bool) | function
 
@@ -185,7 +187,7 @@ inline fn Machine.walk(edit self) -> Found fails Fault {
       }
       :number(number) => if not @deliver() { return :done(:number(number)) }
       :truth(truth) => if not @deliver() { return :done(:truth(truth)) }
-      :forward => panic("the walk passes over forwarding cells")
+      :forward => never
     }
   }
 }
@@ -198,8 +200,8 @@ inline fn Machine.descend(edit self) fails Fault {
   match @memory.fetch(@focus) {
     :atom(word) => @focus = word
     :application(address, cell) => {
-      // Each operator on the spine has a cell of its own to overwrite, and at most two below that,
-      // which others may share. A longer spine has come back to a cell that it's still evaluating.
+      // Each term that's being evaluated has a cell of its own, and puts at most two more on the
+      // spine, which others may share. A longer spine has come back to one of those terms.
       proof long_spine_has_ring(@state(), before)
       if @spine.size >= 3 * @memory.used { fail Fault.self_dependent }
       @spine.push(Step { address, argument: cell.argument })
@@ -328,7 +330,9 @@ inline fn Machine.argument(self, position: Int) -> Word {
 }
 
 inline fn number_in(operand: Word) -> Number {
-  :number(number) = operand.meaning() else panic("the walk has checked the operands")
+  proved require operand.meaning() is :number(_)
+
+  :number(number) = operand.meaning() else never
   number
 }
 

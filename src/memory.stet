@@ -11,11 +11,13 @@ import ./model {
 }
 import ./word { Address, Cell, Meaning, Word, max_cells }
 
+must only panic explicitly
+
 pub type PoolSize = Int where 1 <= it <= max_cells
 
 pub type Memory {
   pub readonly cells: List<Cell>,
-  pub readonly used: Int,  // This includes garbage, until the next collection.
+  pub readonly used: Size,  // This includes garbage, until the next collection.
   pub readonly cycles: Int = 0,
 
   // There's no sweep. Each bit says whether a cell was live at the last collection, and `allocate`
@@ -279,6 +281,7 @@ inline fn Memory.keep(edit self, word: Word, edit pending: List<(Address, Cell)>
 }
 
 inline fn Memory.is_marked(self, address: Address) -> Bool {
+  proved require address / 64 < @marks.size
   claim result == has_mark(@marks, address)
 
   (@marks[address / 64] >> (address % 64)) & 1 == 1

@@ -4,6 +4,7 @@ part of memory
 // During a collection the slots stay as they were, and `used` counts the marks.
 spec fn Memory.is_marking(self) -> Bool {
   is_model(@slots, @cells)
+    and @marks.size == (@cells.size + 63) / 64
     and @used == count_used(marked_slots(@slots, @marks))
     and every address, slot in @slots {
       if has_mark(@marks, address) { slot is :node(_, _) }
