@@ -97,6 +97,8 @@ pub fn Machine.run<E>(
       count < @rewrites or count == @rewrites and @state().collects_to(@state())
     }
 
+    decreases (max(rewrite_limit - @rewrites, 0), Int(collected_at != @rewrites))
+
     spec last = @state()
     spec (made, collected) = (@rewrites - old @rewrites, @collections - old @collections)
     operator = match @walk() catch fault { return :fault(fault) } {
@@ -165,6 +167,7 @@ type Found = ready(Operator) | done(Answer)
 
 // Walks to the next operator that can be rewritten, and leaves its arguments on top of the spine.
 inline fn Machine.walk(edit self) -> Found fails Fault {
+  claim terminates
   claim @state() == (old self).state()
   claim if succeeds and result is :ready(operator) { @can_rewrite(operator) }
   claim if succeeds and result is :done(answer) { has_answer(@state(), answer) }
@@ -172,6 +175,7 @@ inline fn Machine.walk(edit self) -> Found fails Fault {
 
   loop {
     invariant @state() == (old self).state()
+    decreases (@cells_left(), @operands_left(), @moves_left())
 
     match @focus.meaning() {
       :pointer(_) => @descend()
@@ -193,6 +197,8 @@ inline fn Machine.walk(edit self) -> Found fails Fault {
 }
 
 inline fn Machine.descend(edit self) fails Fault {
+  proved require is_pointer(@focus)
+  claim if succeeds { @is_further_than(old self) }
   claim @state() == (old self).state()
   claim if fails fault { @state().has_fault(fault) }
 
@@ -215,7 +221,10 @@ inline fn Machine.descend(edit self) fails Fault {
 inline fn Machine.has_operands(edit self, operator: Operator) -> Bool fails Fault {
   proved require @walked().is_at(operator)
   claim @state() == (old self).state()
-  claim if succeeds and result { @can_rewrite(operator) }
+  claim if succeeds {
+    if result { @can_rewrite(operator) } else { @is_further_than(old self) }
+  }
+
   claim if fails fault { @state().has_fault(fault) }
 
   spec before = @walked()
@@ -249,6 +258,7 @@ fn wrong_operand(operator: Operator) -> Fault {
 // Hands the value in focus to the operator that's waiting for it. Returns false if none is.
 inline fn Machine.deliver(edit self) -> Bool fails Fault {
   proved require @focus.meaning() is :number(_) | :truth(_)
+  claim if succeeds and result { @is_further_than(old self) }
   claim if succeeds and not result { @state().root == (old @focus).meaning() }
   claim if fails fault { @state().has_fault(fault) }
   claim @state() == (old self).state()
@@ -318,7 +328,11 @@ inline fn Machine.rewrite(edit self, operator: Operator) fails Fault {
     }
   }
 
-  prove before.after(made) == @state() by { cases operator }
+  // The rules are proved in groups, which is much quicker.
+  prove if operator is :s { before.after(made) == @state() }
+  prove if operator is :b | :c | :w { before.after(made) == @state() }
+  prove if operator is :k | :i | :y | :choose { before.after(made) == @state() }
+  prove if operator.operands == 2 { before.after(made) == @state() }
   proof rules.is_rewritten_by(before, made, @state())
 }
 

@@ -115,7 +115,7 @@ fn run(graph: Graph, options: RunOptions, save_to: Path) -> Status {
   outcome = if options.trace {
     run_traced(edit machine, limit)
   } else {
-    machine.run(limit, (_, _) => {})
+    run_quietly(edit machine, limit)
   }
 
   spec so_far = Run {
@@ -156,6 +156,13 @@ spec fn is_stopped(stopped: Run, graph: Graph, options: RunOptions) -> Bool {
   stopped.start == graph.in_pool(options.cells)
     and stopped.follows_rules()
     and (stopped.end.is_full() or stopped.rewrites == (options.max_rewrites else Int.max_value()))
+}
+
+fn run_quietly(edit machine: Machine, limit: Int) -> Outcome {
+  // The machine can't hang between rewrites, so a limit stops any program.
+  claim terminates
+
+  machine.run(limit, (_, _) => {})
 }
 
 fn run_traced(edit machine: Machine, limit: Int) -> Outcome {

@@ -27,11 +27,13 @@ pub type Memory {
   free_in_group: u64 = 0,
 
   pub readonly slots: ProofOnly<List<Slot>>,
+  ages: ProofOnly<List<Age>>,
 }
 
 // The slots say what the cells mean, and the free ones are just those that `allocate` may hand out.
 pub spec fn Memory.is_sound(self) -> Bool {
   is_model(@slots, @cells)
+    and chains_end(@slots, @cells, @ages)
     and @used == count_used(@slots)
     and @marks.size == (@cells.size + 63) / 64
     and (@groups_opened > 0 or @groups_opened == 0 and @free_in_group == 0)
@@ -96,6 +98,7 @@ pub fn Memory.new(loaded: [Cell], pool_size: PoolSize) -> Memory {
     used: loaded.size,
     marks: List.filled(pool_size.ceil_div(64), u64(0)),
     slots: proof_only(loaded_slots(loaded, pool_size)),
+    ages: proof_only(range_list(0, pool_size).map(_ => Age {})),
   }
 
   memory.cells[..loaded.size].copy_from(loaded)
@@ -140,6 +143,8 @@ pub inline fn Memory.forward(edit self, address: Address, target: Word) {
 
   @write(address, Cell.forward_to(target))
   @slots = proof_only(redirected(@slots, address, target.meaning()))
+  @ages =
+    proof_only(@ages.map(age => Age { forwards: age.forwards + 1 }).with_item_at(address, Age {}))
 }
 
 // Writes a free cell, and returns a pointer to it.
@@ -156,12 +161,17 @@ pub inline fn Memory.allocate(edit self, cell: Cell) -> Word {
 
   while @free_in_group == 0 {
     invariant @is_sound()
+    decreases @marks.size - @groups_opened
 
     @free_in_group = ~@marks[@groups_opened]
     @groups_opened += 1
   }
 
+  // Some cell is free, and this is the lowest spare address, so it's inside the pool.
   address = (@groups_opened - 1) * 64 + @free_in_group.trailing_zeros()
+  prove every bit in 0..@free_in_group.trailing_zeros() { not has_bit(@free_in_group, bit) }
+  prove every other, slot in @slots { other >= address or slot is not :free }
+  prove address < @cells.size
   @free_in_group &= @free_in_group - 1
   @used += 1
   @write(address, cell)
@@ -174,9 +184,11 @@ pub inline fn Memory.allocate(edit self, cell: Cell) -> Word {
 // pay for the whole chain.
 pub inline fn Memory.fetch(edit self, word: Word) -> Fetched {
   proved require is_model(@slots, @cells), is_term(@slots, term_for(@slots, word))
+  proved require chains_end(@slots, @cells, @ages)
+  claim terminates
 
   // Shortening a chain changes no cell's meaning.
-  claim is_model(@slots, @cells) and @slots == old @slots
+  claim is_model(@slots, @cells) and @slots == old @slots and chains_end(@slots, @cells, @ages)
   claim match result {
     :atom(atom) => atom.meaning() == term_for(@slots, word) and atom.meaning() is not :pointer(_)
     :application(found, contents) =>
@@ -187,11 +199,20 @@ pub inline fn Memory.fetch(edit self, word: Word) -> Fetched {
 
   var at = word, previous: Address? = none
   while at.meaning() is :pointer(address) {
+    spec steps_left = chain_limit(@slots, @ages, at.meaning())
+
     invariant is_model(@slots, @cells) and term_for(@slots, at) == term_for(@slots, word)
     invariant if previous is some(passed) { @slots.get(passed) == :alias(term_for(@slots, word)) }
     invariant every other, slot in @slots {
       slot is :alias(_) or @cells[other] == (old @cells)[other]
     }
+
+    invariant chains_end(@slots, @cells, @ages)
+    invariant if previous is some(passed) {
+      steps_left < chain_limit(@slots, @ages, :pointer(passed))
+    }
+
+    decreases steps_left
 
     cell = @read(address)
     if not cell.is_forward() { return :application(address, cell) }
@@ -211,6 +232,7 @@ pub fn Memory.collect(edit self, root: Word) -> Word {
   claim @is_sound() and is_collection(old @slots, start, @slots)
   claim result.meaning() == start and is_term(@slots, start)
   claim every slot in @slots { slot is not :alias(_) }
+  claim terminates
 
   @marks.fill(0)
   @used = 0
@@ -238,6 +260,9 @@ pub fn Memory.collect(edit self, root: Word) -> Word {
       }
     }
 
+    invariant @used <= @cells.size
+    decreases @cells.size - @used + pending.size
+
     proof model.part_is_live(@slots, start, :pointer(address), term_for(@slots, cell.function))
     proof model.part_is_live(@slots, start, :pointer(address), term_for(@slots, cell.argument))
     function = @keep(cell.function, edit pending)
@@ -256,6 +281,7 @@ inline fn Memory.keep(edit self, word: Word, edit pending: List<(Address, Cell)>
   spec term = term_for(old @slots, word)
   proved require @is_marking(), is_term(@slots, term)
   claim @is_marking() and result.meaning() == term
+  claim @used - pending.size == old @used - old pending.size and @used <= @cells.size
   claim every other, slot in @slots { slot is :alias(_) or @cells[other] == (old @cells)[other] }
   claim every other in 0..max_cells {
     has_mark(@marks, other) == (term == :pointer(other) or has_mark(old @marks, other))

@@ -1,9 +1,32 @@
-// Why the collector's marks end up on just the live cells.
+// Why every chain of forwarding cells ends, and why the collector's marks end up on just the live
+// cells.
 part of memory
+
+// How many cells have become forwarding cells since this one did.
+spec data Age { forwards: Int = 0 } where forwards >= 0
+
+// A forwarding cell points to a younger one, or to none.
+spec fn chains_end(slots: [Slot], cells: [Cell], ages: [Age]) -> Bool {
+  ages.size == slots.size and slots.size == cells.size and every address, slot in slots {
+    if slot is :alias(_) {
+      chain_limit(slots, ages, cells[address].argument.meaning()) <= ages[address].forwards
+    }
+  }
+}
+
+spec fn chain_limit(slots: [Slot], ages: [Age], value: Meaning) -> Int {
+  :pointer(address) = value else return 0
+  if address < ages.size and model.slot_of(slots, value) is :alias(_) {
+    ages[address].forwards + 1
+  } else {
+    0
+  }
+}
 
 // During a collection the slots stay as they were, and `used` counts the marks.
 spec fn Memory.is_marking(self) -> Bool {
   is_model(@slots, @cells)
+    and chains_end(@slots, @cells, @ages)
     and @marks.size == (@cells.size + 63) / 64
     and @used == count_used(marked_slots(@slots, @marks))
     and every address, slot in @slots {

@@ -35,6 +35,32 @@ spec fn Machine.redex(self, arity: Int) -> Address {
   @spine[@spine.size - arity].address
 }
 
+// Each move lengthens the spine, delivers an operand, or comes nearer to doing one of those.
+spec fn Machine.is_further_than(self, earlier: Machine) -> Bool {
+  if @cells_left() != earlier.cells_left() { return @cells_left() < earlier.cells_left() }
+  if @operands_left() != earlier.operands_left() {
+    return @operands_left() < earlier.operands_left()
+  }
+
+  @moves_left() < earlier.moves_left()
+}
+
+spec fn Machine.cells_left(self) -> Int { max(3 * @memory.used - @spine.size, 0) }
+spec fn Machine.operands_left(self) -> Int { @spine.count(step => is_pointer(step.argument)) }
+
+spec fn Machine.moves_left(self) -> Int {
+  fetches = Int(is_pointer(@focus))
+  if @spine.size > @base { return fetches + 2 }
+  last = @waiting.last() else return fetches
+  if @spine.get(last.slot) is some(step) and is_pointer(step.argument) {
+    fetches
+  } else {
+    fetches + 4
+  }
+}
+
+spec fn is_pointer(word: Word) -> Bool { word.meaning() is :pointer(_) }
+
 spec fn address_in(word: Word) -> Address {
   require word.meaning() is :pointer(_)
 
