@@ -28,21 +28,22 @@ test "a collection frees just the garbage, which can then be overwritten" (
 }
 
 test "a collection bypasses forwarding cells, and frees them" {
-  cells = [
-    Cell.forward_to(pointer(1)),
-    Cell { function: pointer(2), argument: pointer(0) },
-    Cell.forward_to(pointer(3)),
-    Cell.forward_to(number(7)),
-  ]
-  var memory = Memory(cells, 4)
+  var memory = Memory(List.filled(4, filler()), 4)
+  memory.overwrite(1, Cell { function: pointer(2), argument: pointer(0) })
+  memory.forward(0, pointer(1))
+  memory.forward(2, pointer(3))
+  memory.forward(3, number(7))
   expect memory.collect(pointer(0)) == pointer(1) and memory.free() == 3
   expect memory.cells[1] == Cell { function: number(7), argument: pointer(1) }
 }
 
 test "a long chain of forwarding cells gets shorter with use" {
-  chain =
-    List.filled_by(1000, at => Cell.forward_to(if at < 999 { pointer(at + 1) } else { number(7) }))
-  var memory = Memory(chain, 1000)
+  var memory = Memory(List.filled(1000, filler()), 1000)
+  for at in 0..1000 {
+    memory.forward(at, if at < 999 { pointer(at + 1) } else { number(7) })
+  }
+
+  setup_cycles = memory.cycles
   for _ in 0..1000 { expect memory.fetch(pointer(0)) == :atom(number(7)) }
-  expect memory.cycles < 5000
+  expect memory.cycles - setup_cycles < 5000
 }
