@@ -1,6 +1,8 @@
 // What the machine has to do, on the model of its pool: which rewrite is next, what that makes of
 // the graph, and when a run may stop. The machine's claims are in these terms. None of it is
 // compiled.
+part proofs/rules
+
 import ./arithmetic { Fault, calculate }
 import ./model {
   Distance, Slot, count_used, is_collection, is_node, redirect, redirect_slot, redirected, slot_of,
@@ -65,48 +67,8 @@ pub spec fn State.needs(self, term: Meaning) -> Bool {
   any depth: Distance { @needed_at(depth.steps) == term }
 }
 
-pub proof fn is_needed_at(state: State, term: Meaning, depth: Distance) {
-  require state.needed_at(depth.steps) == term
-  claim state.needs(term)
-}
-
 pub spec fn State.is_next(self, at: Address, call: Call) -> Bool {
   @needs(:pointer(at)) and redex_at(@slots, :pointer(at)) == call and call.awaited() is none
-}
-
-// The graph alone decides which rewrite is next.
-pub proof fn one_rewrite_is_next(
-  state: State,
-  at: Address,
-  call: Call,
-  other_at: Address,
-  other: Call,
-) {
-  require state.is_next(at, call), state.is_next(other_at, other)
-  claim at == other_at and call == other
-
-  prove every one: Distance {
-    every two: Distance {
-      if state.needed_at(one.steps) == :pointer(at)
-          and state.needed_at(two.steps) == :pointer(other_at) {
-        at == other_at
-      }
-    }
-  } by {
-    needs_end(state, max(one.steps, 0), two.steps)
-    needs_end(state, max(two.steps, 0), one.steps)
-  }
-}
-
-proof fn needs_end(state: State, depth: Int, deeper: Int) {
-  decreases deeper
-  claim if 0 <= depth < deeper
-      and state.needed_at(depth) is some(term)
-      and needed_by(state.slots, term) is none {
-    state.needed_at(deeper) is none
-  }
-
-  if 0 <= depth < deeper { needs_end(state, depth, deeper - 1) }
 }
 
 // A rewrite of the redex at an address, with the cells that it takes from the pool.
@@ -165,11 +127,6 @@ pub spec fn State.rewrites_to(self, after: State) -> Bool {
   any rewrite: Rewrite { @allows(rewrite) and @after(rewrite) == after }
 }
 
-pub proof fn is_rewritten_by(state: State, rewrite: Rewrite, after: State) {
-  require state.allows(rewrite), state.after(rewrite) == after
-  claim state.rewrites_to(after)
-}
-
 // A rewrite changes no other application, except that those which shared the redex share its
 // result.
 pub proof fn others_are_left_alone(state: State, rewrite: Rewrite, after: State, other: Address) {
@@ -211,46 +168,6 @@ pub spec fn is_history(
     or last.collects_to(end) and is_history(start, rest, last, rewrites, collections - 1)
 }
 
-pub proof fn history_begins(start: State) {
-  claim start.becomes(start, 0, 0)
-
-  becomes_by(start, History { earlier: [] }, start, 0, 0)
-}
-
-pub proof fn history_goes_on(
-  start: State,
-  last: State,
-  end: State,
-  rewrites: Int,
-  collections: Int,
-) {
-  spec goes_on = (if last.rewrites_to(end) { start.becomes(end, rewrites + 1, collections) })
-    and (if last.collects_to(end) { start.becomes(end, rewrites, collections + 1) })
-
-  require start.becomes(last, rewrites, collections)
-
-  claim goes_on
-
-  prove every history: History {
-    if is_history(start, history.earlier, last, rewrites, collections) { goes_on }
-  } by {
-    longer = History { earlier: history.earlier + [last] }
-    if last.rewrites_to(end) { becomes_by(start, longer, end, rewrites + 1, collections) }
-    if last.collects_to(end) { becomes_by(start, longer, end, rewrites, collections + 1) }
-  }
-}
-
-pub proof fn becomes_by(
-  start: State,
-  history: History,
-  end: State,
-  rewrites: Int,
-  collections: Int,
-) {
-  require is_history(start, history.earlier, end, rewrites, collections)
-  claim start.becomes(end, rewrites, collections)
-}
-
 pub spec fn State.has_next(self) -> Bool {
   any at: Address {
     redex_at(@slots, :pointer(at)) is some(call) and @is_next(at, call)
@@ -284,43 +201,6 @@ pub spec fn State.has_ring(self) -> Bool {
   }
 }
 
-// Reporting a ring never ends a run that could have gone on.
-pub proof fn ring_is_stuck(state: State, at: Address, call: Call) {
-  require state.has_ring()
-  claim not state.is_next(at, call) and not is_value(state.slots, state.root)
-
-  prove every again: Distance {
-    every depth in 0..again.steps {
-      every end: Distance {
-        if state.needed_at(again.steps) is some(term)
-            and state.needed_at(depth) == term
-            and state.needed_at(end.steps) is some(last) {
-          needed_by(state.slots, last) is not none
-        }
-      }
-    }
-  } by {
-    ring_has_no_end(state, depth, again.steps, max(end.steps, 0))
-  }
-
-  is_needed_at(state, state.root, Distance { steps: 0 })
-}
-
-proof fn ring_has_no_end(state: State, depth: Int, again: Int, end: Int) {
-  require 0 <= depth < again, 0 <= end
-  require state.needed_at(again) is not none, state.needed_at(depth) == state.needed_at(again)
-  decreases end - depth
-  claim state.needed_at(end) is some(last) and needed_by(state.slots, last) is not none
-
-  chain_has_no_gap(state, min(depth, end) + 1, again)
-  if end > depth { ring_has_no_end(state, depth + 1, again + 1, end) }
-}
-
-proof fn chain_has_no_gap(state: State, depth: Int, deeper: Int) {
-  require 0 <= depth <= deeper, state.needed_at(deeper) is not none
-  claim state.needed_at(depth) is not none
-}
-
 pub spec fn is_faulty(slots: [Slot], term: Meaning, fault: Fault) -> Bool {
   if slot_of(slots, term) is :node(:number(_) | :truth(_), _) { return fault is :not_a_function }
   call = redex_at(slots, term) else return false
@@ -332,53 +212,4 @@ pub spec fn is_faulty(slots: [Slot], term: Meaning, fault: Fault) -> Bool {
   if call.existing_result() == term { return fault is :self_dependent }
   [:number(a), :number(b)] = call.arguments else return false
   call.operator.operands == 2 and calculate(call.operator, a, b) fails found and found == fault
-}
-
-pub proof fn faults_at(state: State, term: Meaning, fault: Fault) {
-  require state.needs(term), is_faulty(state.slots, term, fault)
-  claim state.has_fault(fault)
-}
-
-// A chain of needs that has more cells than are in use has one of them twice.
-pub proof fn long_chain_has_ring(state: State, depth: Int) {
-  require depth >= count_used(state.slots),
-    state.needed_at(depth) is some(term) and is_node(state.slots, term)
-  claim state.has_fault(:self_dependent)
-
-  chain_is_of_nodes(state, depth)
-  chain_takes_cells(state, depth + 1, state.slots)
-}
-
-spec fn has_chain(slots: [Slot], state: State, length: Int) -> Bool {
-  every depth in 0..length {
-    state.needed_at(depth) is some(term) and is_node(slots, term)
-  }
-}
-
-proof fn chain_is_of_nodes(state: State, depth: Int) {
-  require depth >= 0, state.needed_at(depth) is some(term) and is_node(state.slots, term)
-  claim has_chain(state.slots, state, depth + 1)
-
-  if depth > 0 { chain_is_of_nodes(state, depth - 1) }
-}
-
-// This frees the chain's cells one at a time, from its end.
-proof fn chain_takes_cells(state: State, length: Int, slots: [Slot]) {
-  require has_chain(slots, state, length)
-  decreases length
-  claim state.has_ring() or length <= count_used(slots)
-
-  if length > 0 and state.needed_at(length - 1) is some(:pointer(last)) {
-    if any depth in 0..length - 1 { state.needed_at(depth) == :pointer(last) } {
-      ring_closes_at(state, Distance { steps: length - 1 }, :pointer(last))
-    } else {
-      chain_takes_cells(state, length - 1, slots.with_item_at(last, :free))
-    }
-  }
-}
-
-proof fn ring_closes_at(state: State, again: Distance, term: Meaning) {
-  require state.needed_at(again.steps) == term,
-    any depth in 0..again.steps { state.needed_at(depth) == term }
-  claim state.has_ring()
 }
