@@ -138,6 +138,20 @@ pub proof fn others_are_left_alone(state: State, rewrite: Rewrite, after: State,
   claim after.slots.get(other) == redirect_slot(state.slots[other], rewrite.at, result_term)
 }
 
+// Once a sum, a comparison or a choice is made, nothing that shared it can make it again.
+pub proof fn work_is_not_left_behind(state: State, rewrite: Rewrite, after: State) {
+  require state.allows(rewrite), state.after(rewrite) == after
+  require rewrite.call.operator is not :s | :b | :c | :w | :y
+  claim after.root != :pointer(rewrite.at) and not is_node(after.slots, :pointer(rewrite.at))
+  claim every parent: Meaning {
+    not model.has_part(after.slots, parent, :pointer(rewrite.at))
+  }
+
+  claim every term: Meaning {
+    if is_node(after.slots, term) { is_node(state.slots, term) }
+  }
+}
+
 pub spec fn State.collects_to(self, after: State) -> Bool {
   after.root == @root and is_collection(@slots, @root, after.slots)
 }
