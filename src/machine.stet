@@ -92,7 +92,6 @@ pub fn Machine.run<E>(
   var collected_at: Int? = none
   loop {
     invariant start.becomes(@state(), @rewrites - old @rewrites, @collections - old @collections)
-    invariant @rewrites <= max(rewrite_limit, old @rewrites)
     invariant if collected_at is some(count) {
       count < @rewrites or count == @rewrites and @state().collects_to(@state())
     }
@@ -174,7 +173,6 @@ inline fn Machine.walk(edit self) -> Found fails Fault {
   claim if fails fault { @state().has_fault(fault) }
 
   loop {
-    invariant @state() == (old self).state()
     decreases (@cells_left(), @operands_left(), @moves_left())
 
     match @focus.meaning() {

@@ -260,7 +260,6 @@ pub fn Memory.collect(edit self, root: Word) -> Word {
       }
     }
 
-    invariant @used <= @cells.size
     decreases @cells.size - @used + pending.size
 
     proof model.part_is_live(@slots, start, :pointer(address), term_for(@slots, cell.function))

@@ -87,6 +87,7 @@ pub proof fn resuming_loses_nothing(stopped: Run, resumed: Run, whole: Run) {
       is_copy(resumed.end, whole.end)
     }
   } by {
+    // The whole run passes through a copy of the stopped graph, and goes on from there.
     pool_makes_no_difference(stopped, first)
     copy_of_copy(resumed.start, stopped.end, first.end)
     pool_makes_no_difference(resumed, whole.after(first))
@@ -98,12 +99,4 @@ pub proof fn copy_has_same_answer(state: State, original: State) {
   require is_copy(state, original)
   claim state.root == original.root or state.root is :pointer(_) and original.root is :pointer(_)
   claim is_function(state.slots, state.root) == is_function(original.slots, original.root)
-
-  prove every copying: Copying {
-    if is_copy_by(state, original, copying.origins) {
-      is_function(state.slots, state.root) == is_function(original.slots, original.root)
-    }
-  } by {
-    same_call(state, original, copying.origins, state.root, original.root)
-  }
 }

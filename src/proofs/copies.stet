@@ -42,15 +42,6 @@ proof fn same_call(
     (none, none) => true
     else => false
   }
-
-  same_parts(state, original, origins, term, origin)
-  if slot_of(state.slots, term) is :node(f, _) and slot_of(original.slots, origin) is :node(g, _) {
-    same_parts(state, original, origins, f, g)
-    if slot_of(state.slots, f) is :node(inner_f, _)
-        and slot_of(original.slots, g) is :node(inner_g, _) {
-      same_parts(state, original, origins, inner_f, inner_g)
-    }
-  }
 }
 
 proof fn same_needs(state: State, original: State, origins: [Address?], depth: Int) {
@@ -88,7 +79,6 @@ proof fn same_rewrite_is_next(
   } by {
     same_needs(state, original, origins, depth.steps)
     if original.needed_at(depth.steps) is some(:pointer(there)) {
-      rules.is_needed_at(original, :pointer(there), depth)
       same_call(state, original, origins, :pointer(mine.at), :pointer(there))
       if redex_at(original.slots, :pointer(there)) is some(call) {
         rules.one_rewrite_is_next(original, there, call, theirs.at, theirs.call)

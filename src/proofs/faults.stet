@@ -7,10 +7,7 @@ proof fn applied_value_faults(state: State, walk: Walk) {
 
   if walk.path.size > walk.base {
     above = walk.back_to(walk.path.size - 1)
-    step_back(state, walk, walk.path.size - 1)
     focus_is_needed(state, above)
-    rules.is_needed_at(state, above.focus, Distance { steps: above.depth() })
-    rules.faults_at(state, above.focus, :not_a_function)
   }
 }
 
@@ -23,8 +20,6 @@ proof fn awaited_value_faults(state: State, walk: Walk, operator: Operator) {
   claim if is_wrong { state.has_fault(wrong_operand(operator)) }
 
   redex_is_needed(state, walk, operator)
-  redex = Meaning.pointer(walk.path[walk.path.size - operator.arity])
-  if is_wrong { rules.faults_at(state, redex, wrong_operand(operator)) }
 }
 
 proof fn function_is_awaited(state: State, walk: Walk) {
@@ -32,7 +27,6 @@ proof fn function_is_awaited(state: State, walk: Walk) {
   claim if walk.waiting.last() is some(last) { state.has_fault(wrong_operand(last.operator)) }
 
   if walk.waiting.last() is some(last) {
-    prove is_awaited(state.slots, walk, last) and is_walk(state, walk.resumed())
     awaited_value_faults(state, walk.resumed(), last.operator)
   }
 }
@@ -42,18 +36,13 @@ proof fn long_spine_has_ring(state: State, walk: Walk) {
   require is_walk(state, walk), is_node(state.slots, walk.focus)
   claim if walk.path.size >= 3 * model.count_used(state.slots) { state.has_fault(:self_dependent) }
 
-  // A function may only be on the way to a redex, which is then one or two cells above it.
-  size = walk.path.size
   needed_focus_has_ring(state, walk)
-  if size > walk.base {
-    step_back(state, walk, size - 1)
-    needed_focus_has_ring(state, walk.back_to(size - 1))
-  }
 
-  if size > walk.base + 1 {
-    step_back(state, walk, size - 2)
-    prove not is_function(state.slots, :pointer(walk.path[size - 2]))
-    needed_focus_has_ring(state, walk.back_to(size - 2))
+  // A function may only be on the way to a redex, which is then one or two cells above it.
+  if is_function(state.slots, walk.focus) {
+    size = walk.path.size
+    if size > walk.base { needed_focus_has_ring(state, walk.back_to(size - 1)) }
+    if size > walk.base + 1 { needed_focus_has_ring(state, walk.back_to(size - 2)) }
   }
 }
 

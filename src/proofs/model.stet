@@ -1,11 +1,7 @@
 // What follows about live cells.
 part of model
 
-pub proof fn root_is_live(slots: [Slot], root: Meaning) {
-  claim is_live(slots, root, root)
-
-  live_at(slots, root, root, Distance { steps: 0 })
-}
+pub proof fn root_is_live(slots: [Slot], root: Meaning) { claim is_live(slots, root, root) }
 
 pub proof fn part_is_live(slots: [Slot], root: Meaning, parent: Meaning, term: Meaning) {
   require is_live(slots, root, parent), has_part(slots, parent, term)
@@ -34,7 +30,6 @@ pub proof fn closed_part_has_live(slots: [Slot], kept: [Slot], root: Meaning, te
     }
   } by {
     path_stays_in_part(slots, kept, root, term, distance.steps)
-    live_at(kept, root, term, distance)
   }
 }
 

@@ -158,16 +158,8 @@ proof fn chain_takes_cells(state: State, length: Int, slots: [Slot]) {
   claim state.has_ring() or length <= count_used(slots)
 
   if length > 0 and state.needed_at(length - 1) is some(:pointer(last)) {
-    if any depth in 0..length - 1 { state.needed_at(depth) == :pointer(last) } {
-      ring_closes_at(state, Distance { steps: length - 1 }, :pointer(last))
-    } else {
+    if every depth in 0..length - 1 { state.needed_at(depth) != :pointer(last) } {
       chain_takes_cells(state, length - 1, slots.with_item_at(last, :free))
     }
   }
-}
-
-proof fn ring_closes_at(state: State, again: Distance, term: Meaning) {
-  require state.needed_at(again.steps) == term,
-    any depth in 0..again.steps { state.needed_at(depth) == term }
-  claim state.has_ring()
 }

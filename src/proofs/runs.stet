@@ -154,7 +154,6 @@ proof fn histories_keep_copy(one: Run, mine: [State], other: Run, theirs: [State
   claim is_copy(one.end, other.end)
 
   if mine.size > 0 {
-    last_move(one, mine)
     if one.shortened(mine).rewrites == one.rewrites {
       histories_keep_copy(one.shortened(mine), mine[..mine.size - 1], other, theirs)
       collections_keep_copy(one.shortened(mine).end, other.end, one.end, other.end)
@@ -167,6 +166,8 @@ proof fn histories_keep_copy(one: Run, mine: [State], other: Run, theirs: [State
     shorter = other.shortened(theirs)
     if shorter.rewrites == other.rewrites {
       histories_keep_copy(one, mine, shorter, theirs[..theirs.size - 1])
+
+      // As above, but here it's the other run that has just collected.
       collections_keep_copy(one.end, shorter.end, one.end, other.end)
     } else {
       histories_keep_copy(
@@ -197,11 +198,6 @@ spec fn Run.splits_at(self, rewrites: Int) -> Bool {
   any first: Run { first.rewrites == rewrites and @starts_with(first) }
 }
 
-proof fn split_by(run: Run, first: Run) {
-  require run.starts_with(first)
-  claim run.splits_at(first.rewrites)
-}
-
 proof fn run_splits(run: Run, rewrites: Int) {
   require run.follows_rules(), 0 <= rewrites <= run.rewrites
   claim run.splits_at(rewrites)
@@ -219,13 +215,10 @@ proof fn history_splits(run: Run, earlier: [State], rewrites: Int) {
   claim run.splits_at(rewrites)
 
   if rewrites == run.rewrites {
-    rules.becomes_by(run.start, History { earlier }, run.end, run.rewrites, run.collections)
     rules.history_begins(run.end)
-    split_by(run, run)
     return
   }
 
-  last_move(run, earlier)
   shorter = run.shortened(earlier)
   history_splits(shorter, earlier[..earlier.size - 1], rewrites)
   prove every first: Run {
@@ -233,6 +226,5 @@ proof fn history_splits(run: Run, earlier: [State], rewrites: Int) {
   } by {
     rest = shorter.after(first)
     rules.history_goes_on(rest.start, rest.end, run.end, rest.rewrites, rest.collections)
-    split_by(run, first)
   }
 }

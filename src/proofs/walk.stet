@@ -1,4 +1,4 @@
-// Why the spine and the waiting list are always what a new walk from the root would build.
+// Why the spine and the waiting list always describe a true walk from the root.
 part of machine
 
 // A walk, on the model. `path` has the spine's addresses.
@@ -174,9 +174,6 @@ proof fn redex_is_above(state: State, walk: Walk, operator: Operator) {
 proof fn function_is_at_base(state: State, walk: Walk, operator: Operator) {
   require is_walk(state, walk), walk.focus == :operator(operator), not walk.is_at(operator)
   claim is_walk(state, walk.back_to_base()) and is_function(state.slots, walk.back_to_base().focus)
-
-  if walk.path.size > walk.base { step_back(state, walk, walk.base) }
-  if walk.path.size > walk.base + 1 { step_back(state, walk, walk.base + 1) }
 }
 
 proof fn step_back(state: State, walk: Walk, top: Int) {
@@ -186,10 +183,7 @@ proof fn step_back(state: State, walk: Walk, top: Int) {
   claim slot_of(state.slots, :pointer(walk.path[top])) is :node(function, _)
     and function == if top + 1 < walk.path.size { :pointer(walk.path[top + 1]) } else { walk.focus }
 
-  if top + 1 < walk.path.size {
-    step_back(state, walk, top + 1)
-    prove walk.back_to(top + 1).back_to(top) == walk.back_to(top)
-  }
+  if top + 1 < walk.path.size { step_back(state, walk, top + 1) }
 }
 
 // How many terms on the way need the focus. A waiting operator's redex is one, whatever its arity.
@@ -210,19 +204,15 @@ proof fn focus_is_needed(state: State, walk: Walk) {
   if size > walk.base {
     above = walk.back_to(size - 1)
     step_back(state, walk, size - 1)
-    prove not is_function(state.slots, above.focus) and redex_at(state.slots, above.focus) is none
     focus_is_needed(state, above)
-    prove needed_by(state.slots, above.focus) == walk.focus
   } else {
     if walk.waiting.last() is some(last) {
-      prove is_awaited(state.slots, walk, last) and is_walk(state, walk.resumed())
       above = walk.resumed().back_to(size - last.operator.arity)
       redex_is_above(state, walk.resumed(), last.operator)
       prove call_on(state.slots, walk.path, last.operator).awaited() == walk.focus
       focus_is_needed(state, above)
       prove needed_by(state.slots, above.focus) == walk.focus
         and not is_ready(state.slots, walk.path[above.path.size])
-      prove walk.depth() == above.depth() + 1
     }
   }
 }
@@ -240,7 +230,6 @@ proof fn redex_is_needed(state: State, walk: Walk, operator: Operator) {
 
   redex_is_above(state, walk, operator)
   focus_is_needed(state, walk.back_to(top))
-  rules.is_needed_at(state, :pointer(walk.path[top]), Distance { steps: walk.back_to(top).depth() })
 }
 
 // A walk survives a change to a cell that it hasn't passed through. If that cell isn't forwarded,
@@ -258,17 +247,10 @@ proof fn walk_survives(state: State, after: State, walk: Walk, changed: Address,
 
   size = walk.path.size
   if size > walk.base {
-    step_back(state, walk, size - 1)
     walk_survives(state, after, walk.back_to(size - 1), changed, target)
   } else {
     if walk.waiting.last() is some(last) {
-      prove is_awaited(state.slots, walk, last) and is_walk(state, walk.resumed())
       walk_survives(state, after, walk.resumed(), changed, target)
-      prove is_awaited(
-        after.slots,
-        Walk { ..walk, focus: redirect(walk.focus, changed, target) },
-        last,
-      )
     }
   }
 }
