@@ -23,6 +23,8 @@
   wrong type faults before the second is evaluated.
 - A value that needs itself, as in `x = x + 1`, is a fault. Any other endless loop runs until it's
   out of cells, reaches `--max-rewrites` or is interrupted. A fault or an interrupt saves nothing.
+- The walk notices such a value when its path would pass three times the cells in use, garbage
+  included, and the cycles that it took to get that far are counted.
 - An answer that's a function is printed as `a function`, and nothing inside it is evaluated.
 - A run that finishes in exactly `--max-rewrites` rewrites prints its answer.
 - The answer and the number of rewrites don't depend on the pool's size. Memory cycles and collections
@@ -32,3 +34,5 @@
 - A command whose output is its own program's text is refused. An image may be saved over itself.
 - If a stopped run can't save its graph, it says so and exits with 2.
 - A program's expressions may be nested 1,000 deep, and its names are ASCII.
+- Operators of one precedence group to the left, including comparisons. `(if)` is a function, as `(+)`
+  is, but `(&&)` and `(||)` are refused.

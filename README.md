@@ -87,8 +87,9 @@ address (tag 0), a signed 62-bit number (1), an operator's code (2), or 0 for fa
 then each cell's function and argument, all 64 bits and little-endian. It has no checksum.
 
 **Memory cycles.** Each read or write of a cell is one cycle, including the collector's. When a
-rewrite's result already exists, its cell forwards there, and passing through it costs a read. The
-processor remembers the path that it has walked, in a stack outside the pool that costs no cycles.
+rewrite's result already exists, its cell forwards there, and passing through it costs a read. On a
+chain of those, each but the last also costs a write, which shortens the chain. The processor
+remembers the path that it has walked, in a stack outside the pool that costs no cycles.
 
 **Collections.** When a rewrite needs more cells than are free, the processor frees those that the
 root doesn't lead to. It's out of cells only if that's not enough.
@@ -99,20 +100,38 @@ minute. Compiled code grows with up to the cube of the number of local variables
 matters from about a hundred.
 
 ## What's proved, and what's tested
-Proved:
-- The arithmetic unit gives the exact result or the right comparison. It faults just when the divisor
-  is zero or the result doesn't fit.
-- A word reads back as what was put in it.
-- No bytes can crash the image reader. An image that's written or accepted holds exactly its graph's
-  words, and an accepted one has no pointer outside it. That valid images are accepted is only tested.
-- A run ends as resumable only after its save has succeeded. What it saves is only tested.
+The machine is proved against a plain description of its graph and its rules, which is in
+src/model.stet, src/rules.stet and src/resuming.stet. These hold for every graph and every pool:
+- **Laziness.** It rewrites only what the answer needs next. That's found from the root, by going to
+  an application's function, to the condition of an `if`, or to an operand of arithmetic.
+- **Sharing.** Each rewrite follows its rule in the table, in place, and copies no argument. Whatever
+  pointed to that cell gets the result, and no other cell changes its meaning.
+- **The pool.** A rewrite is never begun without its cells, and a cell that's in use is never handed
+  out. A collection keeps the live graph as it was, and frees all the rest.
+- **Stopping.** It's out of cells only when the live graph and the next rewrite don't fit. An answer is
+  what the root has become, and a fault is one in a term that's needed. So "a value depends on itself"
+  is only said of one that does.
+- **Counting.** The counts of rewrites and collections are exact. It stops at the rewrite limit, and
+  can't hang before that. The last is proved only without `--trace`.
+- **Resuming.** A run ends as resumable only after its save has succeeded. The bytes that it saves are
+  an image that loads, in any pool with room, as a copy of the graph that it had reached. A run from
+  there has the same graph after each rewrite as one that never stopped, and so the same answer.
+- **Arithmetic** gives the exact result or the right comparison. It faults just when the divisor is
+  zero or the result doesn't fit.
+- **Images.** A word reads back as what was put in it, and an image as its graph. The reader accepts
+  every valid image and nothing else, and no bytes can crash it.
 
-Only tested:
-- Sharing and laziness. Thousands of random programs give the same answer as a call-by-need
+The proofs start from a graph and end at a run's outcome, so these are only tested:
+- That the compiler's graph means what the text does, with its sharing and laziness. 5,000 random
+  programs, with globals, hidden names and every operator, give the same answer as a call-by-need
   interpreter, and never with more arithmetic.
-- The rules, the collector and running out of cells. On 20,000 random graphs the machine makes the
-  same rewrites as a plain one, and stops at the same graph. Resuming after every stop changes nothing
-  but the cycles and collections.
-- The compiler's messages, the counts of cycles, and saves that are cut short by a crash.
+- That bad text is refused and doesn't crash the compiler. A plain grammar judges every short program
+  over a sample of words, and 10,000 damaged ones. Others have their characters damaged.
+- Memory cycles. A separate meter agrees at every rewrite of 25,000 runs, which use every rule.
+- Reading the options and the file, what's printed, the exit codes, and saves that a crash cuts short.
 
-The machine's own addresses and counts are checked at run time.
+On 20,000 random graphs, the machine is also compared with a plain one, and resumed after every stop.
+
+The addresses that the machine and its pool use are proved to be in range. Those in the compiler, in
+the printing of a graph and in the copy that's made for saving are checked at run time, and so is the
+overflow of a count.
