@@ -105,7 +105,7 @@ src/model.stet, src/rules.stet and src/resuming.stet. These hold for every graph
 - **Laziness.** It rewrites only what the answer needs next. That's found from the root, by going to
   an application's function, to the condition of an `if`, or to an operand of arithmetic.
 - **Sharing.** Each rewrite follows its rule in the table, in place, and copies no argument. Whatever
-  pointed to that cell gets the result, and no other cell changes its meaning.
+  pointed to that cell gets the result, and no other cell that's in use changes its meaning.
 - **The pool.** A rewrite is never begun without its cells, and a cell that's in use is never handed
   out. A collection keeps the live graph as it was, and frees all the rest.
 - **Stopping.** It's out of cells only when the live graph and the next rewrite don't fit. An answer is
@@ -115,7 +115,8 @@ src/model.stet, src/rules.stet and src/resuming.stet. These hold for every graph
   can't hang before that. The last is proved only without `--trace`.
 - **Resuming.** A run ends as resumable only after its save has succeeded. The bytes that it saves are
   an image that loads, in any pool with room, as a copy of the graph that it had reached. A run from
-  there has the same graph after each rewrite as one that never stopped, and so the same answer.
+  there has the same graph after each rewrite as one that never stopped, apart from its addresses,
+  and so the same answer.
 - **Arithmetic** gives the exact result or the right comparison. It faults just when the divisor is
   zero or the result doesn't fit.
 - **Images.** A word reads back as what was put in it, and an image as its graph. The reader accepts
