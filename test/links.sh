@@ -1,11 +1,51 @@
 #!/bin/sh
-# Runs the built program, $PROGRAM, in a folder that someone else has put a link in.
+# Runs the built program, $PROGRAM, in a folder that someone else has put a link in. Wherever that
+# leads, and whenever it appears, no file that the command didn't name may change or be made.
 set -eu
 
-mkdir clone
-printf 'sum n = if n == 0 then 0 else n + sum (n - 1)\nmain = sum 1000\n' > clone/sum.lazy
-echo precious > profile
-ln -s ../profile clone/stopped.grp
+program='sum n = if n == 0 then 0 else n + sum (n - 1)
+main = sum 1000'
 
-(cd clone && "$PROGRAM" run sum.lazy --cells 100) > out 2> err || true
-[ "$(head -c 9 profile)" = precious ] || { echo "a file outside the folder was replaced"; exit 1; }
+set_up() {
+  rm -rf home
+  mkdir -p home/clone
+  cd home/clone
+  echo "$program" > sum.lazy
+  "$PROGRAM" build sum.lazy -o sum.grp
+  echo precious > ../profile
+  ln -s ../profile onward
+  mkfifo pipe
+}
+
+contents() { cksum ../profile sum.lazy sum.grp; ls -AR .. | grep -v '^stopped.grp$'; }
+
+# The run opens its program once it has started, and only then can the pipe be opened to write.
+link_before() { ln -s "$1" stopped.grp; "$PROGRAM" run sum.grp $2; }
+link_during() {
+  timeout 60 sh -c '{ ln -s "$1" stopped.grp; cat sum.grp; } > pipe' sh "$1" &
+  "$PROGRAM" run pipe $2
+}
+
+top=$PWD
+for target in ../profile "$top/home/profile" onward sum.lazy sum.grp missing ../missing; do
+  for stop in "--cells 100" "--max-rewrites 5"; do
+    for link in link_before link_during; do
+      set_up
+      before=$(contents)
+      code=0
+      $link "$target" "$stop" > "$top/out" 2> "$top/err" || code=$?
+      wait
+      [ "$(contents)" = "$before" ] || { echo "$link $target $stop: a file was written"; exit 1; }
+      [ $code = 2 ] || { echo "$link $target $stop: exited with $code, not 2"; exit 1; }
+      cd "$top"
+    done
+  done
+done
+
+# A link that the command names is followed.
+set_up
+ln -s ../kept.grp stopped.grp
+code=0
+"$PROGRAM" run sum.lazy --cells 100 --save stopped.grp > "$top/out" 2> "$top/err" || code=$?
+test $code = 3
+"$PROGRAM" run ../kept.grp | grep -qx 'answer: 500500'
