@@ -41,7 +41,7 @@ That's an ordinary image, since the graph is all the state that there is.
     rewrites: 4901
     memory cycles: 62863
     collections: 23
-    grp: out of cells: to resume, run stopped.grp with --cells above 1000
+    grp: out of cells: to resume, run ./stopped.grp with --cells above 1000
     $ grp run stopped.grp --cells 4000
     answer: 500500
     rewrites: 6105

@@ -57,8 +57,9 @@ fn main() -> u8 {
 fn perform(command: Command) -> Status {
   match command {
     :run(file, options) => {
-      save_to: Path = options.save?.path() else "stopped.grp"
-      run(load(file.path(), output: save_to), options, save_to)
+      named = options.save?.path()
+      graph = load(file.path(), output: named else "stopped.grp")
+      run(graph, options, named else without_links("stopped.grp"))
     }
     :build(file, options) => {
       out = options.out.path()
@@ -71,6 +72,10 @@ fn perform(command: Command) -> Status {
     }
   }
 }
+
+// A save to this path refuses a link. The working folder may be someone else's, and a link there
+// could lead to any of the user's files.
+fn without_links(name: Str) -> Path { "./{name}" }
 
 // Reads an image, or compiles a program. `output` is where the command may go on to save an image.
 fn load(path: Path, output: Path?) -> Graph {

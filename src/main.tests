@@ -51,7 +51,7 @@ test "a run that's out of cells leaves a graph that a larger pool finishes" with
     expect run_command("run sum.grp --cells 6") == CommandResult {
       exit_code: 3,
       stdout: counts(1, 15, 1),
-      stderr: "grp: out of cells: to resume, run stopped.grp with --cells above 6\n",
+      stderr: "grp: out of cells: to resume, run ./stopped.grp with --cells above 6\n",
     }
 
     expect read_file_bytes("stopped.grp") == image.encode(graph_of("S + I (+ 1 2)"))
