@@ -1,9 +1,44 @@
 #!/bin/sh
-# Runs the built program, $PROGRAM, with its graph saved to where it also prints.
+# Runs the built program, $PROGRAM, with its graph saved to each place that its output may go.
+# A run either leaves a graph that resumes, or is refused before it begins.
 set -eu
 
 printf 'sum n = if n == 0 then 0 else n + sum (n - 1)\nmain = sum 1000\n' > sum.lazy
+ln -s /dev/stdout link
 
-code=0
-"$PROGRAM" run sum.lazy --cells 100 --save /dev/stdout > saved 2> err || code=$?
-if [ $code = 3 ]; then "$PROGRAM" run saved | grep -qx 'answer: 500500'; fi
+run() {
+  code=0
+  "$PROGRAM" run sum.lazy "$@" || code=$?
+  echo $code > code
+}
+
+# Each of these sends standard output to the file out, and standard error to err.
+to_files() { run "$@" > out 2> err; }
+appended() { run "$@" >> out 2>> err; }
+to_pipes() { { run "$@" | cat > out; } 2>&1 | cat > err; }
+
+resumes() { [ "$(cat code)" = "$1" ] && "$PROGRAM" run "$2" | grep -qx 'answer: 500500'; }
+is_refused() { [ "$(cat code)" = 2 ] && [ ! -s out ] && grep -q 'where the run prints' err; }
+
+check() {
+  rm -f out err other
+  $streams $stop --save "$1"
+  resumes $stopped "$2" || { [ "$2" != other ] && is_refused; } || {
+    echo "$streams $stop --save $1: exited with $(cat code), and left no graph that resumes"
+    exit 1
+  }
+}
+
+for streams in to_files appended to_pipes; do
+  for stop in "--cells 100" "--max-rewrites 5" "--max-rewrites 5 --trace"; do
+    case $stop in --cells*) stopped=3 ;; *) stopped=4 ;; esac
+    for path in /dev/stdout /dev/fd/1 link; do check $path out; done
+    for path in /dev/stderr /dev/fd/2; do check $path err; done
+    check other other
+  done
+done
+
+# A graph may be thrown away along with the output, and `build` prints nothing but its image.
+run --cells 100 --save /dev/null > /dev/null 2>&1
+test "$(cat code)" = 3
+"$PROGRAM" build sum.lazy -o /dev/stdout | "$PROGRAM" run /dev/stdin | grep -qx 'answer: 500500'
