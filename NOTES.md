@@ -32,6 +32,7 @@
 - A pool has 1 to 2^32 cells. One that's smaller than the starting graph is refused with exit code 2,
   and one that the computer has no memory for ends the command with 102.
 - A command whose output is its own program's text is refused. An image may be saved over itself.
+- A run is refused if `--save` names the file or pipe that its standard output or error goes to.
 - If a stopped run can't save its graph, it says so and exits with 2. That includes when `stopped.grp`
   is a symbolic link. A link is followed only if `--save` or `--out` names it.
 - A program's expressions may be nested 1,000 deep, and its names are ASCII.

@@ -58,6 +58,10 @@ fn perform(command: Command) -> Status {
   match command {
     :run(file, options) => {
       named = options.save?.path()
+      if named is some(path) and is_printed_to(path) {
+        fail Refusal { message: "can't save to {path}, since that's where the run prints" }
+      }
+
       graph = load(file.path(), output: named else "stopped.grp")
       run(graph, options, named else without_links("stopped.grp"))
     }
@@ -71,6 +75,14 @@ fn perform(command: Command) -> Status {
       :done
     }
   }
+}
+
+// Whether printed text would be mixed with what's saved here. A device like /dev/null keeps
+// neither.
+fn is_printed_to(path: Path) -> Bool {
+  target = io.stat(path) else return false
+  target.kind is not :char_device
+    and (io.is_same_file(path, "/dev/stdout") or io.is_same_file(path, "/dev/stderr"))
 }
 
 // A save to this path refuses a link. The working folder may be someone else's, and a link there
