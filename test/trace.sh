@@ -1,9 +1,30 @@
 #!/bin/sh
-# Runs the built program, $PROGRAM, with a long trace whose lines stay short.
+# Runs the built program, $PROGRAM, with long traces whose lines stay short. A line should cost what
+# it prints, however many rewrites came before it, so each of these takes a second or two. They take
+# minutes if a line pays for the turns that the loop has already made.
 set -eu
 
-printf 'down n = if n == 0 then 7 else down (n - 1)\nmain = down 50000\n' > loop.lazy
-timeout 40 "$PROGRAM" run loop.lazy --trace | tail -n 4 | grep -qx 'answer: 7' || {
-  echo "the trace didn't finish in 40 seconds"
-  exit 1
+check() {
+  cat > loop.lazy <<END
+down n x = if n == 0 then x else down (n - 1) x
+count n = if n == 0 then 7 else count (n - 1)
+even n = n == 0 || odd (n - 1)
+odd n = n != 0 && even (n - 1)
+main = $1
+END
+  "$PROGRAM" run loop.lazy --cells 4000000 > expected
+  timeout 60 "$PROGRAM" run loop.lazy --cells 4000000 --trace | tail -n 4 | cmp -s - expected || {
+    echo "$1: the trace took over 60 seconds, or changed the answer or the counts"
+    exit 1
+  }
 }
+
+# The loop's result is the answer, an operand, a condition, a function, or shared.
+check 'count 50000'
+check '1 + count 50000'
+check 'if even 50000 then 1 else 2'
+check 'down 50000 (K 7) 0'
+check 'let x = count 50000 in x * x'
+
+# A finished loop's result is kept while another runs.
+check 'let x = count 50000 in x + count 50000 + x'
