@@ -146,7 +146,9 @@ pub fn Machine.into_graph(take self) -> Graph {
   graph
 }
 
-pub fn Machine.expression(self) -> Text { notation.expression(@root, @memory.cells) }
+pub fn Machine.expression(self, edit writer: notation.Writer) -> Text {
+  writer.expression(@root, @memory.cells, @collections)
+}
 
 // The spine may point to forwarding cells that this frees, so the walk starts again.
 fn Machine.collect(edit self) {

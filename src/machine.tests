@@ -1,4 +1,4 @@
-import ./helpers { graph_of }
+import ./helpers { Sample, graph_of }
 
 fn load(text: Str, pool_size: PoolSize = 100) -> Machine { Machine(graph_of(text), pool_size) }
 
@@ -14,7 +14,8 @@ fn outcome_of(text: Str) -> Outcome {
 fn after_one_rewrite(text: Str) -> Text {
   var machine = load(text)
   _ = machine.run_quietly(1)
-  machine.expression()
+  var writer = notation.Writer()
+  machine.expression(edit writer)
 }
 
 test after_one_rewrite {
@@ -114,4 +115,17 @@ test "a rewrite that has only one of its two cells isn't begun" {
 test "a loop that keeps nothing runs for as long as it likes in a small pool" {
   var machine = load("W W W", pool_size: 3)
   expect machine.run_quietly() == :rewrite_limit and machine.rewrites == 1000
+}
+
+// Checks each line of a trace against one that's written afresh.
+fn check_trace(graph: Graph, spare_cells: Int) {
+  var machine = Machine(graph, graph.cells.size + spare_cells), writer = notation.Writer()
+  _ = machine.run(100, (rewritten, _) => {
+    fresh = notation.expression(rewritten.root, rewritten.memory.cells)
+    expect rewritten.expression(edit writer) == fresh
+  })
+}
+
+test "what a trace remembers never changes a line, even once cells have been reused" {
+  for seed in 0..5000 { check_trace(Sample { seed: u32(seed) }.graph(), seed % 16) }
 }

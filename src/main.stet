@@ -184,14 +184,18 @@ fn run_quietly(edit machine: Machine, limit: Int) -> Outcome {
 
 fn run_traced(edit machine: Machine, limit: Int) -> Outcome {
   Console.print("rewrite  cycles  rule  graph")
-  print_trace_line(machine, "")
-  machine.run(limit, (rewritten, operator) => print_trace_line(rewritten, operator.symbol))
+  var writer = notation.Writer()
+  print_trace_line(machine, "", edit writer)
+  machine.run(
+    limit,
+    (rewritten, operator) => print_trace_line(rewritten, operator.symbol, edit writer),
+  )
 }
 
-fn print_trace_line(machine: Machine, rule: Str) {
+fn print_trace_line(machine: Machine, rule: Str, edit writer: notation.Writer) {
   rewrites = "{machine.rewrites}".pad_start(7)
   cycles = "{machine.memory.cycles}".pad_start(7)
-  Console.print("{rewrites} {cycles}  {rule.pad_end(4)}  {machine.expression()}")
+  Console.print("{rewrites} {cycles}  {rule.pad_end(4)}  {machine.expression(edit writer)}")
 }
 
 fn print_listing(graph: Graph) {

@@ -22,25 +22,40 @@ pub fn cell_line(address: Address, cell: Cell) -> Text {
 }
 
 pub fn expression(root: Word, cells: [Cell]) -> Text {
-  uses = count_uses(root, cells)
+  var writer = Writer()
+  writer.expression(root, cells, collections: 0)
+}
+
+// Writes one machine's graph again and again as it runs. A loop adds to its chain of forwarding
+// cells at every turn, so this remembers how far it has followed each chain. It can't shorten them
+// in the pool, since that would change the run's memory cycles.
+pub type Writer { chain_ends: Map<Address, Word> = Map(), collections: Int = 0 }
+
+pub fn Writer.new() -> Writer { Writer {} }
+
+// `collections` is how many the machine has made. Each frees the forwarding cells for other uses.
+pub fn Writer.expression(edit self, root: Word, cells: [Cell], collections: Int) -> Text {
+  if collections != @collections { self = Writer { collections } }
+
+  uses = @count_uses(root, cells)
   var text = "", separator = " where "
-  add_term(edit text, [:function(root)], cells, uses)
+  @add_term(edit text, [:function(root)], cells, uses)
   for address, count in uses {
     if count == 1 { continue }
     text.add("{separator}#{address} = ")
     separator = "; "
     cell = cells[address]
-    add_term(edit text, [:argument(cell.argument), :function(cell.function)], cells, uses)
+    @add_term(edit text, [:argument(cell.argument), :function(cell.function)], cells, uses)
   }
 
   text
 }
 
 // Counts the pointers to each cell that the root leads to.
-fn count_uses(root: Word, cells: [Cell]) -> Map<Address, Int> {
+fn Writer.count_uses(edit self, root: Word, cells: [Cell]) -> Map<Address, Int> {
   var uses = Map<Address, Int>(), pending: List<Word> = [root]
   while pending.pop() is some(word) {
-    :pointer(address) = past_forwards(word, cells).meaning() else continue
+    :pointer(address) = @past_forwards(word, cells).meaning() else continue
     if not uses.has(address) {
       pending.extend([cells[address].argument, cells[address].function])
     }
@@ -54,10 +69,16 @@ fn count_uses(root: Word, cells: [Cell]) -> Map<Address, Int> {
 type Piece = function(Word) | argument(Word) | closing_bracket
 
 // Writes the pieces, last first. It keeps its own stack, since a graph can be as deep as the pool.
-fn add_term(edit text: Text, take pieces: List<Piece>, cells: [Cell], uses: Map<Address, Int>) {
+fn Writer.add_term(
+  edit self,
+  edit text: Text,
+  take pieces: List<Piece>,
+  cells: [Cell],
+  uses: Map<Address, Int>,
+) {
   while pieces.pop() is some(piece) {
     word = match piece {
-      :function(word) | :argument(word) => past_forwards(word, cells)
+      :function(word) | :argument(word) => @past_forwards(word, cells)
       :closing_bracket => {
         text.add(")")
         continue
@@ -78,11 +99,14 @@ fn add_term(edit text: Text, take pieces: List<Piece>, cells: [Cell], uses: Map<
   }
 }
 
-fn past_forwards(word: Word, cells: [Cell]) -> Word {
-  var at = word
-  while at.meaning() is :pointer(address) and cells[address].is_forward() {
-    at = cells[address].argument
+fn Writer.past_forwards(edit self, word: Word, cells: [Cell]) -> Word {
+  :pointer(first) = word.meaning() else return word
+  if not cells[first].is_forward() { return word }
+
+  edit end = @chain_ends.get_or_insert(first, word)
+  while end.meaning() is :pointer(address) and cells[address].is_forward() {
+    end = cells[address].argument
   }
 
-  at
+  end
 }

@@ -1,6 +1,6 @@
 #!/bin/sh
 # Runs the built program, $PROGRAM, with long traces whose lines stay short. A line should cost what
-# it prints, however many rewrites came before it, so each of these takes a second or two. They take
+# it prints, however many rewrites came before it, so each of these takes a few seconds. They take
 # minutes if a line pays for the turns that the loop has already made.
 set -eu
 
