@@ -11,3 +11,12 @@ test "the bits of each kind of word, worked by hand" {
 test "bits that mean nothing are refused" {
   expect Word.from_bits(each(-4, max_cells * 4, -2, 19 * 4 + 2, -1, 3 * 4 + 3)) is none
 }
+
+// The claims take the codes from the table, so they'd all still hold if two of its rows were
+// swapped, and images that were already saved would give wrong answers.
+test "each operator has the code that README.md gives it" {
+  for code, symbol in "S K I B C W Y if + - * / % == != < <= > >=".words().list() {
+    operator = Operator.from_symbol(symbol) else panic("{symbol} is an operator")
+    expect Word.of(:operator(operator)).bits == code * 4 + 2
+  }
+}
