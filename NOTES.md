@@ -2,7 +2,15 @@
 
 ## Open questions
 - The spec doesn't say where a stopped graph is left. It goes to `stopped.grp` in the working folder
-  unless `--save` names another file, and replaces what was there.
+  unless `--save` names another file, and replaces what was there, even another program's stopped graph.
+- Should a save refuse to replace a file that isn't an image? Here only the text that's being compiled
+  is protected, so `grp build square.grp -o square.lazy` overwrites that program.
+- Should an image have a checksum? Here it has none, so that one can be written by hand, and a damaged
+  number gives a wrong answer with no warning.
+- Should a pool that's nearly full count as out of cells? Here it doesn't, by rule 4, so a run that
+  leaves a few hundred of a million cells free can take minutes where a larger pool takes a second.
+- Should many local variables be cheap? Here 200 `let`s that are all used at the end outgrow the default
+  pool, and 900 take minutes and gigabytes to compile. A cure would change programs' graphs and counts.
 - Does `0 * x` need `x`? Here it does, since "arithmetic waits for its operands".
 - Should a resumed run's counts include the earlier runs'? Here they don't: an image holds the graph
   and nothing else.
@@ -36,5 +44,8 @@
 - If a stopped run can't save its graph, it says so and exits with 2. That includes when `stopped.grp`
   is a symbolic link. A link is followed only if `--save` or `--out` names it.
 - A program's expressions may be nested 1,000 deep, and its names are ASCII.
+- A line ends at LF or CR LF, and not at a lone CR. `--` starts a comment anywhere, so `5--3` is 5.
+- A number's digits have to fit without its sign, so the lowest is written `-2305843009213693951 - 1`.
+- `&&` and `||` check the type of their left side only, so `true && 5` is 5.
 - Operators of one precedence group to the left, including comparisons. `(if)` is a function, as `(+)`
   is, but `(&&)` and `(||)` are refused.

@@ -96,8 +96,9 @@ root doesn't lead to. It's out of cells only if that's not enough.
 
 **Speed.** Expect 40 to 60 million rewrites a second, and far fewer when the pool is nearly full of
 live cells. Filling the default pool takes over a second, and filling ten million cells most of a
-minute. Compiled code grows with up to the cube of the number of local variables in use at once, which
-matters from about a hundred.
+minute. A run that keeps only a few hundred of a million cells free can take minutes, so give it a
+larger pool. Compiled code grows with up to the cube of the number of local variables in use at once,
+which matters from about a hundred.
 
 ## What's proved, and what's tested
 The machine is proved against a plain description of its graph and its rules, which is in
@@ -128,8 +129,11 @@ The proofs start from a graph and end at a run's outcome, so these are only test
   interpreter, and never with more arithmetic.
 - That bad text is refused and doesn't crash the compiler. A plain grammar judges every short program
   over a sample of words, and 10,000 damaged ones. Others have their characters damaged.
-- Memory cycles. A separate meter agrees at every rewrite of 25,000 runs, which use every rule.
-- Reading the options and the file, what's printed, the exit codes, and saves that a crash cuts short.
+- Memory cycles, and that a collection is made only when a rewrite is short of cells. A separate meter
+  agrees at every rewrite of 25,000 runs, which use every rule.
+- That the tags and the operators' codes are the ones above.
+- Reading the options and the file, what's printed, and the exit codes.
+- That a save goes to the right file, isn't mixed with what's printed, and survives a crash.
 
 On 20,000 random graphs, the machine is also compared with a plain one, and resumed after every stop.
 
