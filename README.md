@@ -133,7 +133,7 @@ The proofs start from a graph and end at a run's outcome, so these are only test
   agrees at every rewrite of 25,000 runs, which use every rule.
 - That the tags and the operators' codes are the ones above.
 - Reading the options and the file, what's printed, and the exit codes.
-- That a save goes to the right file, isn't mixed with what's printed, and survives a crash.
+- That a save goes to the right file, isn't mixed with what's printed, and is never left half done.
 
 On 20,000 random graphs, the machine is also compared with a plain one, and resumed after every stop.
 
