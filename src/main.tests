@@ -130,6 +130,42 @@ test "a program's text is never overwritten by its own graph" with scenarios {
   })
 }
 
+fn would_overwrite(path: Str) -> Text {
+  "saving to {path} would overwrite a file that isn't an image"
+}
+
+test "a command that names a text as its output is refused before it starts" with scenarios {
+  with_tool(() => {
+    write_file("sum.lazy", "sum n = if n == 0 then 0 else n + sum (n - 1)\nmain = sum 1000\n")
+    write_file("notes.txt", "Lesson 3: sharing\n")
+    write_file("square.grp", "")
+    expect run_command("build square.lazy -o square.grp") == CommandResult {}
+    expect run_command("build square.grp -o square.lazy") == refused(would_overwrite("square.lazy"))
+    expect run_command("run sum.lazy --cells 1000 --save square.lazy")
+      == refused(would_overwrite("square.lazy"))
+    expect run_command("run square.lazy --save square.grp")
+      == CommandResult { stdout: "answer: 49\n" + counts(3, 10) }
+    expect run_command("run square.grp --trace --save notes.txt")
+      == refused(would_overwrite("notes.txt"))
+    expect read_file_bytes("square.lazy") == square.bytes
+  })
+}
+
+test "a text named stopped.grp is kept, and only matters to a run that stops" with scenarios {
+  with_tool(() => {
+    write_file("stopped.grp", "main = 1\n")
+    write_file("zero.lazy", "main = 1 / 0\n")
+    expect run_command("run square.lazy")
+      == CommandResult { stdout: "answer: 49\n" + counts(3, 10) }
+    expect run_command("run zero.lazy").exit_code == 1
+
+    reason = would_overwrite("./stopped.grp")
+    expect run_command("run square.lazy --max-rewrites 1")
+      == refused("reached the rewrite limit, and couldn't save the graph: {reason}")
+    expect read_file_bytes("stopped.grp") == "main = 1\n".bytes
+  })
+}
+
 test "a trace shows the sum being shared, and evaluated once" with scenarios {
   trace = """
     rewrite  cycles  rule  graph
