@@ -1,6 +1,8 @@
 // These tests run the real main on a simulated machine.
+import file_details
 import server/scenarios {
-  CommandResult, check_all_or_nothing, check_concurrent, read_file_bytes, run_command, write_file,
+  CommandResult, check_all_or_nothing, check_concurrent, main_host, read_file_bytes, run_command,
+  write_file,
 }
 import ./helpers { graph_of }
 
@@ -163,6 +165,77 @@ test "a text named stopped.grp is kept, and only matters to a run that stops" wi
     expect run_command("run square.lazy --max-rewrites 1")
       == refused("reached the rewrite limit, and couldn't save the graph: {reason}")
     expect read_file_bytes("stopped.grp") == "main = 1\n".bytes
+  })
+}
+
+const signature: [u8] = [0x89, 0x47, 0x52, 0x41, 0x50, 0x48, 0x00, 0x01]
+
+// Each way to save stopped.grp, with its exit code, and what it says before a reason for refusing.
+const saves: List<(Text, Int, Text)> = [
+  ("build square.lazy -o ./stopped.grp", 0, ""),
+  ("build square.grp -o ./stopped.grp", 0, ""),
+  ("run sum.grp --cells 6 --save ./stopped.grp", 3, ""),
+  ("run square.lazy --max-rewrites 1 --trace --save ./stopped.grp", 4, ""),
+  ("run sum.grp --cells 6", 3, "out of cells, and couldn't save the graph: "),
+  (
+    "run square.lazy --max-rewrites 1",
+    4,
+    "reached the rewrite limit, and couldn't save the graph: ",
+  ),
+]
+
+fn check_saves_over(contents: [u8]) {
+  with_tool(() => {
+    for (command, exit_code, preamble) in saves {
+      write_file("stopped.grp", contents)
+      result = run_command(command)
+      if contents.size == 0 or contents.first_items(8) == signature {
+        expect result.exit_code == exit_code
+        answer = if command.contains("square") { 49 } else { 6 }
+        expect run_command("run stopped.grp").stdout.starts_with("answer: {answer}\n")
+      } else {
+        expect read_file_bytes("stopped.grp") == contents
+        expect result == refused(preamble + would_overwrite("./stopped.grp"))
+      }
+    }
+  })
+}
+
+type SignatureBytes = Int where 0 <= it <= 8
+
+test "a save replaces just an empty file or an image" (kept: SignatureBytes, rest: List<u8>)
+    with scenarios {
+  check_saves_over(concat([signature[..kept], rest]))
+}
+
+test "a file is only taken for an image by its whole signature" with scenarios {
+  at = each(0..8)
+  var changed = image.encode(graph_of("I 1"))
+  changed[at] ^= 1
+  check_saves_over(each(changed[..], signature[..at], signature))
+}
+
+test "a save keeps a picture, and replaces another program's image" with scenarios {
+  png: List<u8> = [0x89, 'P', 'N', 'G', '\r', '\n', 0x1a, '\n', 0, 0, 0, 13]
+  check_saves_over(each(png, image.encode(graph_of("I 1"))))
+}
+
+test "a file that can be written but not read is kept, whatever it holds" with scenarios {
+  contents: [u8] = each("".bytes, square.bytes, signature)
+  with_tool(() => {
+    write_file("stopped.grp", contents)
+    main_host().run_function(() => file_details.chmod("stopped.grp", 0o200))
+    reason = "saving to ./stopped.grp would overwrite a file that can't be read: access is denied"
+    for (command, _, preamble) in saves {
+      expect run_command(command) == refused(preamble + reason)
+    }
+
+    expect run_command("run square.lazy --save ./stopped.grp") == refused(reason)
+    expect run_command("run square.lazy")
+      == CommandResult { stdout: "answer: 49\n" + counts(3, 10) }
+
+    main_host().run_function(() => file_details.chmod("stopped.grp", 0o600))
+    expect read_file_bytes("stopped.grp") == contents
   })
 }
 
