@@ -5,7 +5,7 @@ import ./graph { Graph, fits_in }
 import ./word { Cell, Word, max_cells }
 
 // No text starts with this first byte, and the last is the format's version.
-const signature: [u8] = [0x89, 'G', 'R', 'A', 'P', 'H', 0, 1]
+pub const signature: [u8] = [0x89, 'G', 'R', 'A', 'P', 'H', 0, 1]
 
 const count_offset = 8
 const root_offset = 16

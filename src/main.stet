@@ -42,6 +42,9 @@ table Status    | code: u8 {
 
 type Refusal { message: Text }
 
+// Where an image is saved, and whether the command line named it.
+type Destination { path: Path, is_named: Bool }
+
 fn main() -> u8 {
   command = cli.read<Command>("grp") catch e { return cli.report(e) }
   status = perform(command) catch e {
@@ -55,6 +58,9 @@ fn main() -> u8 {
 }
 
 fn perform(command: Command) -> Status {
+  // No command changes a file, except by a save that checks what it would replace.
+  claim never uses files except [files.read, save]
+
   match command {
     :run(file, options) => {
       named = options.save?.path()
@@ -63,11 +69,13 @@ fn perform(command: Command) -> Status {
       }
 
       graph = load(file.path(), output: named else "stopped.grp")
-      run(graph, options, named else without_links("stopped.grp"))
+      path = named else without_links("stopped.grp")
+      run(graph, options, Destination { path, is_named: named is not none })
     }
     :build(file, options) => {
       out = options.out.path()
-      io.save(out, image.encode(load(file.path(), output: out)))
+      graph = load(file.path(), output: out)
+      save(Destination { path: out, is_named: true }, image.encode(graph))
       :done
     }
     :show(file) => {
@@ -89,6 +97,40 @@ fn is_printed_to(path: Path) -> Bool {
 // could lead to any of the user's files.
 fn without_links(name: Str) -> Path { "./{name}" }
 
+fn save(destination: Destination, bytes: [u8]) {
+  claim before io.save(path, _, _) {
+    path == destination.path and check_replaceable(destination) returned _
+  }
+
+  check_replaceable(destination)
+  io.save(destination.path, bytes)
+}
+
+// Refuses an ordinary file, unless it's empty or begins as an image does. Whatever else is there is
+// left for `io.save` to write to or refuse, and that includes a link that the command didn't name.
+fn check_replaceable(destination: Destination) uses files.read {
+  path = destination.path
+  target = if destination.is_named { io.stat(path) } else { io.stat_no_follow(path) }
+  if target?.kind != :file { return }
+
+  start = read_start(path, image.signature.size) catch e {
+    if e.reason is :missing { return }  // It has just been removed.
+    fail Refusal {
+      message: "saving to {path} would overwrite a file that can't be read: {e.reason}",
+    }
+  }
+
+  if not start.is_empty() and start != image.signature {
+    fail Refusal { message: "saving to {path} would overwrite a file that isn't an image" }
+  }
+}
+
+fn read_start(path: Path, max_bytes: Size) -> List<u8> {
+  var start = List<u8>()
+  io.open(path).read_with(max_bytes: max_bytes, chunk => start.extend(chunk))
+  start
+}
+
 // Reads an image, or compiles a program. `output` is where the command may go on to save an image.
 fn load(path: Path, output: Path?) -> Graph {
   bytes = io.read(path)
@@ -106,10 +148,10 @@ fn load(path: Path, output: Path?) -> Graph {
   }
 }
 
-fn run(graph: Graph, options: RunOptions, save_to: Path) -> Status {
+fn run(graph: Graph, options: RunOptions, save_to: Destination) -> Status {
   // A run only says that it can be resumed once its graph is on the disk.
   claim if succeeds and result is :out_of_cells | :rewrite_limit {
-    io.save(save_to, _, _) returned _
+    io.save(save_to.path, _, _) returned _
   }
 
   // What it saves is an image of the graph that the rules had reached when it had to stop.
@@ -119,13 +161,16 @@ fn run(graph: Graph, options: RunOptions, save_to: Path) -> Status {
     }
   }
 
-  claim never uses files except [io.save]
+  claim never uses files except [io.save, check_replaceable]
 
   if graph.cells.size > options.cells {
     fail Refusal {
       message: "the graph doesn't fit in the pool: it needs --cells {graph.cells.size} or more",
     }
   }
+
+  // The default only matters to a run that stops. Either is checked when the graph is saved.
+  if save_to.is_named { check_replaceable(save_to) }
 
   var machine = Machine(graph, options.cells)
   limit = options.max_rewrites else Int.max_value()
@@ -158,13 +203,13 @@ fn run(graph: Graph, options: RunOptions, save_to: Path) -> Status {
       Console.print(counts)
       explain(
         :out_of_cells,
-        "out of cells: to resume, run {save_to} with --cells above {options.cells}",
+        "out of cells: to resume, run {save_to.path} with --cells above {options.cells}",
       )
     }
     :rewrite_limit => {
       leave_graph(machine, save_to, "reached the rewrite limit")
       Console.print(counts)
-      explain(:rewrite_limit, "reached the rewrite limit: to resume, run {save_to}")
+      explain(:rewrite_limit, "reached the rewrite limit: to resume, run {save_to.path}")
     }
   }
 }
@@ -204,11 +249,16 @@ fn print_listing(graph: Graph) {
   for address, cell in graph.cells { Console.print(notation.cell_line(address, cell)) }
 }
 
-fn leave_graph(take machine: Machine, path: Path, reason: Str) {
+fn leave_graph(take machine: Machine, destination: Destination, reason: Str) {
   claim before io.save(_, bytes, _) { image.decode(bytes).resumes(machine.state()) }
 
-  io.save(path, image.encode(machine.into_graph())) catch e {
-    fail Refusal { message: "{reason}, and couldn't save the graph: {e.unquoted()}" }
+  save(destination, image.encode(machine.into_graph())) catch e {
+    cause = match e {
+      Refusal(refusal) => refusal.message
+      io.Error(error) => error.unquoted()
+    }
+
+    fail Refusal { message: "{reason}, and couldn't save the graph: {cause}" }
   }
 }
 

@@ -239,6 +239,17 @@ test "a file that can be written but not read is kept, whatever it holds" with s
   })
 }
 
+test "any other reason to refuse a command is given before its output is judged" with scenarios {
+  with_tool(() => {
+    expect run_command("build x -o square.lazy") == refused("x: no such file or folder")
+    expect run_command("run sum.grp --cells 5 --save square.lazy")
+      == refused("the graph doesn't fit in the pool: it needs --cells 6 or more")
+    write_file("stopped.grp", square)
+    expect run_command("run stopped.grp")
+      == refused("saving to stopped.grp would overwrite the program's text")
+  })
+}
+
 test "a trace shows the sum being shared, and evaluated once" with scenarios {
   trace = """
     rewrite  cycles  rule  graph

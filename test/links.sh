@@ -37,6 +37,7 @@ for target in ../profile "$top/home/profile" onward sum.lazy sum.grp missing ../
       wait
       [ "$(contents)" = "$before" ] || { echo "$link $target $stop: a file was written"; exit 1; }
       [ $code = 2 ] || { echo "$link $target $stop: exited with $code, not 2"; exit 1; }
+      grep -q 'stopped.grp: access is denied' "$top/err" || { cat "$top/err"; exit 1; }
       cd "$top"
     done
   done
