@@ -1,19 +1,8 @@
 # Notes
 
 ## Open questions
-- The spec doesn't say where a stopped graph is left. It goes to `stopped.grp` in the working folder
-  unless `--save` names another file, and replaces what was there, even another program's stopped graph.
-- Should a save refuse to replace a file that isn't an image? Here only the text that's being compiled
-  is protected, so `grp build square.grp -o square.lazy` overwrites that program.
-- Should an image have a checksum? Here it has none, so that one can be written by hand, and a damaged
-  number gives a wrong answer with no warning.
-- Should a pool that's nearly full count as out of cells? Here it doesn't, by rule 4, so a run that
-  leaves a few hundred of a million cells free can take minutes where a larger pool takes a second.
-- Should many local variables be cheap? Here 200 `let`s that are all used at the end outgrow the default
-  pool, and 900 take minutes and gigabytes to compile. A cure would change programs' graphs and counts.
-- Does `0 * x` need `x`? Here it does, since "arithmetic waits for its operands".
-- Should a resumed run's counts include the earlier runs'? Here they don't: an image holds the graph
-  and nothing else.
+- Should a run that stops with `--save /dev/null` still say "to resume, run /dev/null"? It does, since
+  devices were to work as before, but that graph is gone, which is an exception to rule 8.
 
 ## Rules that must always hold
 1. A shared expression is evaluated at most once.
@@ -24,9 +13,12 @@
    the live graph and the next rewrite don't fit.
 5. An answer is never a wrong number: arithmetic is exact, or the machine faults.
 6. A file that isn't a valid image or program is refused with a reason, and never crashes the command.
+7. No command changes a file that holds something other than an image.
+8. A run that says that it can be resumed has left a graph that resumes.
 
 ## Other rules that a user would notice
 - Division rounds toward zero, and a remainder has the sign of the number that was divided.
+- Arithmetic needs both of its operands, so `0 * x` evaluates `x`.
 - Comparisons take only numbers, and types are checked as the program runs. A first operand of the
   wrong type faults before the second is evaluated.
 - A value that needs itself, as in `x = x + 1`, is a fault. Any other endless loop runs until it's
@@ -37,13 +29,30 @@
 - A run that finishes in exactly `--max-rewrites` rewrites prints its answer.
 - The answer and the number of rewrites don't depend on the pool's size. Memory cycles and collections
   do. Loading and saving cost no cycles.
+- A resumed run counts only its own work.
+- A nearly full pool isn't out of cells, however slow that makes the run.
 - A pool has 1 to 2^32 cells. One that's smaller than the starting graph is refused with exit code 2,
   and one that the computer has no memory for ends the command with 102.
-- A command whose output is its own program's text is refused. An image may be saved over itself.
+- An image has no checksum, so that a learner can write one by hand. A damaged number goes unnoticed.
+- A stopped graph goes to `stopped.grp` in the working folder by default, and replaces any image there.
+- A save replaces an ordinary file only if it can be read, and is empty or begins with all eight bytes
+  of an image's signature. So it may replace another program's image, a damaged one or its own input.
+- If `--out` or `--save` names any other ordinary file, the command exits with 2 and prints nothing on
+  standard output. A run is refused before it starts, even if it would have finished.
+- If it's the default file that may not be replaced, or one that appeared or changed during the run,
+  the run goes ahead, and only its save fails.
+- A name is judged by the file that it leads to. That goes for `/dev/stdout` too, so
+  `build -o /dev/stdout >> notes.txt` is refused. Devices and pipes aren't judged.
+- The last look at a file is just before the image is written. Whatever another program puts there
+  during that write is still replaced.
+- A command whose output is its own program's text is refused before it starts, even if that text is in
+  the default `stopped.grp`.
 - A run is refused if `--save` names the file or pipe that its standard output or error goes to.
 - If a stopped run can't save its graph, it says so and exits with 2. That includes when `stopped.grp`
   is a symbolic link. A link is followed only if `--save` or `--out` names it.
 - A program's expressions may be nested 1,000 deep, and its names are ASCII.
+- Hundreds of local variables may be costly. 200 `let`s that are all used at the end outgrow the default
+  pool, and 900 take minutes and gigabytes to compile.
 - A line ends at LF or CR LF, and not at a lone CR. `--` starts a comment anywhere, so `5--3` is 5.
 - A number's digits have to fit without its sign, so the lowest is written `-2305843009213693951 - 1`.
 - `&&` and `||` check the type of their left side only, so `true && 5` is 5.

@@ -48,6 +48,13 @@ That's an ordinary image, since the graph is all the state that there is.
     memory cycles: 29592
     collections: 1
 
+A save replaces a file only if it's empty or begins with an image's eight-byte signature. If `--out` or
+`--save` names a file that holds anything else, or can't be read, the command is refused, and a run
+doesn't start. If that file is the default, or turns up during the run, it's kept and the save fails.
+
+    $ grp build square.grp -o examples/square.lazy
+    grp: saving to examples/square.lazy would overwrite a file that isn't an image
+
 It exits with 0 for an answer, 1 for a fault such as a division by zero, 2 for a file or an option
 that it can't use, 3 when it's out of cells, and 4 at the rewrite limit.
 
@@ -123,7 +130,10 @@ src/model.stet, src/rules.stet and src/resuming.stet. These hold for every graph
 - **Images.** A word reads back as what was put in it, and an image as its graph. The reader accepts
   every valid image and nothing else, and no bytes can crash it.
 
-The proofs start from a graph and end at a run's outcome, so these are only tested:
+It's also proved that no command writes a file except by a save, and that every save first passes a
+check of the file that it would replace. What that check accepts is only tested.
+
+The other proofs start from a graph and end at a run's outcome, so these are only tested:
 - That the compiler's graph means what the text does, with its sharing and laziness. 5,000 random
   programs, with globals, hidden names and every operator, give the same answer as a call-by-need
   interpreter, and never with more arithmetic.
@@ -134,6 +144,9 @@ The proofs start from a graph and end at a run's outcome, so these are only test
 - That the tags and the operators' codes are the ones above.
 - Reading the options and the file, what's printed, and the exit codes.
 - That a save goes to the right file, isn't mixed with what's printed, and is never left half done.
+- That the check passes just an empty file or an image. It's tried on random contents, near misses of
+  the signature, unreadable files, links, and files that change during a run. It can't see a change
+  that another program makes while the image itself is being written.
 
 On 20,000 random graphs, the machine is also compared with a plain one, and resumed after every stop.
 
