@@ -1,20 +1,22 @@
 # Notes
 
 ## Open questions
-- Should a run that stops with `--save /dev/null` still say "to resume, run /dev/null"? It does, since
-  devices were to work as before, but that graph is gone, which is an exception to rule 8.
+None.
 
 ## Rules that must always hold
-1. A shared expression is evaluated at most once.
+1. A shared expression is evaluated at most once, and that includes a list's item or rest.
 2. An argument that the result doesn't need is never evaluated, even if it would loop forever.
+   For a list, the result is just the items that are shown.
 3. Running out of cells stops between rewrites, and the graph that's left resumes to the same answer
-   with no rewrite lost or repeated.
+   with no rewrite lost or repeated. That holds anywhere in a list, given the same `--items`.
 4. The machine never uses more cells than its pool has, and says that it's out of cells only when
    the live graph and the next rewrite don't fit.
 5. An answer is never a wrong number: arithmetic is exact, or the machine faults.
 6. A file that isn't a valid image or program is refused with a reason, and never crashes the command.
 7. No command changes a file that holds something other than an image.
 8. A run that says that it can be resumed has left a graph that resumes.
+9. `--max-rewrites` ends every run.
+10. A program or an image from before there were lists keeps its answer, its counts and its cells.
 
 ## Other rules that a user would notice
 - Division rounds toward zero, and a remainder has the sign of the number that was divided.
@@ -50,11 +52,28 @@
 - A run is refused if `--save` names the file or pipe that its standard output or error goes to.
 - If a stopped run can't save its graph, it says so and exits with 2. That includes when `stopped.grp`
   is a symbolic link. A link is followed only if `--save` or `--out` names it.
-- A program's expressions may be nested 1,000 deep, and its names are ASCII.
+- A run that saves to a device or a pipe gives its exit code and its reason for stopping, but doesn't
+  say how to resume.
+- A program's expressions may be nested 1,000 deep, and its names are ASCII. A list's length isn't
+  nesting, whether it's written with commas or with `:`.
 - Hundreds of local variables may be costly. 200 `let`s that are all used at the end outgrow the default
   pool, and 900 take minutes and gigabytes to compile.
 - A line ends at LF or CR LF, and not at a lone CR. `--` starts a comment anywhere, so `5--3` is 5.
 - A number's digits have to fit without its sign, so the lowest is written `-2305843009213693951 - 1`.
 - `&&` and `||` check the type of their left side only, so `true && 5` is 5.
-- Operators of one precedence group to the left, including comparisons. `(if)` is a function, as `(+)`
-  is, but `(&&)` and `(||)` are refused.
+- Operators of one precedence group to the left, including comparisons, but `:` groups to the right.
+  `(if)` and `(:)` are functions, as `(+)` is, but `(&&)` and `(||)` are refused.
+- A trailing comma in a list is refused.
+- `head` or `tail` of `[]` faults with "empty list". Like a division by zero, that's a rewrite that
+  fails, so a run that has reached `--max-rewrites` stops before it.
+- `head`, `tail` or `null` of anything but a list faults with "isn't a list". So does an answer whose
+  rest isn't one, though `tail (1 : 2)` is 2. A list isn't a number, a condition or a function.
+- `--items` is 1 to 1,000,000. An inner list counts as one item, and so does each of its own.
+- After the last item that may be shown, nothing more is looked at, and each open list ends in `...`.
+  So `[1, 2]` with `--items 2` is `[1, 2, ...]`, and a last item that's a list is `[]` or `[...]`.
+- A list that contains itself is no fault. A million items, however nested, take seconds at most in a
+  roomy pool.
+- A run that faults or stops partway through a list prints no answer. Its saved graph has the whole
+  list but not `--items`, so a resumed run prints from the first item, and may show more or fewer.
+- After a collection in a list, the walk starts again from the item or rest that it was evaluating.
+  That collection also pays to follow each part that the processor remembers to its cell.
