@@ -1,7 +1,8 @@
 # Notes
 
 ## Open questions
-None.
+- Should a run be able to save to a pipe? The ticket on lists speaks as if it could, but a save to a
+  named pipe, or to one behind `/dev/fd/3`, already failed with exit code 2, and it still does.
 
 ## Rules that must always hold
 1. A shared expression is evaluated at most once, and that includes a list's item or rest.

@@ -45,6 +45,9 @@ type Refusal { message: Text }
 // Where an image is saved, and whether the command line named it.
 type Destination { path: Path, is_named: Bool }
 
+// What a save writes to. A stream is a device or a pipe, which doesn't keep the image.
+type Medium = file | stream
+
 fn main() -> u8 {
   command = cli.read<Command>("grp") catch e { return cli.report(e) }
   status = perform(command) catch e {
@@ -75,7 +78,7 @@ fn perform(command: Command) -> Status {
     :build(file, options) => {
       out = options.out.path()
       graph = load(file.path(), output: out)
-      save(Destination { path: out, is_named: true }, image.encode(graph))
+      _ = save(Destination { path: out, is_named: true }, image.encode(graph))
       :done
     }
     :show(file) => {
@@ -97,24 +100,26 @@ fn is_printed_to(path: Path) -> Bool {
 // could lead to any of the user's files.
 fn without_links(name: Str) -> Path { "./{name}" }
 
-fn save(destination: Destination, bytes: [u8]) {
+fn save(destination: Destination, bytes: [u8]) -> Medium {
   claim before io.save(path, _, _) {
     path == destination.path and check_replaceable(destination) returned _
   }
 
-  check_replaceable(destination)
+  medium = check_replaceable(destination)
   io.save(destination.path, bytes)
+  medium
 }
 
 // Refuses an ordinary file, unless it's empty or begins as an image does. Whatever else is there is
 // left for `io.save` to write to or refuse, and that includes a link that the command didn't name.
-fn check_replaceable(destination: Destination) uses files.read {
+fn check_replaceable(destination: Destination) -> Medium uses files.read {
   path = destination.path
   target = if destination.is_named { io.stat(path) } else { io.stat_no_follow(path) }
-  if target?.kind != :file { return }
+  kind = target?.kind else return :file
+  if kind is not :file { return :stream }
 
   start = read_start(path, image.signature.size) catch e {
-    if e.reason is :missing { return }  // It has just been removed.
+    if e.reason is :missing { return :file }  // It has just been removed.
     fail Refusal {
       message: "saving to {path} would overwrite a file that can't be read: {e.reason}",
     }
@@ -123,6 +128,8 @@ fn check_replaceable(destination: Destination) uses files.read {
   if not start.is_empty() and start != image.signature {
     fail Refusal { message: "saving to {path} would overwrite a file that isn't an image" }
   }
+
+  :file
 }
 
 fn read_start(path: Path, max_bytes: Size) -> List<u8> {
@@ -170,7 +177,7 @@ fn run(graph: Graph, options: RunOptions, save_to: Destination) -> Status {
   }
 
   // The default only matters to a run that stops. Either is checked when the graph is saved.
-  if save_to.is_named { check_replaceable(save_to) }
+  if save_to.is_named { _ = check_replaceable(save_to) }
 
   var machine = Machine(graph, options.cells)
   limit = options.max_rewrites else Int.max_value()
@@ -199,17 +206,16 @@ fn run(graph: Graph, options: RunOptions, save_to: Destination) -> Status {
       explain(:fault, "fault: {fault.message}")
     }
     :out_of_cells => {
-      leave_graph(machine, save_to, "out of cells")
+      medium = leave_graph(machine, save_to, "out of cells")
       Console.print(counts)
-      explain(
-        :out_of_cells,
-        "out of cells: to resume, run {save_to.path} with --cells above {options.cells}",
-      )
+      advice = how_to_resume(medium, "{save_to.path} with --cells above {options.cells}")
+      explain(:out_of_cells, "out of cells{advice}")
     }
     :rewrite_limit => {
-      leave_graph(machine, save_to, "reached the rewrite limit")
+      medium = leave_graph(machine, save_to, "reached the rewrite limit")
       Console.print(counts)
-      explain(:rewrite_limit, "reached the rewrite limit: to resume, run {save_to.path}")
+      advice = how_to_resume(medium, "{save_to.path}")
+      explain(:rewrite_limit, "reached the rewrite limit{advice}")
     }
   }
 }
@@ -249,7 +255,7 @@ fn print_listing(graph: Graph) {
   for address, cell in graph.cells { Console.print(notation.cell_line(address, cell)) }
 }
 
-fn leave_graph(take machine: Machine, destination: Destination, reason: Str) {
+fn leave_graph(take machine: Machine, destination: Destination, reason: Str) -> Medium {
   claim before io.save(_, bytes, _) { image.decode(bytes).resumes(machine.state()) }
 
   save(destination, image.encode(machine.into_graph())) catch e {
@@ -259,6 +265,13 @@ fn leave_graph(take machine: Machine, destination: Destination, reason: Str) {
     }
 
     fail Refusal { message: "{reason}, and couldn't save the graph: {cause}" }
+  }
+}
+
+fn how_to_resume(medium: Medium, arguments: Str) -> Text {
+  match medium {
+    :file => ": to resume, run {arguments}"
+    :stream => ""
   }
 }
 

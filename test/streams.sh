@@ -42,3 +42,21 @@ done
 run --cells 100 --save /dev/null > /dev/null 2>&1
 test "$(cat code)" = 3
 "$PROGRAM" build sum.lazy -o /dev/stdout | "$PROGRAM" run /dev/stdin | grep -qx 'answer: 500500'
+
+# A device doesn't keep the graph, so the run only says why it stopped.
+said() { [ "$(cat code) $(cat err)" = "$1" ] || { echo "expected $1: $(cat code err)"; exit 1; }; }
+
+ln -s /dev/null nowhere
+for path in /dev/null nowhere; do
+  to_files --cells 100 --save $path
+  said '3 grp: out of cells'
+  to_files --max-rewrites 5 --save $path
+  said '4 grp: reached the rewrite limit'
+done
+
+# A descriptor that leads to a file does keep it, and one that leads to a pipe can't be saved to.
+to_files --max-rewrites 5 --save /dev/fd/3 3> kept
+said '4 grp: reached the rewrite limit: to resume, run /dev/fd/3'
+to_files --max-rewrites 5 --save /dev/fd/3 3>&1 | cat
+test "$(cat code)" = 2
+grep -q "^grp: reached the rewrite limit, and couldn't save the graph" err
