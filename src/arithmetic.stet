@@ -10,6 +10,8 @@ pub table Fault    | message: Str {
   not_a_number     | "arithmetic or a comparison was given something that isn't a number"
   not_a_truth      | "a condition isn't true or false"
   not_a_function   | "something that isn't a function was applied to an argument"
+  not_a_list       | "something that isn't a list was used as one"
+  empty_list       | "an empty list has no head or tail"
   self_dependent   | "a value depends on itself"
 }
 
@@ -44,7 +46,8 @@ pub inline fn calculate(operator: Operator, a: Number, b: Number) -> Word fails 
     :at_most => Word.of(:truth(a <= b))
     :greater => Word.of(:truth(a > b))
     :at_least => Word.of(:truth(a >= b))
-    :s | :k | :i | :b | :c | :w | :y | :choose => panic("only arithmetic has two operands")
+    :s | :k | :i | :b | :c | :w | :y | :choose | :pair | :head | :tail | :null =>
+      panic("only arithmetic has two operands")
   }
 }
 

@@ -144,7 +144,9 @@ fn Parser.atom(edit self) -> Term? {
 
 // Reads what follows an opening bracket, which may be an operator alone, as in (+).
 fn Parser.bracketed(edit self) -> Term {
-  if Operator.from_symbol(@peek().text) is some(operator) and @tokens[@at + 1].text == ")" {
+  if @peek().kind is :fixed
+      and Operator.from_symbol(@peek().text) is some(operator)
+      and @tokens[@at + 1].text == ")" {
     @at += 2
     return operator_term(operator)
   }
@@ -176,7 +178,7 @@ fn Parser.constant(edit self) -> Term? {
 
   // Of the operators, only the combinators stand alone.
   operator = try Operator.from_symbol(@peek().text)
-  if operator.operands > 0 { return none }
+  if not tokens.combinators.has(operator.symbol) { return none }
   @at += 1
   operator_term(operator)
 }

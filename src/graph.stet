@@ -18,7 +18,7 @@ pub data Graph { root: Word, cells: List<Cell> }
 pub fn fits_in(word: Word, cell_count: Int) -> Bool {
   match word.meaning() {
     :pointer(address) => address < cell_count
-    :number(_) | :operator(_) | :truth(_) => true
+    :number(_) | :operator(_) | :truth(_) | :empty => true
     :forward => false
   }
 }

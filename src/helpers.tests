@@ -49,6 +49,7 @@ fn read_word(token: Str) -> Word {
   if token.to_int() is some(number) { return Word.of(:number(number)) }
   if token.strip_prefix("#")?.to_int() is some(label) { return Word.of(:pointer(label)) }
   if token is "true" | "false" { return Word.of(:truth(token == "true")) }
+  if token == "[]" { return Word.of(:empty) }
   Word.of(:operator(Operator.from_symbol(token) else panic("no such word")))
 }
 
@@ -89,3 +90,41 @@ fn any_operator(edit rng: random.Rng) -> Word {
   choices = if rng.below(4) == 0 { Operator.all.size } else { Int(Operator.choose) + 2 }
   Word.of(:operator(Operator.all[rng.below(choices)]))
 }
+
+// A graph of up to 12 calls, most of which make a list or take one apart. An argument is usually a
+// later call, but may be any.
+pub fn Sample.list_graph(self) -> Graph {
+  var rng = random.new(@seed)
+  count = 1 + rng.below(12)
+  empty = Word.of(:empty)
+  var cells = List.filled(count, Cell { function: empty, argument: empty })
+  for at in 0..count {
+    operator: Operator = match rng.below(8) {
+      0..=3 => :pair
+      4..=5 => Operator.all[Int(Operator.head) + rng.below(3)]
+      6 => Operator.all[rng.below(Int(Operator.choose))]
+      else => Operator.all[rng.below(Operator.all.size)]
+    }
+
+    var function = Word.of(:operator(operator))
+    for position in 1..=operator.arity {
+      is_applied = operator is :y or operator.new_cells > 0 and position < operator.arity
+      argument = match rng.below(10) {
+        0..=5 if is_applied => Word.of(:operator(if position == 1 { :pair } else { :i }))
+        0..=6 if at + 1 < count => Word.of(:pointer(at + 1 + rng.below(min(count - at - 1, 3))))
+        7 => Word.of(:pointer(rng.below(count)))
+        8 => Word.of(:number(rng.below(4)))
+        else => empty
+      }
+
+      cells.push(Cell { function, argument })
+      function = Word.of(:pointer(cells.size - 1))
+    }
+
+    cells[at] = cells[cells.size - 1]
+  }
+
+  Graph.reachable(Word.of(:pointer(0)), cells)
+}
+
+pub fn Sample.graphs(self) -> List<Graph> { [@graph(), @list_graph()] }

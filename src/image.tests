@@ -28,7 +28,7 @@ test "an image that's cut short or added to is refused" {
 test "a bad word is refused, with its offset" {
   expect decode(image_of([0, 0])) fails :stray_word(16)
   expect decode(image_of([1, 0, 0, 0b1_00])) fails :stray_word(32)
-  expect decode(image_of([1, 0, 0b10011_10, 0])) fails :bad_word(24)
+  expect decode(image_of([1, 0, 0b10111_10, 0])) fails :bad_word(24)
 
   // This would be a forwarding cell that leads to itself.
   expect decode(image_of([1, 0, 0b10_11, 0])) fails :bad_word(24)

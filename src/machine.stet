@@ -19,7 +19,7 @@ import ./word { Address, Cell, Meaning, Number, Word }
 must only panic explicitly
 
 // A function is an operator that doesn't have all of its arguments.
-pub type Answer = number(Number) | truth(Bool) | function
+pub type Answer = number(Number) | truth(Bool) | function | empty | pair
 
 pub type Outcome = answer(Answer) | fault(Fault) | out_of_cells | rewrite_limit
 
@@ -28,6 +28,9 @@ type Step { address: Address, argument: Word }
 
 // An operator whose operand is being evaluated. `slot` is that operand's place on the spine.
 type Waiting { operator: Operator, base: Int, slot: Int }
+
+// The two parts of a `:`.
+type Pair { item: Word, rest: Word }
 
 pub type Machine {
   pub readonly memory: Memory,
@@ -38,6 +41,9 @@ pub type Machine {
   spine: List<Step> = [],
   base: Int = 0,  // The steps below this belong to operators that are waiting.
   waiting: List<Waiting> = [],
+
+  // This is the last pair that the walk looked at.
+  pair: Pair = Pair { item: Word.of(:empty), rest: Word.of(:empty) },
 }
   claim @memory.is_sound()
   claim is_term(@memory.slots, @state().root) and is_term(@memory.slots, @walked().focus)
@@ -61,6 +67,8 @@ pub spec fn has_answer(state: State, answer: Answer) -> Bool {
     :number(number) => state.root == :number(number)
     :truth(truth) => state.root == :truth(truth)
     :function => is_function(state.slots, state.root)
+    :empty => state.root is :empty
+    :pair => rules.is_pair(state.slots, state.root)
   }
 }
 
@@ -187,10 +195,12 @@ inline fn Machine.walk(edit self) -> Found fails Fault {
           return :done(:function)
         }
 
+        if operator is :pair { return @deliver_pair() }
         if @has_operands(operator) { return :ready(operator) }
       }
       :number(number) => if not @deliver() { return :done(:number(number)) }
       :truth(truth) => if not @deliver() { return :done(:truth(truth)) }
+      :empty => if not @deliver() { return :done(:empty) }
       :forward => never
     }
   }
@@ -242,8 +252,9 @@ inline fn Machine.has_operands(edit self, operator: Operator) -> Bool fails Faul
         prove @walked().resumed() == before
         return false
       }
-      :number(_) if operator is not :choose => {}
+      :number(_) if operator.operands == 2 => {}
       :truth(_) if operator is :choose => {}
+      :empty if operator.takes_list() => {}
       else => fail wrong_operand(operator)
     }
   }
@@ -252,12 +263,18 @@ inline fn Machine.has_operands(edit self, operator: Operator) -> Bool fails Faul
 }
 
 fn wrong_operand(operator: Operator) -> Fault {
-  if operator is :choose { :not_a_truth } else { :not_a_number }
+  if operator is :choose {
+    :not_a_truth
+  } else if operator.takes_list() {
+    :not_a_list
+  } else {
+    :not_a_number
+  }
 }
 
 // Hands the value in focus to the operator that's waiting for it. Returns false if none is.
 inline fn Machine.deliver(edit self) -> Bool fails Fault {
-  proved require @focus.meaning() is :number(_) | :truth(_)
+  proved require @focus.meaning() is :number(_) | :truth(_) | :empty
   claim if succeeds and result { @is_further_than(old self) }
   claim if succeeds and not result { @state().root == (old @focus).meaning() }
   claim if fails fault { @state().has_fault(fault) }
@@ -272,6 +289,21 @@ inline fn Machine.deliver(edit self) -> Bool fails Fault {
   @focus = Word.of(:operator(waiting.operator))
   prove @walked() == before.resumed()
   true
+}
+
+// Remembers the parts of the pair that's on top of the spine, for any operator that's waiting.
+inline fn Machine.deliver_pair(edit self) -> Found fails Fault {
+  proved require @walked().is_at(:pair)
+
+  if @spine.size > @base + 2 { fail Fault.not_a_function }
+  @pair = Pair { item: @argument(1), rest: @argument(2) }
+  waiting = @waiting.last() else return :done(:pair)
+  if not waiting.operator.takes_list() { fail wrong_operand(waiting.operator) }
+  _ = @waiting.pop()
+  @spine.truncate(@base)
+  @base = waiting.base
+  @focus = Word.of(:operator(waiting.operator))
+  :ready(waiting.operator)
 }
 
 // The rules. Each takes its arguments as they are, so a rule that uses one twice shares it, and one
@@ -326,6 +358,8 @@ inline fn Machine.rewrite(edit self, operator: Operator) fails Fault {
         | :greater | :at_least => {
       @forward(2, calculate(operator, number_in(first), number_in(@argument(2))))
     }
+    :head | :tail | :null => @forward(1, select(operator, first, @pair))
+    :pair => panic("a pair is never rewritten")
   }
 
   // The rules are proved in groups, which is much quicker.
@@ -334,6 +368,14 @@ inline fn Machine.rewrite(edit self, operator: Operator) fails Fault {
   prove if operator is :k | :i | :y | :choose { before.after(made) == @state() }
   prove if operator.operands == 2 { before.after(made) == @state() }
   proof rules.is_rewritten_by(before, made, @state())
+}
+
+// The result of `head`, `tail` or `null`. A list that isn't [] is this pair.
+inline fn select(operator: Operator, list: Word, pair: Pair) -> Word fails Fault {
+  is_empty = list.meaning() is :empty
+  if operator is :null { return Word.of(:truth(is_empty)) }
+  if is_empty { fail Fault.empty_list }
+  if operator is :head { pair.item } else { pair.rest }
 }
 
 inline fn Machine.argument(self, position: Int) -> Word {

@@ -19,33 +19,53 @@ fn after_one_rewrite(text: Str) -> Text {
 }
 
 test after_one_rewrite {
-  "S + - 3"           => "+ 3 (- 3)"
-  "K 1 2"             => "1"
-  "I 1"               => "1"
-  "B + - 3"           => "+ (- 3)"
-  "C - 1 3"           => "- 3 1"
-  "W + 3"             => "+ 3 3"
-  "Y +"               => "#0 where #0 = + #0"
-  "if true 1 2"       => "1"
-  "if false 1 2"      => "2"
-  "- (+ 1 2) (+ 3 4)" => "- 3 (+ 3 4)"
-  "K I 1 2"           => "I 2"
+  "S + - 3"              => "+ 3 (- 3)"
+  "K 1 2"                => "1"
+  "I 1"                  => "1"
+  "B + - 3"              => "+ (- 3)"
+  "C - 1 3"              => "- 3 1"
+  "W + 3"                => "+ 3 3"
+  "Y +"                  => "#0 where #0 = + #0"
+  "if true 1 2"          => "1"
+  "if false 1 2"         => "2"
+  "- (+ 1 2) (+ 3 4)"    => "- 3 (+ 3 4)"
+  "K I 1 2"              => "I 2"
+  "head (: (I 1) (I 2))" => "I 1"
+  "tail (: (I 1) (I 2))" => "I 2"
+  "null (: (I 1) (I 2))" => "false"
+  "null []"              => "true"
+  "head (I (: 1 2))"     => "head (: 1 2)"
 }
 
 test outcome_of {
-  "7"                  => :answer(:number(7))
-  "< 1 2"              => :answer(:truth(true))
-  "+ (/ 1 0)"          => :answer(:function)
-  "+ 1 (/ 1 0)"        => :fault(:division_by_zero)
-  "+ true (/ 1 0)"     => :fault(:not_a_number)
-  "+ 1 (K 2)"          => :fault(:not_a_number)
-  "if 1 2 3"           => :fault(:not_a_truth)
-  "if (K 1) 2 3"       => :fault(:not_a_truth)
-  "+ 1 2 3"            => :fault(:not_a_function)
-  "Y I"                => :fault(:self_dependent)
-  "Y (+ 1)"            => :fault(:self_dependent)
-  "#0 where #0 = #0 1" => :fault(:self_dependent)
-  "W W W"              => :rewrite_limit
+  "7"                           => :answer(:number(7))
+  "< 1 2"                       => :answer(:truth(true))
+  "+ (/ 1 0)"                   => :answer(:function)
+  "+ 1 (/ 1 0)"                 => :fault(:division_by_zero)
+  "+ true (/ 1 0)"              => :fault(:not_a_number)
+  "+ 1 (K 2)"                   => :fault(:not_a_number)
+  "if 1 2 3"                    => :fault(:not_a_truth)
+  "if (K 1) 2 3"                => :fault(:not_a_truth)
+  "+ 1 2 3"                     => :fault(:not_a_function)
+  "Y I"                         => :fault(:self_dependent)
+  "Y (+ 1)"                     => :fault(:self_dependent)
+  "#0 where #0 = #0 1"          => :fault(:self_dependent)
+  "W W W"                       => :rewrite_limit
+  ": (/ 1 0)"                   => :answer(:function)
+  "head (: I []) 7"             => :answer(:number(7))
+  "head []"                     => :fault(:empty_list)
+  "tail (I [])"                 => :fault(:empty_list)
+  "head 1"                      => :fault(:not_a_list)
+  "tail (: 1)"                  => :fault(:not_a_list)
+  "null (I true)"               => :fault(:not_a_list)
+  "+ [] 1"                      => :fault(:not_a_number)
+  "+ 1 (: 1 [])"                => :fault(:not_a_number)
+  "if [] 1 2"                   => :fault(:not_a_truth)
+  "if (: 1 []) 1 2"             => :fault(:not_a_truth)
+  "[] 1"                        => :fault(:not_a_function)
+  "head (: 1 [] 2)"             => :fault(:not_a_function)
+  "Y head"                      => :fault(:self_dependent)
+  "#0 where #0 = tail (: 1 #0)" => :fault(:self_dependent)
 }
 
 test "cycles, counted by hand" {
@@ -78,6 +98,11 @@ test cycles_of {
   "% 7 2"            => 3  // 2 + 1 + 0
   "<= 7 2"           => 3  // 2 + 1 + 0
   "/ 7 0"            => 2  // 2 + 0 + 0
+  "head (: 1 (K 2))" => 4  // 3 + 1 + 0
+  "tail (: 1 (K 2))" => 6  // 3 + 2 + 1
+  "null (: 1 (K 2))" => 4  // 3 + 1 + 0
+  "null []"          => 2  // 1 + 1 + 0
+  "head []"          => 1  // 1 + 0 + 0
 }
 
 test "a collection's cycles, counted by hand" {

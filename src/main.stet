@@ -280,6 +280,8 @@ fn answer_text(answer: Answer) -> Text {
     :number(number) => "{number}"
     :truth(truth) => "{truth}"
     :function => "a function"
+    :empty => "[]"
+    :pair => "[...]"
   }
 }
 

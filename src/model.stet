@@ -15,7 +15,7 @@ pub spec fn is_node(slots: [Slot], value: Meaning) -> Bool { slot_of(slots, valu
 
 // A term is a node or an atom.
 pub spec fn is_term(slots: [Slot], value: Meaning) -> Bool {
-  value is :number(_) | :truth(_) | :operator(_) or is_node(slots, value)
+  value is :number(_) | :truth(_) | :operator(_) | :empty or is_node(slots, value)
 }
 
 pub spec fn resolve(slots: [Slot], value: Meaning) -> Meaning {

@@ -11,6 +11,7 @@ pub fn word_text(word: Word) -> Text {
     :operator(operator) => operator.symbol
     :truth(truth) => "{truth}"
     :forward => "forward"
+    :empty => "[]"
   }
 }
 

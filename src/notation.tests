@@ -4,7 +4,8 @@ import ./helpers { Sample, graph_of }
 fn text_of(graph: Graph) -> Text { expression(graph.root, graph.cells) }
 
 test "only an argument that's an application has brackets" {
-  text = each("7", "true", "S K K", "- (- 1 -2) (if false 3 4)", "#0 where #0 = K #0")
+  text =
+    each("7", "true", "S K K", "- (- 1 -2) (if false 3 4)", "#0 where #0 = K #0", ": 1 (: 2 [])")
   expect text_of(graph_of(text)) == text
 }
 

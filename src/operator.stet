@@ -3,7 +3,7 @@
 //
 // An operator is rewritten once it has `arity` arguments. The first `operands` of them have to be
 // values by then, and the rest are passed on unevaluated. The rewrite takes `new_cells` from the
-// pool.
+// pool. The exception is `:`, which with both of its arguments is a value, called a pair.
 pub table Operator | symbol: Str | arity: Int | operands: Int | new_cells: Int {
   s                | "S"         | 3          | 0             | 2
   k                | "K"         | 2          | 0             | 0
@@ -24,8 +24,14 @@ pub table Operator | symbol: Str | arity: Int | operands: Int | new_cells: Int {
   at_most          | "<="        | 2          | 2             | 0
   greater          | ">"         | 2          | 2             | 0
   at_least         | ">="        | 2          | 2             | 0
+  pair             | ":"         | 2          | 0             | 0
+  head             | "head"      | 1          | 1             | 0
+  tail             | "tail"      | 1          | 1             | 0
+  null             | "null"      | 1          | 1             | 0
 }
 
 pub fn Operator.from_symbol(symbol: Str) -> Operator? {
   Operator.all.first_where(operator => operator.symbol == symbol)
 }
+
+pub inline fn Operator.takes_list(self) -> Bool { self is :head | :tail | :null }

@@ -24,14 +24,14 @@ type Meter {
 fn Meter.run(edit self, start: Word) -> Outcome {
   var root = start, collected_at = -1
   loop {
-    head = @evaluate(root, 0) catch outcome {
+    found = @evaluate(root, 0) catch outcome {
       if outcome is not :out_of_cells or collected_at == @bill.rewrites.size { return outcome }
       collected_at = @bill.rewrites.size
       root = @collect(root)
       continue
     }
 
-    return :answer(answer_of(head))
+    return :answer(found.value)
   }
 }
 
@@ -39,12 +39,16 @@ fn answer_of(head: Word) -> Answer {
   match head.meaning() {
     :number(number) => :number(number)
     :truth(truth) => :truth(truth)
+    :empty => :empty
     else => :function
   }
 }
 
-// Returns a value, or the operator of a function. `depth` counts the cells on the way here.
-fn Meter.evaluate(edit self, word: Word, depth: Int) -> Word fails Outcome {
+// `parts` has a pair's item and rest.
+type Found { value: Answer, parts: List<Word> = [] }
+
+// `depth` counts the cells on the way here.
+fn Meter.evaluate(edit self, word: Word, depth: Int) -> Found fails Outcome {
   var head = word, path = List<Int>()
   loop {
     head = @follow(head)
@@ -55,30 +59,40 @@ fn Meter.evaluate(edit self, word: Word, depth: Int) -> Word fails Outcome {
         head = @cells[address].function
       }
       :operator(operator) => {
-        if path.size < operator.arity { return head }
-        var arguments = path[..operator.arity].map(address => @cells[address].argument)
-        for edit operand in arguments[..operator.operands] {
-          operand = @evaluate(operand, depth + path.size)
-          check_operand(operator, answer_of(operand))
+        if path.size < operator.arity { return Found { value: :function } }
+        arguments = path[..operator.arity].map(address => @cells[address].argument)
+        if operator is :pair {
+          if path.size > 2 { fail :fault(:not_a_function) }
+          return Found { value: :pair, parts: arguments }
+        }
+
+        var operands = List<Found>()
+        for operand in arguments[..operator.operands] {
+          found = @evaluate(operand, depth + path.size)
+          check_operand(operator, found.value)
+          operands.push(found)
         }
 
         at = path[operator.arity - 1]
-        @rewrite(operator, at, arguments)
+        @rewrite(operator, at, arguments, operands)
         result = @cells[at]
         path.remove_range(0, if result.is_forward() { operator.arity } else { operator.arity - 1 })
         head = if result.is_forward() { result.argument } else { result.function }
       }
-      else => return if path.is_empty() { head } else { fail :fault(:not_a_function) }
+      _ if path.is_empty() => return Found { value: answer_of(head) }
+      else => fail :fault(:not_a_function)
     }
   }
 }
 
 fn check_operand(operator: Operator, value: Answer) fails Outcome {
   if operator is :choose and value is not :truth(_) { fail :fault(:not_a_truth) }
-  if operator is not :choose and value is not :number(_) { fail :fault(:not_a_number) }
+  if operator.operands == 2 and value is not :number(_) { fail :fault(:not_a_number) }
+  if operator is :head | :tail | :null and value is not :empty | :pair { fail :fault(:not_a_list) }
 }
 
-fn Meter.rewrite(edit self, operator: Operator, at: Int, arguments: [Word]) fails Outcome {
+fn Meter.rewrite(edit self, operator: Operator, at: Int, arguments: [Word], operands: [Found])
+    fails Outcome {
   if @bill.rewrites.size == @limit { fail :rewrite_limit }
   if @cells.size + operator.new_cells > @pool_size { fail :out_of_cells }
   itself = Word.of(:pointer(at))
@@ -88,7 +102,7 @@ fn Meter.rewrite(edit self, operator: Operator, at: Int, arguments: [Word]) fail
     (:c, [f, g, x]) => (Cell { function: @add(f, x), argument: g }, 2)
     (:w, [f, x]) => (Cell { function: @add(f, x), argument: x }, 2)
     (:y, [f]) => (Cell { function: f, argument: itself }, 1)
-    else => (Cell.forward_to(@follow(existing_result(operator, arguments))), 1)
+    else => (Cell.forward_to(@follow(existing_result(operator, arguments, operands))), 1)
   }
 
   if result == Cell.forward_to(itself) { fail :fault(:self_dependent) }
@@ -97,10 +111,14 @@ fn Meter.rewrite(edit self, operator: Operator, at: Int, arguments: [Word]) fail
   @bill.rewrites.push((operator, @bill.cycles))
 }
 
-fn existing_result(operator: Operator, arguments: [Word]) -> Word fails Outcome {
-  match (operator, arguments.map(answer_of)) {
+fn existing_result(operator: Operator, arguments: [Word], operands: [Found]) -> Word fails Outcome {
+  match (operator, operands.map(operand => operand.value)) {
     (:k | :i, _) => arguments[0]
-    (:choose, [:truth(truth), _, _]) => arguments[if truth { 1 } else { 2 }]
+    (:choose, [:truth(truth)]) => arguments[if truth { 1 } else { 2 }]
+    (:null, [list]) => Word.of(:truth(list is :empty))
+    (:head | :tail, [:empty]) => fail :fault(:empty_list)
+    (:head, _) => operands[0].parts[0]
+    (:tail, _) => operands[0].parts[1]
     (_, [:number(a), :number(b)]) => calculate(operator, a, b) catch fault { fail :fault(fault) }
     else => panic("no rule matches")
   }
@@ -173,18 +191,23 @@ test "a run costs what the meter says, at every rewrite and at its end" (
   sample: Sample,
   spare_cells: u8,
 ) {
-  _ = check_bill(sample.graph(), spare_cells, 100)
+  for graph in sample.graphs() { _ = check_bill(graph, spare_cells, 100) }
 }
 
-test "that holds for 20,000 graphs and 5,000 programs, which use every rule and often collect" {
-  var bills =
-    List.filled_by(20_000, seed => check_bill(Sample { seed: u32(seed) }.graph(), seed % 8, 60))
+test "that holds for 40,000 graphs and 5,000 programs, which use every rule and often collect" {
+  var bills = List<Bill>()
+  for seed in 0..20_000 {
+    sample = Sample { seed: u32(seed) }
+    for graph in sample.graphs() { bills.push(check_bill(graph, seed % 8, 60)) }
+  }
+
   for seed in 0..5000 {
     bills.push(check_bill(compiler.compile(random_program(u32(seed), 6).source()), seed % 16, 300))
   }
 
   expect bills.count(bill => bill.collections > 1) > 1000
   for operator in Operator.all {
-    expect bills.count(bill => bill.rewrites.any(((rule, _)) => rule == operator)) >= 20
+    runs = bills.count(bill => bill.rewrites.any(((rule, _)) => rule == operator))
+    expect if operator is :pair { runs == 0 } else { runs >= 20 }
   }
 }

@@ -24,17 +24,25 @@ fn Plain.next(self, word: Word, needed_by: [Int]) -> Next {
     :operator(operator) => operator
     :number(number) if path.is_empty() => return :stop(:answer(:number(number)))
     :truth(truth) if path.is_empty() => return :stop(:answer(:truth(truth)))
+    :empty if path.is_empty() => return :stop(:answer(:empty))
     else => return :stop(:fault(:not_a_function))
   }
 
   if path.size < operator.arity { return :stop(:answer(:function)) }
+  if operator is :pair {
+    return :stop(if path.size == 2 { :answer(:pair) } else { :fault(:not_a_function) })
+  }
+
   at = path[operator.arity - 1]
   arguments = path[..operator.arity].map(address => @cells[address].argument)
   for operand in arguments[..operator.operands] {
     inner = @next(operand, needed_by + [at])
     :stop(:answer(value)) = inner else return inner
     if operator is :choose and value is not :truth(_) { return :stop(:fault(:not_a_truth)) }
-    if operator is not :choose and value is not :number(_) { return :stop(:fault(:not_a_number)) }
+    if operator.operands == 2 and value is not :number(_) { return :stop(:fault(:not_a_number)) }
+    if operator is :head | :tail | :null and value is not :empty | :pair {
+      return :stop(:fault(:not_a_list))
+    }
   }
 
   :rewrite(operator, at, arguments)
@@ -50,12 +58,21 @@ fn Plain.rewrite(edit self, operator: Operator, at: Int, arguments: [Word]) fail
     (:y, [f]) => @put(at, f, Word.of(:pointer(at)))
     (:choose, [condition, a, b]) =>
       @replace(at, if condition.meaning() is :truth(true) { a } else { b })
+    (:null, [list]) => @replace(at, Word.of(:truth(list == Word.of(:empty))))
+    (:head | :tail, [list]) if list == Word.of(:empty) => fail Fault.empty_list
+    (:head, [list]) => @replace(at, @cell(@cell(list).function).argument)
+    (:tail, [list]) => @replace(at, @cell(list).argument)
     (_, [a, b])
         if (a.meaning(), b.meaning()) is (:number(m), :number(n)) and operator.operands == 2 => {
       @replace(at, calculate(operator, m, n))
     }
     else => panic("no rule matches")
   }
+}
+
+fn Plain.cell(self, word: Word) -> Cell {
+  :pointer(address) = word.meaning() else panic("it isn't an application")
+  @cells[address]
 }
 
 fn Plain.apply(edit self, function: Word, argument: Word) -> Word {
@@ -131,16 +148,18 @@ pub fn check_resuming(start: Graph, limit: Int) {
 }
 
 test "the machine agrees with the plain one" (sample: Sample, spare_cells: u8) {
-  check_against_plain(sample.graph(), spare_cells, 100)
+  for graph in sample.graphs() { check_against_plain(graph, spare_cells, 100) }
 }
 
-test "both checks hold for 20,000 graphs, which between them end in every way" {
+test "both checks hold for 40,000 graphs, which between them end in every way" {
   var outcomes = List<Outcome>()
   for seed in 0..20_000 {
-    graph = Sample { seed: u32(seed) }.graph()
-    check_against_plain(graph, seed % 8, 60)
-    check_resuming(graph, 60)
-    outcomes.push_unique(real_run(graph, graph.cells.size + seed % 8, 60).outcome)
+    sample = Sample { seed: u32(seed) }
+    for graph in sample.graphs() {
+      check_against_plain(graph, seed % 8, 60)
+      check_resuming(graph, 60)
+      outcomes.push_unique(real_run(graph, graph.cells.size + seed % 8, 60).outcome)
+    }
   }
 
   expect outcomes.has(:out_of_cells) and outcomes.has(:rewrite_limit)

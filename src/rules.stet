@@ -29,6 +29,15 @@ pub spec fn is_function(slots: [Slot], term: Meaning) -> Bool {
   call_at(slots, term) is some(call) and call.arguments.size < call.operator.arity
 }
 
+// The item and the rest, if the term is a `:` that has both.
+pub spec fn pair_at(slots: [Slot], term: Meaning) -> (Meaning, Meaning)? {
+  :node(function, rest) = slot_of(slots, term) else return none
+  :node(:operator(:pair), item) = slot_of(slots, function) else return none
+  (item, rest)
+}
+
+pub spec fn is_pair(slots: [Slot], term: Meaning) -> Bool { pair_at(slots, term) is not none }
+
 pub spec fn is_value(slots: [Slot], term: Meaning) -> Bool {
   term is :number(_) | :truth(_) or is_function(slots, term)
 }

@@ -1,6 +1,5 @@
 // Splits a program's text into tokens.
 import scan
-import ./operator { Operator }
 
 // Keywords, combinators and punctuation are all `fixed`. Every definition finishes with an `end`.
 pub type Kind = name | number | fixed | end
@@ -9,6 +8,7 @@ pub data Token { kind: Kind, text: Str, offset: Size }
 
 const name_bytes = ascii_set_where(c => c is 'a'..='z' | 'A'..='Z' | '0'..='9' | '_' | '\'')
 const keywords: [Str] = ["if", "then", "else", "let", "in", "true", "false"]
+pub const combinators: [Str] = ["S", "K", "I", "B", "C", "W", "Y"]
 
 // A longer one comes before any that it starts with.
 const punctuation: [Str] = [
@@ -43,5 +43,5 @@ fn read_token(edit scanner: scan.Scanner) -> Kind {
   }
 
   if word[0].is_digit() { return :number }
-  if keywords.has(word) or Operator.from_symbol(word) is not none { :fixed } else { :name }
+  if keywords.has(word) or combinators.has(word) { :fixed } else { :name }
 }

@@ -3,7 +3,7 @@
 //   tag 0  pointer   the address of a cell
 //   tag 1  number    the number itself
 //   tag 2  operator  its code
-//   tag 3  constant  0 for false, 1 for true, and 2 for the mark of a forwarding cell
+//   tag 3  constant  0 for false, 1 for true, 2 for the mark of a forwarding cell, and 3 for []
 import ./operator { Operator }
 
 must not panic
@@ -13,7 +13,13 @@ pub const max_cells = 1 << 32
 pub type Address = Int where 0 <= it < max_cells
 pub type Number = Int where -(1 << 61) <= it < 1 << 61
 
-pub type Meaning = pointer(Address) | number(Number) | operator(Operator) | truth(Bool) | forward
+pub type Meaning =
+  | pointer(Address)
+  | number(Number)
+  | operator(Operator)
+  | truth(Bool)
+  | forward
+  | empty
 
 pub type Word { pub readonly bits: Int }
   claim is_word(@bits)
@@ -29,7 +35,7 @@ fn is_word(bits: Int) -> Bool {
     word.pointer_tag => 0 <= payload < max_cells
     word.number_tag => true
     word.operator_tag => 0 <= payload < Operator.all.size
-    else => 0 <= payload <= 2
+    else => 0 <= payload <= 3
   }
 }
 
@@ -47,6 +53,7 @@ pub inline fn Word.of(meaning: Meaning) -> Word {
     :operator(operator) => Int(operator) * 4 + operator_tag
     :truth(truth) => Int(truth) * 4 + constant_tag
     :forward => 2 * 4 + constant_tag
+    :empty => 3 * 4 + constant_tag
   }
 
   Word { bits }
@@ -58,7 +65,9 @@ pub inline fn Word.meaning(self) -> Meaning {
     word.pointer_tag => :pointer(payload)
     word.number_tag => :number(payload)
     word.operator_tag => :operator(Operator.all[payload])
-    else => if payload == 2 { :forward } else { :truth(payload == 1) }
+    _ if payload == 2 => :forward
+    _ if payload == 3 => :empty
+    else => :truth(payload == 1)
   }
 }
 
