@@ -43,7 +43,7 @@ test error_of {
 
 fn outcome_of(source: Str) -> Outcome {
   var machine = Machine(compile(source), 100_000)
-  machine.run(100_000, (_, _) => {})
+  machine.run(100_000, 50, (_, _) => {})
 }
 
 test "globals may call each other, and a local function may call itself" {
@@ -52,17 +52,17 @@ test "globals may call each other, and a local function may call itself" {
     even n = n == 0 || odd (n - 1)
     odd n = n != 0 && even (n - 1)
     """
-  expect outcome_of(source) == :answer(:number(7))
+  expect outcome_of(source) == :answer([:number(7)])
 }
 
 test "a lambda is an answer, even if its body would never finish" {
-  expect outcome_of("stuck = stuck\nmain x = stuck x") == :answer(:function)
+  expect outcome_of("stuck = stuck\nmain x = stuck x") == :answer([:function])
 }
 
 test "nesting has a limit, and length has none" {
   opening = each("(", "1 || 1 && 1 < 1 + 1 * (", `(\x -> `)
   expect error_of("main = {opening.repeat(1000)}1{")".repeat(1000)}")
     .ends_with("more than 1000 deep")
-  expect outcome_of("main = {"(".repeat(999)}1{")".repeat(999)}") == :answer(:number(1))
-  expect outcome_of("f x = x{" + x".repeat(9999)}\nmain = f 2") == :answer(:number(20_000))
+  expect outcome_of("main = {"(".repeat(999)}1{")".repeat(999)}") == :answer([:number(1)])
+  expect outcome_of("f x = x{" + x".repeat(9999)}\nmain = f 2") == :answer([:number(20_000)])
 }

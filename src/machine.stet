@@ -3,9 +3,11 @@
 // arguments. Everything that shares that cell then sees the result.
 //
 // The graph is the whole state of a program. The spine and the waiting list only remember the walk,
-// and walking again from the root rebuilds them.
+// and walking again from the root rebuilds them. If the root is a list, each part that's shown then
+// gets a walk of its own.
 part proofs/faults, proofs/walk
 
+import ./answer { ItemLimit, Pair, Piece, Reader, Value, has_value }
 import ./arithmetic { Fault, calculate }
 import ./graph { Graph, loaded_slots }
 import ./memory { Memory, PoolSize, term_for }
@@ -18,19 +20,13 @@ import ./word { Address, Cell, Meaning, Number, Word }
 
 must only panic explicitly
 
-// A function is an operator that doesn't have all of its arguments.
-pub type Answer = number(Number) | truth(Bool) | function | empty | pair
-
-pub type Outcome = answer(Answer) | fault(Fault) | out_of_cells | rewrite_limit
+pub type Outcome = answer(List<Piece>) | fault(Fault) | out_of_cells | rewrite_limit
 
 // A cell that the walk has passed through.
 type Step { address: Address, argument: Word }
 
 // An operator whose operand is being evaluated. `slot` is that operand's place on the spine.
 type Waiting { operator: Operator, base: Int, slot: Int }
-
-// The two parts of a `:`.
-type Pair { item: Word, rest: Word }
 
 pub type Machine {
   pub readonly memory: Memory,
@@ -62,13 +58,13 @@ pub fn Machine.new(graph: Graph, pool_size: PoolSize) -> Machine {
   Machine { memory: Memory(graph.cells, pool_size), root: graph.root, focus: graph.root }
 }
 
-pub spec fn has_answer(state: State, answer: Answer) -> Bool {
-  match answer {
-    :number(number) => state.root == :number(number)
-    :truth(truth) => state.root == :truth(truth)
-    :function => is_function(state.slots, state.root)
-    :empty => state.root is :empty
-    :pair => rules.is_pair(state.slots, state.root)
+pub spec fn has_answer(state: State, pieces: [Piece]) -> Bool {
+  match pieces {
+    [:number(number)] => state.root == :number(number)
+    [:truth(truth)] => state.root == :truth(truth)
+    [:function] => is_function(state.slots, state.root)
+    [:empty] => state.root is :empty
+    else => rules.is_pair(state.slots, state.root)
   }
 }
 
@@ -77,6 +73,7 @@ pub spec fn has_answer(state: State, answer: Answer) -> Bool {
 pub fn Machine.run<E>(
   edit self,
   rewrite_limit: Int,
+  item_limit: ItemLimit,
   on_rewrite: fn(Machine, Operator) fails E,
 ) -> Outcome {
   spec start = (old self).state()
@@ -89,7 +86,7 @@ pub fn Machine.run<E>(
   // It stops only for the reason that it gives.
   claim if succeeds {
     match result {
-      :answer(answer) => has_answer(@state(), answer)
+      :answer(pieces) => has_answer(@state(), pieces)
       :fault(fault) => @state().has_fault(fault)
       :out_of_cells => @state().is_full()
       :rewrite_limit => @rewrites >= rewrite_limit and @state().has_next()
@@ -97,7 +94,8 @@ pub fn Machine.run<E>(
   }
 
   proof rules.history_begins(start)
-  var collected_at: Int? = none
+  @start_walk(@root)
+  var reader = Reader {}, collected_at: Int? = none
   loop {
     invariant start.becomes(@state(), @rewrites - old @rewrites, @collections - old @collections)
     invariant if collected_at is some(count) {
@@ -110,7 +108,11 @@ pub fn Machine.run<E>(
     spec (made, collected) = (@rewrites - old @rewrites, @collections - old @collections)
     operator = match @walk() catch fault { return :fault(fault) } {
       :ready(operator) => operator
-      :done(answer) => return :answer(answer)
+      :done(value) => {
+        next = reader.add(value, item_limit) catch fault { return :fault(fault) }
+        @start_walk(next else return :answer(take reader.pieces))
+        continue
+      }
     }
 
     proof redex_is_needed(@state(), @walked(), operator)
@@ -118,7 +120,7 @@ pub fn Machine.run<E>(
     if @memory.free() < operator.new_cells {
       if collected_at == @rewrites { return :out_of_cells }
       collected_at = @rewrites
-      @collect()
+      @collect(edit reader.parts)
       proof rules.history_goes_on(start, last, @state(), made, collected)
       continue
     }
@@ -135,7 +137,8 @@ pub fn Machine.into_graph(take self) -> Graph {
   claim result.resumes(@state())
 
   spec stopped = @state()
-  @collect()
+  var parts = List<Word>()
+  @collect(edit parts)
   graph = Graph.reachable(@root, @memory.cells)
 
   // With no forwarding cells left, the live cells mean just what their words say.
@@ -158,28 +161,34 @@ pub fn Machine.expression(self, edit writer: notation.Writer) -> Text {
   writer.expression(@root, @memory.cells, @collections)
 }
 
-// The spine may point to forwarding cells that this frees, so the walk starts again.
-fn Machine.collect(edit self) {
+// The spine may point to forwarding cells that this frees, so the walk starts again. `parts` is the
+// reader's place in a list, which is kept, since finding it again could take a million steps.
+fn Machine.collect(edit self, edit parts: List<Word>) {
   claim (old self).state().collects_to(@state()) and @state().collects_to(@state())
   claim every slot in @memory.slots { slot is not :alias(_) }
 
+  for edit part in parts { part = @memory.fetch(part).word() }
   @root = @memory.collect(@root)
   @collections += 1
-  @focus = @root
-  @spine.clear()
-  @base = 0
-  @waiting.clear()
+  @start_walk(parts.last() else @root)
   proof model.collection_leaves_no_garbage(old @memory.slots, @state().root, @memory.slots)
 }
 
-type Found = ready(Operator) | done(Answer)
+inline fn Machine.start_walk(edit self, goal: Word) {
+  @focus = goal
+  @spine.clear()
+  @base = 0
+  @waiting.clear()
+}
+
+type Found = ready(Operator) | done(Value)
 
 // Walks to the next operator that can be rewritten, and leaves its arguments on top of the spine.
 inline fn Machine.walk(edit self) -> Found fails Fault {
   claim terminates
   claim @state() == (old self).state()
   claim if succeeds and result is :ready(operator) { @can_rewrite(operator) }
-  claim if succeeds and result is :done(answer) { has_answer(@state(), answer) }
+  claim if succeeds and result is :done(value) { has_value(@memory.slots, @state().root, value) }
   claim if fails fault { @state().has_fault(fault) }
 
   loop {
@@ -297,7 +306,7 @@ inline fn Machine.deliver_pair(edit self) -> Found fails Fault {
 
   if @spine.size > @base + 2 { fail Fault.not_a_function }
   @pair = Pair { item: @argument(1), rest: @argument(2) }
-  waiting = @waiting.last() else return :done(:pair)
+  waiting = @waiting.last() else return :done(:pair(@pair))
   if not waiting.operator.takes_list() { fail wrong_operand(waiting.operator) }
   _ = @waiting.pop()
   @spine.truncate(@base)

@@ -3,7 +3,7 @@ import ./helpers { Sample, graph_of }
 fn load(text: Str, pool_size: PoolSize = 100) -> Machine { Machine(graph_of(text), pool_size) }
 
 fn Machine.run_quietly(edit self, rewrite_limit: Int = 1000) -> Outcome {
-  @run(rewrite_limit, (_, _) => {})
+  @run(rewrite_limit, 50, (_, _) => {})
 }
 
 fn outcome_of(text: Str) -> Outcome {
@@ -38,9 +38,9 @@ test after_one_rewrite {
 }
 
 test outcome_of {
-  "7"                           => :answer(:number(7))
-  "< 1 2"                       => :answer(:truth(true))
-  "+ (/ 1 0)"                   => :answer(:function)
+  "7"                           => :answer([:number(7)])
+  "< 1 2"                       => :answer([:truth(true)])
+  "+ (/ 1 0)"                   => :answer([:function])
   "+ 1 (/ 1 0)"                 => :fault(:division_by_zero)
   "+ true (/ 1 0)"              => :fault(:not_a_number)
   "+ 1 (K 2)"                   => :fault(:not_a_number)
@@ -51,8 +51,8 @@ test outcome_of {
   "Y (+ 1)"                     => :fault(:self_dependent)
   "#0 where #0 = #0 1"          => :fault(:self_dependent)
   "W W W"                       => :rewrite_limit
-  ": (/ 1 0)"                   => :answer(:function)
-  "head (: I []) 7"             => :answer(:number(7))
+  ": (/ 1 0)"                   => :answer([:function])
+  "head (: I []) 7"             => :answer([:number(7)])
   "head []"                     => :fault(:empty_list)
   "tail (I [])"                 => :fault(:empty_list)
   "head 1"                      => :fault(:not_a_list)
@@ -70,7 +70,7 @@ test outcome_of {
 
 test "cycles, counted by hand" {
   var machine = load("W * (+ 3 4)")
-  expect machine.run_quietly() == :answer(:number(49))
+  expect machine.run_quietly() == :answer([:number(49)])
 
   // W reads 2 cells and writes 2. The walk reads 1 to reach *, and 2 to reach +, which writes 1.
   // The second operand is 1 read of that result, and * writes 1.
@@ -113,18 +113,23 @@ test "a collection's cycles, counted by hand" {
 
 test "a shared expression is evaluated once, even when it's reached through a rule that selects it" {
   var machine = load(each("+ (K #1 0) (I #1)", "+ (if true #1 0) (I #1)") + " where #1 = * 6 7")
-  expect machine.run_quietly() == :answer(:number(84)) and machine.rewrites == 4
+  expect machine.run_quietly() == :answer([:number(84)]) and machine.rewrites == 4
+}
+
+test "an item or a rest that's shared is evaluated once" {
+  var machine = load(each(": #1 (: #1 []) where #1 = * 6 7", ": (: 1 #1) #1 where #1 = I (: 2 [])"))
+  expect machine.run_quietly() is :answer(_) and machine.rewrites == 1
 }
 
 test "an argument that isn't needed is left alone" {
   unneeded = each("(W W W)", "(Y I)", "(/ 1 0)")
   var machine = load(each("K 1 {unneeded}", "if true 1 {unneeded}", "if false {unneeded} 1"))
-  expect machine.run_quietly() == :answer(:number(1)) and machine.rewrites == 1
+  expect machine.run_quietly() == :answer([:number(1)]) and machine.rewrites == 1
 }
 
 test "a function that's in use twice on the spine doesn't depend on itself" {
   var machine = load("#1 (#1 (#1 (#1 0))) where #1 = + 1", pool_size: 5)
-  expect machine.run_quietly() == :answer(:number(4))
+  expect machine.run_quietly() == :answer([:number(4)])
 }
 
 test "a rewrite that has only one of its two cells isn't begun" {
@@ -134,7 +139,7 @@ test "a rewrite that has only one of its two cells isn't begun" {
   expect graph == graph_of("S + I 4")
 
   var resumed = Machine(graph, 5)
-  expect resumed.run_quietly() == :answer(:number(8))
+  expect resumed.run_quietly() == :answer([:number(8)])
 }
 
 test "a loop that keeps nothing runs for as long as it likes in a small pool" {
@@ -145,12 +150,15 @@ test "a loop that keeps nothing runs for as long as it likes in a small pool" {
 // Checks each line of a trace against one that's written afresh.
 fn check_trace(graph: Graph, spare_cells: Int) {
   var machine = Machine(graph, graph.cells.size + spare_cells), writer = notation.Writer()
-  _ = machine.run(100, (rewritten, _) => {
+  _ = machine.run(100, 50, (rewritten, _) => {
     fresh = notation.expression(rewritten.root, rewritten.memory.cells)
     expect rewritten.expression(edit writer) == fresh
   })
 }
 
 test "what a trace remembers never changes a line, even once cells have been reused" {
-  for seed in 0..5000 { check_trace(Sample { seed: u32(seed) }.graph(), seed % 16) }
+  for seed in 0..5000 {
+    sample = Sample { seed: u32(seed) }
+    for graph in sample.graphs() { check_trace(graph, seed % 16) }
+  }
 }

@@ -1,10 +1,11 @@
 import cli
 import io
 import system
+import ./answer { ItemLimit }
 import ./compiler
 import ./graph { Graph }
 import ./image
-import ./machine { Answer, Machine, Outcome }
+import ./machine { Machine, Outcome }
 import ./memory { PoolSize }
 import ./notation
 import ./resuming { Run }
@@ -17,6 +18,7 @@ type Command =
 
 data RunOptions {
   cells: PoolSize = 1_000_000,  // how many cells the pool has
+  items: ItemLimit = 50,        // show at most N items of a list
   max_rewrites: RewriteLimit?,  // stop after N rewrites
   save: cli.File?,              // where a run that stops leaves its graph (default: stopped.grp)
   trace: Bool,                  // print the graph after each rewrite
@@ -182,9 +184,9 @@ fn run(graph: Graph, options: RunOptions, save_to: Destination) -> Status {
   var machine = Machine(graph, options.cells)
   limit = options.max_rewrites else Int.max_value()
   outcome = if options.trace {
-    run_traced(edit machine, limit)
+    run_traced(edit machine, limit, options.items)
   } else {
-    run_quietly(edit machine, limit)
+    run_quietly(edit machine, limit, options.items)
   }
 
   spec so_far = Run {
@@ -197,8 +199,8 @@ fn run(graph: Graph, options: RunOptions, save_to: Destination) -> Status {
   prove if outcome is :out_of_cells | :rewrite_limit { is_stopped(so_far, graph, options) }
   counts = counts_text(machine)
   match outcome {
-    :answer(answer) => {
-      Console.print("answer: {answer_text(answer)}\n{counts}")
+    :answer(pieces) => {
+      Console.print("answer: {answer.text(pieces)}\n{counts}")
       :done
     }
     :fault(fault) => {
@@ -226,19 +228,20 @@ spec fn is_stopped(stopped: Run, graph: Graph, options: RunOptions) -> Bool {
     and (stopped.end.is_full() or stopped.rewrites == (options.max_rewrites else Int.max_value()))
 }
 
-fn run_quietly(edit machine: Machine, limit: Int) -> Outcome {
+fn run_quietly(edit machine: Machine, limit: Int, item_limit: ItemLimit) -> Outcome {
   // The machine can't hang between rewrites, so a limit stops any program.
   claim terminates
 
-  machine.run(limit, (_, _) => {})
+  machine.run(limit, item_limit, (_, _) => {})
 }
 
-fn run_traced(edit machine: Machine, limit: Int) -> Outcome {
+fn run_traced(edit machine: Machine, limit: Int, item_limit: ItemLimit) -> Outcome {
   Console.print("rewrite  cycles  rule  graph")
   var writer = notation.Writer()
   print_trace_line(machine, "", edit writer)
   machine.run(
     limit,
+    item_limit,
     (rewritten, operator) => print_trace_line(rewritten, operator.symbol, edit writer),
   )
 }
@@ -272,16 +275,6 @@ fn how_to_resume(medium: Medium, arguments: Str) -> Text {
   match medium {
     :file => ": to resume, run {arguments}"
     :stream => ""
-  }
-}
-
-fn answer_text(answer: Answer) -> Text {
-  match answer {
-    :number(number) => "{number}"
-    :truth(truth) => "{truth}"
-    :function => "a function"
-    :empty => "[]"
-    :pair => "[...]"
   }
 }
 

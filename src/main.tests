@@ -71,6 +71,16 @@ test "a run can be taken a rewrite at a time, in one file" with scenarios {
   })
 }
 
+test "a list shows 50 items, or as many as --items says" with scenarios {
+  with_tool(() => {
+    write_file("ones.grp", image.encode(graph_of("#0 where #0 = : 1 #0")))
+    expect run_command("run ones.grp")
+      == CommandResult { stdout: "answer: [{"1, ".repeat(50)}...]\n" + counts(0, 100) }
+    expect run_command("run ones.grp --items 1").stdout == "answer: [1, ...]\n" + counts(0, 2)
+    expect run_command("run square.grp --items 1") == run_command("run square.grp")
+  })
+}
+
 test "what can't be run or saved is refused" with scenarios {
   with_tool(() => {
     expect run_command("run x") == refused("x: no such file or folder")
@@ -81,7 +91,9 @@ test "what can't be run or saved is refused" with scenarios {
       == refused("the graph doesn't fit in the pool: it needs --cells 6 or more")
     expect run_command("run sum.grp --cells 6 --save x/y")
       == refused("out of cells, and couldn't save the graph: x/y: no such file or folder")
-    for option in ["--cells 0", "--cells 4294967297", "--max-rewrites -1"] {
+    for option in [
+      "--cells 0", "--cells 4294967297", "--max-rewrites -1", "--items 0", "--items 1000001",
+    ] {
       expect run_command("run sum.grp {option}").exit_code == 2
     }
   })

@@ -1,10 +1,11 @@
 // Checks the counts of cycles and collections, against a recursive evaluator that charges the
 // prices in README.md. The plain machine can't, since it has no forwarding cells and no collector.
+import ./answer { ItemLimit, Pair, Piece, Value }
 import ./arithmetic { calculate }
 import ./compiler
 import ./graph { Graph }
 import ./helpers { Sample }
-import ./machine { Answer, Machine, Outcome }
+import ./machine { Machine, Outcome }
 import ./operator { Operator }
 import ./random_programs { random_program }
 import ./word { Cell, Word }
@@ -14,28 +15,61 @@ data Bill { cycles: Int = 0, collections: Int = 0, rewrites: List<(Operator, Int
 
 // `cells` has those that are in use. An address is never used again.
 type Meter {
+  root: Word,
   cells: Map<Int, Cell> = Map(),
   next_address: Int = 0,
   pool_size: Int,
   limit: Int,
   bill: Bill = Bill {},
+  pieces: List<Piece> = [],
+  room: Int,               // This is how many more items may be printed.
+  rests: List<Word> = [],  // Each list whose item is being printed has one.
 }
 
-fn Meter.run(edit self, start: Word) -> Outcome {
-  var root = start, collected_at = -1
-  loop {
-    found = @evaluate(root, 0) catch outcome {
-      if outcome is not :out_of_cells or collected_at == @bill.rewrites.size { return outcome }
-      collected_at = @bill.rewrites.size
-      root = @collect(root)
-      continue
-    }
+fn Meter.run(edit self) -> Outcome {
+  @print(none) catch outcome { return outcome }
+  :answer(@pieces)
+}
 
-    return :answer(found.value)
+// Prints an item, or else the root.
+fn Meter.print(edit self, item: Word?) fails Outcome {
+  var value = @look_at(item)
+  @pieces.push(match value {
+    :number(number) => :number(number)
+    :truth(truth) => :truth(truth)
+    :function => :function
+    :empty => :empty
+    :pair(_) => :open
+  })
+
+  while value is :pair(pair) and @room > 0 {
+    @room -= 1
+    @rests.push(pair.rest)
+    @print(pair.item)
+    if @room == 0 { return }
+    rest = @rests.remove(@rests.size - 1)
+    value = @look_at(rest)
+    if value is not :empty | :pair(_) { fail :fault(:not_a_list) }
+    @pieces.push(if value is :empty { :close } else { :comma })
   }
 }
 
-fn answer_of(head: Word) -> Answer {
+// Evaluates a part of a list, or else the root, and starts on it again after each collection.
+fn Meter.look_at(edit self, take part: Word?) -> Value fails Outcome {
+  var collected_at = -1
+  loop {
+    return @evaluate(part else @root, 0) catch outcome {
+      if outcome is not :out_of_cells or collected_at == @bill.rewrites.size { fail outcome }
+      collected_at = @bill.rewrites.size
+      for at in 0..@rests.size { @rests[at] = @follow(@rests[at]) }
+      if part is some(word) { part = @follow(word) }
+      @root = @collect(@root)
+      continue
+    }
+  }
+}
+
+fn value_of(head: Word) -> Value {
   match head.meaning() {
     :number(number) => :number(number)
     :truth(truth) => :truth(truth)
@@ -44,11 +78,8 @@ fn answer_of(head: Word) -> Answer {
   }
 }
 
-// `parts` has a pair's item and rest.
-type Found { value: Answer, parts: List<Word> = [] }
-
 // `depth` counts the cells on the way here.
-fn Meter.evaluate(edit self, word: Word, depth: Int) -> Found fails Outcome {
+fn Meter.evaluate(edit self, word: Word, depth: Int) -> Value fails Outcome {
   var head = word, path = List<Int>()
   loop {
     head = @follow(head)
@@ -59,18 +90,18 @@ fn Meter.evaluate(edit self, word: Word, depth: Int) -> Found fails Outcome {
         head = @cells[address].function
       }
       :operator(operator) => {
-        if path.size < operator.arity { return Found { value: :function } }
+        if path.size < operator.arity { return :function }
         arguments = path[..operator.arity].map(address => @cells[address].argument)
         if operator is :pair {
           if path.size > 2 { fail :fault(:not_a_function) }
-          return Found { value: :pair, parts: arguments }
+          return :pair(Pair { item: arguments[0], rest: arguments[1] })
         }
 
-        var operands = List<Found>()
+        var operands = List<Value>()
         for operand in arguments[..operator.operands] {
-          found = @evaluate(operand, depth + path.size)
-          check_operand(operator, found.value)
-          operands.push(found)
+          value = @evaluate(operand, depth + path.size)
+          check_operand(operator, value)
+          operands.push(value)
         }
 
         at = path[operator.arity - 1]
@@ -79,19 +110,21 @@ fn Meter.evaluate(edit self, word: Word, depth: Int) -> Found fails Outcome {
         path.remove_range(0, if result.is_forward() { operator.arity } else { operator.arity - 1 })
         head = if result.is_forward() { result.argument } else { result.function }
       }
-      _ if path.is_empty() => return Found { value: answer_of(head) }
+      _ if path.is_empty() => return value_of(head)
       else => fail :fault(:not_a_function)
     }
   }
 }
 
-fn check_operand(operator: Operator, value: Answer) fails Outcome {
+fn check_operand(operator: Operator, value: Value) fails Outcome {
   if operator is :choose and value is not :truth(_) { fail :fault(:not_a_truth) }
   if operator.operands == 2 and value is not :number(_) { fail :fault(:not_a_number) }
-  if operator is :head | :tail | :null and value is not :empty | :pair { fail :fault(:not_a_list) }
+  if operator is :head | :tail | :null and value is not :empty | :pair(_) {
+    fail :fault(:not_a_list)
+  }
 }
 
-fn Meter.rewrite(edit self, operator: Operator, at: Int, arguments: [Word], operands: [Found])
+fn Meter.rewrite(edit self, operator: Operator, at: Int, arguments: [Word], operands: [Value])
     fails Outcome {
   if @bill.rewrites.size == @limit { fail :rewrite_limit }
   if @cells.size + operator.new_cells > @pool_size { fail :out_of_cells }
@@ -111,14 +144,14 @@ fn Meter.rewrite(edit self, operator: Operator, at: Int, arguments: [Word], oper
   @bill.rewrites.push((operator, @bill.cycles))
 }
 
-fn existing_result(operator: Operator, arguments: [Word], operands: [Found]) -> Word fails Outcome {
-  match (operator, operands.map(operand => operand.value)) {
+fn existing_result(operator: Operator, arguments: [Word], operands: [Value]) -> Word fails Outcome {
+  match (operator, operands) {
     (:k | :i, _) => arguments[0]
     (:choose, [:truth(truth)]) => arguments[if truth { 1 } else { 2 }]
     (:null, [list]) => Word.of(:truth(list is :empty))
     (:head | :tail, [:empty]) => fail :fault(:empty_list)
-    (:head, _) => operands[0].parts[0]
-    (:tail, _) => operands[0].parts[1]
+    (:head, [:pair(pair)]) => pair.item
+    (:tail, [:pair(pair)]) => pair.rest
     (_, [:number(a), :number(b)]) => calculate(operator, a, b) catch fault { fail :fault(fault) }
     else => panic("no rule matches")
   }
@@ -174,14 +207,15 @@ fn Meter.visit(edit self, address: Int, edit found: List<Int>) {
 }
 
 // Returns what both charged.
-fn check_bill(graph: Graph, spare_cells: Int, limit: Int) -> Bill {
+fn check_bill(graph: Graph, spare_cells: Int, limit: Int, items: ItemLimit) -> Bill {
   pool_size = max(graph.cells.size + spare_cells, 1)
-  var meter = Meter { pool_size, limit }
+  var meter = Meter { root: graph.root, pool_size, limit, room: items }
   for cell in graph.cells { _ = meter.add(cell.function, cell.argument) }
 
   var machine = Machine(graph, pool_size), rewrites = List<(Operator, Int)>()
-  outcome = machine.run(limit, (after, operator) => rewrites.push((operator, after.memory.cycles)))
-  expect outcome == meter.run(graph.root)
+  outcome =
+    machine.run(limit, items, (after, operator) => rewrites.push((operator, after.memory.cycles)))
+  expect outcome == meter.run()
   expect Bill { cycles: machine.memory.cycles, collections: machine.collections, rewrites }
     == meter.bill
   meter.bill
@@ -191,18 +225,20 @@ test "a run costs what the meter says, at every rewrite and at its end" (
   sample: Sample,
   spare_cells: u8,
 ) {
-  for graph in sample.graphs() { _ = check_bill(graph, spare_cells, 100) }
+  for graph in sample.graphs() { _ = check_bill(graph, spare_cells, 100, 50) }
 }
 
 test "that holds for 40,000 graphs and 5,000 programs, which use every rule and often collect" {
   var bills = List<Bill>()
   for seed in 0..20_000 {
     sample = Sample { seed: u32(seed) }
-    for graph in sample.graphs() { bills.push(check_bill(graph, seed % 8, 60)) }
+    for graph in sample.graphs() { bills.push(check_bill(graph, seed % 8, 60, 1 + seed % 11)) }
   }
 
   for seed in 0..5000 {
-    bills.push(check_bill(compiler.compile(random_program(u32(seed), 6).source()), seed % 16, 300))
+    bills.push(
+      check_bill(compiler.compile(random_program(u32(seed), 6).source()), seed % 16, 300, 50)
+    )
   }
 
   expect bills.count(bill => bill.collections > 1) > 1000

@@ -99,7 +99,7 @@ fn combine(symbol: Str, m: i128, n: i128) -> Value fails Stuck {
 fn check_against_interpreter(program: Program) -> Bool {
   graph = compiler.compile(program.source())
   var machine = Machine(graph, graph.cells.size + 20_000), calculations = 0
-  outcome = machine.run(10_000, (_, operator) => calculations += Int(operator.operands == 2))
+  outcome = machine.run(10_000, 50, (_, operator) => calculations += Int(operator.operands == 2))
 
   var interpreter = Interpreter {}
   value = interpreter.run(program) catch stuck {
@@ -109,9 +109,9 @@ fn check_against_interpreter(program: Program) -> Bool {
   }
 
   expect outcome == :answer(match value {
-    :number(number) => :number(number)
-    :truth(truth) => :truth(truth)
-    :closure(_, _, _) => :function
+    :number(number) => [:number(number)]
+    :truth(truth) => [:truth(truth)]
+    :closure(_, _, _) => [:function]
   })
 
   // It may do fewer, as calls of a function share the parts that don't use its parameter.
@@ -137,7 +137,7 @@ test "that holds for 5,000 programs, of which most have an answer" {
 test "compiled programs agree with the plain machine, and resume after every stop" {
   for seed in 0..300 {
     graph = compiler.compile(random_program(u32(seed), 5).source())
-    check_against_plain(graph, seed % 16, 300)
-    check_resuming(graph, 300)
+    check_against_plain(graph, seed % 16, 300, 50)
+    check_resuming(graph, 300, 50)
   }
 }

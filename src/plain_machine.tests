@@ -1,5 +1,6 @@
 // A slow and obvious machine to compare the real one with. It has endless memory and no forwarding
 // cells, and searches from the root for every rewrite.
+import ./answer { ItemLimit, Pair, Piece, Value }
 import ./arithmetic { Fault, calculate }
 import ./graph { Graph }
 import ./helpers { Sample }
@@ -9,7 +10,42 @@ import ./word { Cell, Word }
 
 type Plain { root: Word, cells: List<Cell> }
 
-type Next = stop(Outcome) | rewrite(Operator, at: Int, arguments: List<Word>)
+type Next = value(Value) | stop(Outcome) | rewrite(Operator, at: Int, arguments: List<Word>)
+
+// What's been printed, and how many more items may be.
+type Line { pieces: List<Piece> = [], room: Int }
+
+// Fails with whatever has to happen before any more can be printed.
+fn Plain.print(self, word: Word, edit line: Line) fails Next {
+  var value = @value(word)
+  line.pieces.push(match value {
+    :number(number) => :number(number)
+    :truth(truth) => :truth(truth)
+    :function => :function
+    :empty => :empty
+    :pair(_) => :open
+  })
+
+  while value is :pair(pair) and line.room > 0 {
+    line.room -= 1
+    @print(pair.item, edit line)
+    if line.room == 0 { return }
+    value = @value(pair.rest)
+    if value is not :empty | :pair(_) { fail :stop(:fault(:not_a_list)) }
+    line.pieces.push(if value is :empty { :close } else { :comma })
+  }
+}
+
+fn Plain.value(self, word: Word) -> Value fails Next {
+  next = @next(word, [])
+  if next is :value(value) { value } else { fail next }
+}
+
+fn Plain.next_for_answer(self, items: ItemLimit) -> Next {
+  var line = Line { room: items }
+  @print(@root, edit line) catch next { return next }
+  :stop(:answer(line.pieces))
+}
 
 // `needed_by` has the cells that can't be rewritten until this word has a value.
 fn Plain.next(self, word: Word, needed_by: [Int]) -> Next {
@@ -22,25 +58,26 @@ fn Plain.next(self, word: Word, needed_by: [Int]) -> Next {
 
   operator = match head.meaning() {
     :operator(operator) => operator
-    :number(number) if path.is_empty() => return :stop(:answer(:number(number)))
-    :truth(truth) if path.is_empty() => return :stop(:answer(:truth(truth)))
-    :empty if path.is_empty() => return :stop(:answer(:empty))
+    :number(number) if path.is_empty() => return :value(:number(number))
+    :truth(truth) if path.is_empty() => return :value(:truth(truth))
+    :empty if path.is_empty() => return :value(:empty)
     else => return :stop(:fault(:not_a_function))
   }
 
-  if path.size < operator.arity { return :stop(:answer(:function)) }
-  if operator is :pair {
-    return :stop(if path.size == 2 { :answer(:pair) } else { :fault(:not_a_function) })
-  }
-
+  if path.size < operator.arity { return :value(:function) }
   at = path[operator.arity - 1]
   arguments = path[..operator.arity].map(address => @cells[address].argument)
+  if operator is :pair {
+    if path.size > 2 { return :stop(:fault(:not_a_function)) }
+    return :value(:pair(Pair { item: arguments[0], rest: arguments[1] }))
+  }
+
   for operand in arguments[..operator.operands] {
     inner = @next(operand, needed_by + [at])
-    :stop(:answer(value)) = inner else return inner
+    :value(value) = inner else return inner
     if operator is :choose and value is not :truth(_) { return :stop(:fault(:not_a_truth)) }
     if operator.operands == 2 and value is not :number(_) { return :stop(:fault(:not_a_number)) }
-    if operator is :head | :tail | :null and value is not :empty | :pair {
+    if operator is :head | :tail | :null and value is not :empty | :pair(_) {
       return :stop(:fault(:not_a_list))
     }
   }
@@ -97,11 +134,12 @@ fn Plain.replace(edit self, at: Int, result: Word) fails Fault {
 
 type Run { outcome: Outcome, rules: List<Operator>, graph: Graph }
 
-fn plain_run(start: Graph, pool_size: Int, limit: Int) -> Run {
+fn plain_run(start: Graph, pool_size: Int, limit: Int, items: ItemLimit) -> Run {
   var graph = start, rules = List<Operator>()
   loop {
     var plain = Plain { root: graph.root, cells: graph.cells }
-    match plain.next(plain.root, []) {
+    match plain.next_for_answer(items) {
+      :value(_) => panic("a value is printed")
       :stop(outcome) => return Run { outcome, rules, graph }
       :rewrite(operator, at, arguments) => {
         if rules.size == limit { return Run { outcome: :rewrite_limit, rules, graph } }
@@ -117,28 +155,28 @@ fn plain_run(start: Graph, pool_size: Int, limit: Int) -> Run {
   }
 }
 
-fn real_run(graph: Graph, pool_size: Int, limit: Int) -> Run {
+fn real_run(graph: Graph, pool_size: Int, limit: Int, items: ItemLimit) -> Run {
   var machine = Machine(graph, pool_size), rules = List<Operator>()
-  outcome = machine.run(limit, (_, operator) => rules.push(operator))
+  outcome = machine.run(limit, items, (_, operator) => rules.push(operator))
   Run { outcome, rules, graph: machine.into_graph() }
 }
 
 // Checks that the machine makes the same rewrites as the plain one, and stops at the same graph,
 // in a pool with a few cells to spare.
-pub fn check_against_plain(graph: Graph, spare_cells: Int, limit: Int) {
+pub fn check_against_plain(graph: Graph, spare_cells: Int, limit: Int, items: ItemLimit) {
   pool_size = max(graph.cells.size + spare_cells, 1)
-  expect real_run(graph, pool_size, limit) == plain_run(graph, pool_size, limit)
+  expect real_run(graph, pool_size, limit, items) == plain_run(graph, pool_size, limit, items)
 }
 
 // Checks that a run that starts with no spare cells, and is given one more whenever it stops, ends
 // just as one that never stopped.
-pub fn check_resuming(start: Graph, limit: Int) {
+pub fn check_resuming(start: Graph, limit: Int, items: ItemLimit) {
   var graph = start, rules = List<Operator>(), pool_size = max(start.cells.size, 1)
   loop {
-    part = real_run(graph, pool_size, limit - rules.size)
+    part = real_run(graph, pool_size, limit - rules.size, items)
     rules.extend(part.rules)
     if part.outcome is not :out_of_cells {
-      expect Run { ..part, rules } == real_run(start, start.cells.size + 2 * limit, limit)
+      expect Run { ..part, rules } == real_run(start, start.cells.size + 2 * limit, limit, items)
       return
     }
 
@@ -147,23 +185,41 @@ pub fn check_resuming(start: Graph, limit: Int) {
   }
 }
 
-test "the machine agrees with the plain one" (sample: Sample, spare_cells: u8) {
-  for graph in sample.graphs() { check_against_plain(graph, spare_cells, 100) }
+// The same, for a run that's stopped and resumed after every rewrite.
+pub fn check_stepping(start: Graph, limit: Int, items: ItemLimit) {
+  var graph = start, rules = List<Operator>()
+  loop {
+    part = real_run(graph, graph.cells.size + 2, 1, items)
+    rules.extend(part.rules)
+    if part.outcome is not :rewrite_limit or rules.size == limit {
+      expect Run { ..part, rules } == real_run(start, start.cells.size + 2 * limit, limit, items)
+      return
+    }
+
+    graph = part.graph
+  }
 }
 
-test "both checks hold for 40,000 graphs, which between them end in every way" {
+test "the machine agrees with the plain one" (sample: Sample, spare_cells: u8) {
+  for graph in sample.graphs() { check_against_plain(graph, spare_cells, 100, 50) }
+}
+
+test "these checks hold for 40,000 graphs, which between them end in every way" {
   var outcomes = List<Outcome>()
   for seed in 0..20_000 {
     sample = Sample { seed: u32(seed) }
+    items = 1 + seed % 11
     for graph in sample.graphs() {
-      check_against_plain(graph, seed % 8, 60)
-      check_resuming(graph, 60)
-      outcomes.push_unique(real_run(graph, graph.cells.size + seed % 8, 60).outcome)
+      check_against_plain(graph, seed % 8, 60, items)
+      check_resuming(graph, 60, items)
+      check_stepping(graph, 60, items)
+      outcomes.push_unique(real_run(graph, graph.cells.size + seed % 8, 60, items).outcome)
     }
   }
 
   expect outcomes.has(:out_of_cells) and outcomes.has(:rewrite_limit)
-  expect outcomes.has(:answer(:function)) and outcomes.has(:answer(:number(2)))
+  expect outcomes.has(:answer([:function])) and outcomes.has(:answer([:number(2)]))
+  expect outcomes.count(outcome => outcome is :answer([:open, ..])) > 200
 
   // These small numbers are too far from overflowing.
   expect Fault.all.filter(fault => not outcomes.has(:fault(fault))) == [:overflow]
