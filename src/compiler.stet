@@ -14,6 +14,7 @@ type Global { index: Int, first_seen: Size, definition: Term? = none }
 type Parser {
   source: Str,
   tokens: List<Token>,
+  built_ins: List<Operator>,
   at: Int = 0,
   terms: Terms = Terms(),
   locals: List<Str> = [],
@@ -21,7 +22,8 @@ type Parser {
 }
 
 pub fn compile(source: Str) -> Graph fails ParseError {
-  var parser = Parser { source, tokens: tokens.split(source) }
+  program = tokens.split(source)
+  var parser = Parser { source, built_ins: built_ins_for(program), tokens: program }
   while parser.at < parser.tokens.size {
     parser.definition() catch TooDeep(_) {
       fail parser.error("this is nested more than {max_nesting} deep")
@@ -37,6 +39,15 @@ pub fn compile(source: Str) -> Graph fails ParseError {
 
   main = parser.globals.get("main") else fail parser.error_at(0, "main isn't defined")
   parser.terms.link(definitions, main.index)
+}
+
+// Those of `head`, `tail` and `null` that the program doesn't define for itself. A definition may
+// come after its uses, so this has to look ahead.
+fn built_ins_for(program: [Token]) -> List<Operator> {
+  names = program
+    .split_where(token => token.kind is :end)
+    .filter_map(definition => definition.first()?.text)
+  Operator.all.filter(operator => operator.takes_list() and not names.has(operator.symbol))
 }
 
 fn Parser.definition(edit self) {
@@ -66,8 +77,9 @@ table precedence(symbol: Str) -> Int? {
   "||"                                       => 1
   "&&"                                       => 2
   "==" or "!=" or "<" or "<=" or ">" or ">=" => 3
-  "+" or "-"                                 => 4
-  "*" or "/" or "%"                          => 5
+  ":"                                        => 4
+  "+" or "-"                                 => 5
+  "*" or "/" or "%"                          => 6
   else                                       => none
 }
 
@@ -75,6 +87,11 @@ table precedence(symbol: Str) -> Int? {
 fn Parser.expression(edit self, floor: Int = 0) -> Term {
   var left = @operand()
   while precedence(@peek().text) is some(level) and level > floor {
+    if @peek().text == ":" {
+      left = @pairs(left, level)
+      continue
+    }
+
     symbol = @next().text
     right = @expression(level)
     left = match symbol {
@@ -86,6 +103,18 @@ fn Parser.expression(edit self, floor: Int = 0) -> Term {
   }
 
   left
+}
+
+// Reads the rest of `a : b : c`. That groups to the right, but may be too long to read by
+// recursion.
+fn Parser.pairs(edit self, first: Term, level: Int) -> Term {
+  var items = List<Term>(), last = first
+  while @eat(":") {
+    items.push(last)
+    last = @expression(level)
+  }
+
+  @terms.list(items, last)
 }
 
 fn Parser.operand(edit self) -> Term {
@@ -134,6 +163,7 @@ fn Parser.negation(edit self) -> Term {
 // Returns none, and reads nothing, if the next token can't start an atom.
 fn Parser.atom(edit self) -> Term? {
   if @eat("(") { return @bracketed() }
+  if @eat("[") { return @list() }
   match @peek().kind {
     :name => @variable()
     :number => @number()
@@ -156,9 +186,24 @@ fn Parser.bracketed(edit self) -> Term {
   term
 }
 
+// Reads what follows an opening square bracket.
+fn Parser.list(edit self) -> Term {
+  empty = Term.atom(Word.of(:empty))
+  if @eat("]") { return empty }
+
+  var items: List<Term> = [@expression()]
+  while @eat(",") { items.push(@expression()) }
+  if not @eat("]") { fail @expected("`,` or `]`") }
+  @terms.list(items, empty)
+}
+
 fn Parser.variable(edit self) -> Term {
   name = @next()
   if @locals.find_last_where(local => local == name.text) is some(at) { return :variable(at + 1) }
+  if @built_ins.first_where(operator => operator.symbol == name.text) is some(built_in) {
+    return operator_term(built_in)
+  }
+
   :global(@global(name).index)
 }
 

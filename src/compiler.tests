@@ -18,6 +18,12 @@ test code_of {
   `main = \x -> \x -> x`                    => "K I"
   `main = \x y -> x`                        => "K"
   "main = 1\nunused = 2 + 3"                => "1"
+  "main = 1 + 2 : 3 : [] < 4 : 5"           => "< (: (+ 1 2) (: 3 [])) (: 4 5)"
+  "main = K [1, [ ], [2]] (:)"              => "K (: 1 (: [] (: (: 2 []) []))) :"
+  "main x = head x"                         => "head"
+  "main = (head) (tail null)\nhead = 9"     => "9 (tail null)"
+  "main null = (null)"                      => "I"
+  "main = (let tail = 1 in tail) : tail"    => ": (I 1) tail"
 }
 
 fn error_of(source: Str) -> Text {
@@ -39,6 +45,9 @@ test error_of {
   "K = 1"                       => "1:1: expected a name, but found `K`"
   "main = 12x"                  => "1:8: 12x isn't a number"
   "main = 2305843009213693952"  => "1:8: this number doesn't fit in 62 bits"
+  "main = [1,]"                 => "1:11: expected an expression, but found `]`"
+  "main = [1"                   => "1:10: expected `,` or `]`, but the definition ends here"
+  "main = : 1 []"               => "1:8: expected an expression, but found `:`"
 }
 
 fn outcome_of(source: Str) -> Outcome {
@@ -65,4 +74,12 @@ test "nesting has a limit, and length has none" {
     .ends_with("more than 1000 deep")
   expect outcome_of("main = {"(".repeat(999)}1{")".repeat(999)}") == :answer([:number(1)])
   expect outcome_of("f x = x{" + x".repeat(9999)}\nmain = f 2") == :answer([:number(20_000)])
+}
+
+test "a list's brackets are nesting, and its length isn't" {
+  expect error_of("main = {"[1 : ".repeat(1000)}1{"]".repeat(1000)}")
+    .ends_with("more than 1000 deep")
+  expect error_of("main = {"[1 : ".repeat(999)}1{"]".repeat(999)}") == "it compiled"
+  expect compile("main x = [{"x, ".repeat(9999)}x]")
+    == compile("main x = {"x : ".repeat(10_000)}[]")
 }

@@ -81,6 +81,55 @@ test "a list shows 50 items, or as many as --items says" with scenarios {
   })
 }
 
+fn run_program(source: Str, options: Str = "") -> CommandResult {
+  write_file("p.lazy", source)
+  run_command("run p.lazy {options}")
+}
+
+test "a list is printed on one line, and what isn't shown isn't evaluated" with scenarios {
+  with_tool(() => {
+    expect run_program("main = [1 + 2, [true, []], (:) 1]")
+      == CommandResult { stdout: "answer: [3, [true, []], a function]\n" + counts(1, 14) }
+    expect run_program("ones = 1 : ones\nmain = [7, ones, 1 / 0]", "--items 4")
+      == CommandResult { stdout: "answer: [7, [1, 1, ...], ...]\n" + counts(0, 8) }
+    expect run_program("head = 9\nmain = [head, null [1 / 0], null []]")
+      == CommandResult { stdout: "answer: [9, false, true]\n" + counts(2, 12) }
+    expect run_program("main = [main]", "--items 2")
+      == CommandResult { stdout: "answer: [[[...], ...], ...]\n" + counts(0, 6) }
+  })
+}
+
+test "a fault partway through a list prints no answer" with scenarios {
+  with_tool(() => {
+    expect run_program("main = [1, head []]") == CommandResult {
+      exit_code: 1,
+      stdout: counts(0, 5),
+      stderr: "grp: fault: an empty list has no head or tail\n",
+    }
+
+    expect run_program("main = 1 : 2") == CommandResult {
+      exit_code: 1,
+      stdout: counts(0, 2),
+      stderr: "grp: fault: something that isn't a list was used as one\n",
+    }
+  })
+}
+
+test "a run that stops in a list resumes from its first item, with any --items" with scenarios {
+  with_tool(() => {
+    expect run_program("main = 1 + 1 : 2 + 2 : [3 + 3]", "--max-rewrites 2") == CommandResult {
+      exit_code: 4,
+      stdout: counts(2, 14),
+      stderr: "grp: reached the rewrite limit: to resume, run ./stopped.grp\n",
+    }
+
+    expect run_command("run stopped.grp")
+      == CommandResult { stdout: "answer: [2, 4, 6]\n" + counts(1, 9) }
+    expect run_command("run stopped.grp --items 1")
+      == CommandResult { stdout: "answer: [2, ...]\n" + counts(0, 2) }
+  })
+}
+
 test "what can't be run or saved is refused" with scenarios {
   with_tool(() => {
     expect run_command("run x") == refused("x: no such file or folder")
@@ -274,6 +323,21 @@ test "a trace shows the sum being shared, and evaluated once" with scenarios {
   with_tool(() => {
     expect run_command("run square.lazy --trace")
       == CommandResult { stdout: "{trace}\n{counts(3, 10)}" }
+  })
+}
+
+test "a trace shows a list being taken apart" with scenarios {
+  trace = """
+    rewrite  cycles  rule  graph
+          0       0        head (tail (: (/ 1 0) (: (+ 2 3) [])))
+          1       6  tail  head (: (+ 2 3) [])
+          2      10  head  + 2 3
+          3      13  +     5
+    answer: 5
+    """
+  with_tool(() => {
+    expect run_program("main = head (tail [1 / 0, 2 + 3])", "--trace")
+      == CommandResult { stdout: "{trace}\n{counts(3, 13)}" }
   })
 }
 

@@ -31,6 +31,13 @@ pub fn Terms.call(edit self, operator: Operator, arguments: [Term]) -> Term {
   term
 }
 
+// Puts the items in front of the rest.
+pub fn Terms.list(edit self, items: [Term], rest: Term) -> Term {
+  var term = rest
+  for item in reverse items { term = @call(:pair, [item, term]) }
+  term
+}
+
 // Call this before making the terms that may use the variable.
 pub fn Terms.binder(self, level: Int) -> Binder { Binder { level, first_node: @nodes.size } }
 

@@ -13,6 +13,7 @@ pub const combinators: [Str] = ["S", "K", "I", "B", "C", "W", "Y"]
 // A longer one comes before any that it starts with.
 const punctuation: [Str] = [
   "->", "==", "!=", "<=", ">=", "&&", "||", "<", ">", "=", "+", "-", "*", "/", "%", "(", ")", "\\",
+  ":", "[", "]", ",",
 ]
 
 pub fn split(source: Str) -> List<Token> fails scan.ParseError {
