@@ -228,14 +228,14 @@ test "a run costs what the meter says, at every rewrite and at its end" (
   for graph in sample.graphs() { _ = check_bill(graph, spare_cells, 100, 50) }
 }
 
-test "that holds for 40,000 graphs and 5,000 programs, which use every rule and often collect" {
+test "that holds for 40,000 graphs and 8,000 programs, which use every rule and often collect" {
   var bills = List<Bill>()
   for seed in 0..20_000 {
     sample = Sample { seed: u32(seed) }
     for graph in sample.graphs() { bills.push(check_bill(graph, seed % 8, 60, 1 + seed % 11)) }
   }
 
-  for seed in 0..5000 {
+  for seed in 0..8000 {
     bills.push(
       check_bill(compiler.compile(random_program(u32(seed), 6).source()), seed % 16, 300, 50)
     )

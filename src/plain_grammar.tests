@@ -4,11 +4,16 @@ import random
 import ./compiler
 import ./random_programs { random_program }
 
-const names: [Str] = ["main", "count", "n", "a", "b", "c", "d", "e", "f"]
+const names: [Str] = ["main", "count", "n", "a", "b", "c", "d", "e", "f", "head", "tail", "null"]
+const built_ins: [Str] = ["head", "tail", "null"]
 const constants: [Str] = ["true", "false", "S", "K", "I", "B", "C", "W", "Y"]
 const arithmetic: [Str] = ["+", "-", "*", "/", "%", "==", "!=", "<", "<=", ">", ">="]
 const logic: [Str] = ["&&", "||"]
-const marks: [Str] = ["\n", "=", "(", ")", "\\", "->", "let", "in", "if", "then", "else"]
+
+const marks: [Str] = [
+  "\n", "=", "(", ")", "\\", "->", "let", "in", "if", "then", "else", "[", "]", ",", ":",
+]
+
 const oddities: [Str] = ["2305843009213693951", "2305843009213693952", "007", "1x", "&", "!", "λ"]
 
 type Invalid {}
@@ -26,7 +31,7 @@ fn is_program(words: [Str]) -> Bool {
 
   for definition in definitions {
     var reader = Reader { words: definition }
-    reader.function("=", globals) catch _ { return false }
+    reader.function("=", globals + built_ins) catch _ { return false }
     if reader.at < definition.size { return false }
   }
 
@@ -62,17 +67,24 @@ fn Reader.expression(edit self, scope: [Str]) fails Invalid {
   } else {
     if not @atom(scope) { fail Invalid {} }
     while @atom(scope) {}
-    if @eat(arithmetic) or @eat(logic) { @expression(scope) }
+    if @eat(arithmetic) or @eat(logic) or @eat([":"]) { @expression(scope) }
   }
 }
 
 fn Reader.atom(edit self, scope: [Str]) -> Bool fails Invalid {
   match @words[@at..] {
-    ["(", word, ")", ..] if arithmetic.has(word) or word == "if" => @at += 3
+    ["(", word, ")", ..] if arithmetic.has(word) or word is "if" | ":" => @at += 3
     ["(", ..] => {
       @at += 1
       @expression(scope)
       @need([")"])
+    }
+    ["[", "]", ..] => @at += 2
+    ["[", ..] => {
+      @at += 1
+      @expression(scope)
+      while @eat([","]) { @expression(scope) }
+      @need(["]"])
     }
     [word, ..] if word.parse_digits(10) is some(number) and number < 1 << 61 => @at += 1
     else => return @eat(constants) or @eat(scope)
@@ -132,7 +144,7 @@ fn damaged<T: Copy>(take items: List<T>, spares: [T], seed: u32) -> List<T> {
 
 fn check_damaged_words(seed: u32) -> Bool {
   var source = random_program(seed, 4).source()
-  for mark in ["(", ")", "\\", "\n"] { source = source.replace(mark, " {mark} ") }
+  for mark in ["(", ")", "[", "]", ",", "\\", "\n"] { source = source.replace(mark, " {mark} ") }
   for digit in 1..=9 { source = source.replace("-{digit}", "- {digit}") }
   words = source.split(' ').filter(word => not word.is_empty())
   expect check_against_grammar(words)
@@ -163,7 +175,7 @@ test "every body of up to four words compiles just when it's valid" {
 }
 
 test "a program with damaged characters compiles or is refused" {
-  spares = "\0\t\r\n -'_9(\\=>|é\u{feff}\u{2028}😀".char_list()
+  spares = "\0\t\r\n -'_9([],:\\=>|é\u{feff}\u{2028}😀".char_list()
   for seed in 0..10_000 {
     characters = random_program(u32(seed), 3).source().char_list()
     _ = compiles(damaged(characters, spares, ~u32(seed)).map(character => "{character}").join(""))

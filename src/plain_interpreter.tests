@@ -1,24 +1,65 @@
 // Checks laziness and sharing against a textbook call-by-need interpreter, on random programs. The
 // interpreter has variables and thunks, and knows nothing of cells or combinators.
+import ./answer { ItemLimit }
 import ./arithmetic { Fault }
 import ./compiler
 import ./machine { Machine, Outcome }
-import ./plain_machine { check_against_plain, check_resuming }
+import ./plain_machine { check_against_plain, check_resuming, check_stepping }
 import ./random_programs { Expr, Program, random_program }
 
 // A scope has the thunk that each name stands for.
 type Scope = Map<Text, Int>
-type Value = number(Int) | truth(Bool) | closure(parameter: Text, Expr, Scope)
+
+type Value =
+  | number(Int)
+  | truth(Bool)
+  | closure(parameter: Text, Expr, Scope)
+  | built_in(Text)
+  | empty
+  | pair(item: Int, rest: Int)
+
 type Thunk = delayed(Expr, Scope) | running | done(Value)
 type Stuck = fault(Fault) | never_ends | too_long
-type Interpreter { thunks: List<Thunk> = [], steps: Int = 0, calculations: Int = 0 }
+
+type Interpreter {
+  thunks: List<Thunk> = [],
+  steps: Int = 0,
+  calculations: Int = 0,
+  items_left: Int,
+}
 
 // Every definition can see all of them, and has one thunk for the whole run.
-fn Interpreter.run(edit self, program: Program) -> Value fails Stuck {
+fn Interpreter.run(edit self, program: Program) -> Text fails Stuck {
   var scope = Scope()
-  for at, definition in program.definitions { scope[definition.name] = at }
-  @thunks = program.definitions.map(definition => Thunk.delayed(definition.body, scope))
-  @force(scope["main"])
+  for name in ["head", "tail", "null"] {
+    scope[name] = @thunks.size
+    @thunks.push(:done(:built_in(name)))
+  }
+
+  for at, definition in program.definitions { scope[definition.name] = @thunks.size + at }
+  for definition in program.definitions { @thunks.push(:delayed(definition.body, scope)) }
+  @show(@force(scope["main"]))
+}
+
+fn Interpreter.show(edit self, take value: Value) -> Text fails Stuck {
+  match value {
+    :number(number) => return "{number}"
+    :truth(truth) => return "{truth}"
+    :closure(_, _, _) | :built_in(_) => return "a function"
+    :pair(_, _) if @items_left == 0 => return "[...]"
+    :empty | :pair(_, _) => {}
+  }
+
+  var shown = List<Text>()
+  while value is not :empty {
+    :pair(item, rest) = value else fail :fault(:not_a_list)
+    @items_left -= 1
+    shown.push(@show(@force(item)))
+    if @items_left == 0 { return "[{shown.join(", ")}, ...]" }
+    value = @force(rest)
+  }
+
+  "[{shown.join(", ")}]"
 }
 
 fn with_name(take scope: Scope, name: Str, thunk: Int) -> Scope {
@@ -34,12 +75,15 @@ fn Interpreter.evaluate(edit self, expr: Expr, scope: Scope) -> Value fails Stuc
     :truth(truth) => :truth(truth)
     :variable(name) => @force(scope[name])
     :lambda(parameter, body) => :closure(parameter, body, scope)
-    :apply(function, argument) => {
-      :closure(parameter, body, captured) =
-        @evaluate(function, scope) else fail :fault(:not_a_function)
-      @thunks.push(:delayed(argument, scope))
-      @evaluate(body, with_name(captured, parameter, @thunks.size - 1))
+    :apply(function, argument) => match @evaluate(function, scope) {
+      :closure(parameter, body, captured) =>
+        @evaluate(body, with_name(captured, parameter, @delay(argument, scope)))
+      :built_in(name) => @select(name, @evaluate(argument, scope))
+      else => fail :fault(:not_a_function)
     }
+    :list(items) if items.is_empty() => :empty
+    :list(items) => :pair(@delay(items[0], scope), @delay(:list(items[1..]), scope))
+    :binary(":", item, rest) => :pair(@delay(item, scope), @delay(rest, scope))
     :let(name, value, body) => {
       inner = with_name(scope, name, @thunks.size)
       @thunks.push(:delayed(value, inner))
@@ -56,6 +100,22 @@ fn Interpreter.evaluate(edit self, expr: Expr, scope: Scope) -> Value fails Stuc
       value
     }
     :forever => fail :never_ends
+  }
+}
+
+fn Interpreter.delay(edit self, expr: Expr, scope: Scope) -> Int {
+  @thunks.push(:delayed(expr, scope))
+  @thunks.size - 1
+}
+
+fn Interpreter.select(edit self, name: Str, list: Value) -> Value fails Stuck {
+  match (name, list) {
+    ("head", :pair(item, _)) => @force(item)
+    ("tail", :pair(_, rest)) => @force(rest)
+    ("null", :pair(_, _)) => :truth(false)
+    ("null", :empty) => :truth(true)
+    (_, :empty) => fail :fault(:empty_list)
+    else => fail :fault(:not_a_list)
   }
 }
 
@@ -96,23 +156,19 @@ fn combine(symbol: Str, m: i128, n: i128) -> Value fails Stuck {
 }
 
 // Returns whether the program has an answer.
-fn check_against_interpreter(program: Program) -> Bool {
+fn check_against_interpreter(program: Program, items: ItemLimit) -> Bool {
   graph = compiler.compile(program.source())
   var machine = Machine(graph, graph.cells.size + 20_000), calculations = 0
-  outcome = machine.run(10_000, 50, (_, operator) => calculations += Int(operator.operands == 2))
+  outcome = machine.run(10_000, items, (_, operator) => calculations += Int(operator.operands == 2))
 
-  var interpreter = Interpreter {}
-  value = interpreter.run(program) catch stuck {
+  var interpreter = Interpreter { items_left: items }
+  expected = interpreter.run(program) catch stuck {
     if stuck is :fault(fault) { expect outcome == :fault(fault) }
     if stuck is :never_ends { expect outcome is :rewrite_limit | :fault(:self_dependent) }
     return false
   }
 
-  expect outcome == :answer(match value {
-    :number(number) => [:number(number)]
-    :truth(truth) => [:truth(truth)]
-    :closure(_, _, _) => [:function]
-  })
+  expect outcome is :answer(pieces) and answer.text(pieces) == expected
 
   // It may do fewer, as calls of a function share the parts that don't use its parameter.
   expect calculations <= interpreter.calculations
@@ -120,16 +176,24 @@ fn check_against_interpreter(program: Program) -> Bool {
 }
 
 test "a program gives the interpreter's answer, and never calculates more" (seed: u32) {
-  _ = check_against_interpreter(random_program(seed, 6))
+  _ = check_against_interpreter(random_program(seed, 6), 50)
 }
 
-test "that holds for 5,000 programs, of which most have an answer" {
-  programs = List.filled_by(5000, seed => random_program(u32(seed), 6))
-  answered = programs.filter(check_against_interpreter).map(program => program.source())
-  expect answered.size > 2500
+test "that holds for 8,000 programs, of which most have an answer" {
+  var answered = List<Text>()
+  for seed in 0..8000 {
+    program = random_program(u32(seed), 6)
+    if check_against_interpreter(program, 1 + seed % 11) { answered.push(program.source()) }
+  }
+
+  expect answered.size > 4000
 
   // These include a global constant, a global function, and names that hide a global or a local.
   for part in [" && ", " || ", " % ", " >= ", "\na = ", "\na b = ", "\na a = ", "\\f f -> "] {
+    expect answered.count(source => source.contains(part)) >= 20
+  }
+
+  for part in [" : ", "[[", "head [", "tail (", "null ", "\nhead ", "\\head "] {
     expect answered.count(source => source.contains(part)) >= 20
   }
 }
@@ -139,5 +203,6 @@ test "compiled programs agree with the plain machine, and resume after every sto
     graph = compiler.compile(random_program(u32(seed), 5).source())
     check_against_plain(graph, seed % 16, 300, 50)
     check_resuming(graph, 300, 50)
+    check_stepping(graph, 300, 50)
   }
 }

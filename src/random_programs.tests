@@ -10,6 +10,7 @@ pub type Expr =
   | let(Text, Expr, Expr)
   | choose(Expr, Expr, Expr)
   | binary(Text, Expr, Expr)
+  | list(List<Expr>)
   | forever
 
 pub data Definition { name: Text, body: Expr }
@@ -37,6 +38,8 @@ fn text_of(expr: Expr, needed: Int) -> Text {
     :apply(f, x) => "{text_of(f, level)} {text_of(x, level + 1)}"
     :let(name, value, body) => "let {function_text(name, value, "=")} in {text_of(body, 0)}"
     :choose(c, a, b) => "if {text_of(c, 0)} then {text_of(a, 0)} else {text_of(b, 0)}"
+    :list(items) => "[{items.map(item => text_of(item, 0)).join(", ")}]"
+    :binary(":", a, b) => "{text_of(a, level + 1)} : {text_of(b, level)}"
     :binary(symbol, a, b) => "{text_of(a, level)} {symbol} {text_of(b, level + 1)}"
     :forever => "count 0"
   }
@@ -49,20 +52,24 @@ fn tightness(expr: Expr) -> Int {
     :lambda(_, _) | :let(_, _, _) | :choose(_, _, _) => 0
     :binary("||", _, _) => 1
     :binary("&&", _, _) => 2
-    :binary("+" | "-", _, _) => 4
-    :binary("*" | "/" | "%", _, _) => 5
+    :binary(":", _, _) => 4
+    :binary("+" | "-", _, _) => 5
+    :binary("*" | "/" | "%", _, _) => 6
     :binary(_, _, _) => 3
-    :number(number) if number < 0 => 6
-    :apply(_, _) | :forever => 7
-    :number(_) | :truth(_) | :variable(_) => 8
+    :number(number) if number < 0 => 7
+    :apply(_, _) | :forever => 8
+    :number(_) | :truth(_) | :variable(_) | :list(_) => 9
   }
 }
 
-// Globals and locals have the same few names, so one often hides another.
-const names: [Str] = ["a", "b", "c", "d", "e", "f"]
+// Globals and locals have the same few names, so one often hides another, or a built-in.
+const names: [Str] = ["a", "b", "c", "head", "e", "f"]
 
 // What an expression gives, once it has `arity` numbers as arguments.
-data Shape { arity: Int = 0, is_truth: Bool = false }
+data Shape { arity: Int = 0, kind: Kind = :number }
+
+// A list holds numbers, and a nested one holds lists.
+type Kind = number | truth | list | nested_list
 
 // A name that has no shape is never used, but still hides any earlier one.
 data Binding { name: Text, shape: Shape? }
@@ -84,7 +91,7 @@ pub fn random_program(seed: u32, size: Int) -> Program {
     definitions.push(Definition { name: names[at], body })
   }
 
-  answer = Shape { is_truth: generator.one_in(5) }
+  answer = Shape { kind: generator.kind() }
   definitions.push(Definition { name: "main", body: generator.expression(answer, globals, size) })
   generator.rng.shuffle(edit definitions)
   Program { definitions }
@@ -103,20 +110,41 @@ fn Generator.expression(edit self, shape: Shape, scope: [Binding], size: Int) ->
     }
     2..=3 => @let_in(shape, scope, rest)
     4 => {
-      condition = @expression(Shape { is_truth: true }, scope, rest)
+      condition = @expression(Shape { kind: :truth }, scope, rest)
       :choose(condition, @expression(shape, scope, rest), @expression(shape, scope, rest))
     }
     _ if shape.arity > 0 => @lambda(shape, scope, size)
-    _ if not shape.is_truth => @binary(["+", "+", "+", "-", "*", "*", "/", "%"], shape, scope, rest)
+    _ if @one_in(8) => @selection(shape.kind, scope, rest)
+    _ if shape.kind is :list | :nested_list =>
+      :binary(":", @expression(item_of(shape), scope, rest), @expression(shape, scope, rest))
+    _ if shape.kind is :number =>
+      @binary(["+", "+", "+", "-", "*", "*", "/", "%"], shape, scope, rest)
     _ if @one_in(2) => @binary(["&&", "||"], shape, scope, rest)
     else => @binary(["==", "!=", "<", "<=", ">", ">="], Shape {}, scope, rest)
   }
+}
+
+fn item_of(list: Shape) -> Shape {
+  Shape { kind: if list.kind is :list { :number } else { :list } }
+}
+
+// Takes something of this kind from a list.
+fn Generator.selection(edit self, kind: Kind, scope: [Binding], size: Int) -> Expr {
+  (name, from) = match kind {
+    :number => ("head", Kind.list)
+    :truth => ("null", Kind.list)
+    :list if @one_in(2) => ("head", Kind.nested_list)
+    :list | :nested_list => ("tail", kind)
+  }
+
+  :apply(:variable(name), @expression(Shape { kind: from }, scope, size))
 }
 
 fn Generator.mistake(edit self) -> Expr {
   match @rng.below(8) {
     0..=1 => :number(1)
     2 => :truth(true)
+    3 => :list([:number(1)])
     else => :forever
   }
 }
@@ -128,7 +156,14 @@ fn Generator.leaf(edit self, shape: Shape, scope: [Binding]) -> Expr {
 
   if not @one_in(5) and @rng.choice(fitting) is some(name) { return :variable(name) }
   if shape.arity > 0 { return @lambda(shape, scope, 0) }
-  if shape.is_truth { :truth(@one_in(2)) } else { :number(@rng.below(9) - 2) }
+  match shape.kind {
+    :number => :number(@rng.below(9) - 2)
+    :truth => :truth(@one_in(2))
+    :list | :nested_list => {
+      length = @rng.below(4)
+      :list(List.filled_by(length, _ => @expression(item_of(shape), scope, 0)))
+    }
+  }
 }
 
 fn Generator.lambda(edit self, shape: Shape, scope: [Binding], size: Int) -> Expr {
@@ -155,6 +190,10 @@ fn Generator.binary(
   :binary(@one_of(symbols), @expression(operand, scope, size), @expression(operand, scope, size))
 }
 
-fn Generator.shape(edit self) -> Shape { Shape { arity: @rng.below(3), is_truth: @one_in(5) } }
+fn Generator.kind(edit self) -> Kind {
+  if @one_in(2) { :number } else { Kind.all[@rng.below(4)] }
+}
+
+fn Generator.shape(edit self) -> Shape { Shape { arity: @rng.below(3), kind: @kind() } }
 fn Generator.one_in(edit self, count: Int) -> Bool { @rng.below(count) == 0 }
 fn Generator.one_of(edit self, choices: [Str]) -> Text { choices[@rng.below(choices.size)] }
