@@ -7,15 +7,18 @@
 // gets a walk of its own.
 part proofs/faults, proofs/walk
 
-import ./answer { ItemLimit, Pair, Piece, Reader, Value, has_value }
+import ./answer { ItemLimit, Pair, Piece, Reader, Value, has_value, terms_for }
 import ./arithmetic { Fault, calculate }
 import ./graph { Graph, loaded_slots }
 import ./memory { Memory, PoolSize, term_for }
 import ./model { Distance, Slot, is_collection, is_node, is_term, redirect, redirect_slot, slot_of }
 import ./notation
 import ./operator { Operator }
+import ./printing { has_answer }
 import ./resuming { is_copy }
-import ./rules { Call, Rewrite, State, is_faulty, is_function, is_value, needed_by, redex_at }
+import ./rules {
+  Call, Rewrite, State, is_data, is_faulty, is_function, is_pair, is_value, needed_by, redex_at,
+}
 import ./word { Address, Cell, Meaning, Number, Word }
 
 must only panic explicitly
@@ -33,7 +36,8 @@ pub type Machine {
   pub readonly rewrites: Int = 0,
   pub readonly collections: Int = 0,
   root: Word,
-  focus: Word,  // This is where the walk has got to.
+  goal: ProofOnly<Word>,  // This is where the walk started.
+  focus: Word,            // This is where the walk has got to.
   spine: List<Step> = [],
   base: Int = 0,  // The steps below this belong to operators that are waiting.
   waiting: List<Waiting> = [],
@@ -44,7 +48,7 @@ pub type Machine {
   claim @memory.is_sound()
   claim is_term(@memory.slots, @state().root) and is_term(@memory.slots, @walked().focus)
   claim has_arguments(@memory.slots, @spine)
-  claim is_walk(@state(), @walked())
+  claim @holds(@goal) and is_walk(@task(), @walked())
 
 pub spec fn Machine.state(self) -> State {
   State { root: term_for(@memory.slots, @root), slots: @memory.slots }
@@ -55,16 +59,11 @@ pub fn Machine.new(graph: Graph, pool_size: PoolSize) -> Machine {
   claim result.state() == graph.in_pool(pool_size)
   claim result.rewrites == 0 and result.collections == 0
 
-  Machine { memory: Memory(graph.cells, pool_size), root: graph.root, focus: graph.root }
-}
-
-pub spec fn has_answer(state: State, pieces: [Piece]) -> Bool {
-  match pieces {
-    [:number(number)] => state.root == :number(number)
-    [:truth(truth)] => state.root == :truth(truth)
-    [:function] => is_function(state.slots, state.root)
-    [:empty] => state.root is :empty
-    else => rules.is_pair(state.slots, state.root)
+  Machine {
+    memory: Memory(graph.cells, pool_size),
+    root: graph.root,
+    goal: proof_only(graph.root),
+    focus: graph.root,
   }
 }
 
@@ -80,54 +79,86 @@ pub fn Machine.run<E>(
 
   // The graph changes only by the rules, at the redex that's needed next, and by collections. The
   // counts say how often.
-  claim start.becomes(@state(), @rewrites - old @rewrites, @collections - old @collections)
+  claim start.becomes(
+    @state(),
+    item_limit,
+    @rewrites - old @rewrites,
+    @collections - old @collections,
+  )
   claim @rewrites <= max(rewrite_limit, old @rewrites)
 
   // It stops only for the reason that it gives.
   claim if succeeds {
     match result {
-      :answer(pieces) => has_answer(@state(), pieces)
-      :fault(fault) => @state().has_fault(fault)
-      :out_of_cells => @state().is_full()
-      :rewrite_limit => @rewrites >= rewrite_limit and @state().has_next()
+      :answer(pieces) => has_answer(@state(), item_limit, pieces)
+      :fault(fault) => @state().answer_has_fault(fault, item_limit)
+      :out_of_cells => @state().is_full(item_limit)
+      :rewrite_limit => @rewrites >= rewrite_limit and @state().has_next(item_limit)
     }
   }
 
-  proof rules.history_begins(start)
+  proof rules.history_begins(start, item_limit)
   @start_walk(@root)
   var reader = Reader {}, collected_at: Int? = none
   loop {
-    invariant start.becomes(@state(), @rewrites - old @rewrites, @collections - old @collections)
+    invariant start.becomes(
+      @state(),
+      item_limit,
+      @rewrites - old @rewrites,
+      @collections - old @collections,
+    )
+    invariant reader.awaits(@state(), item_limit, @task().root)
     invariant if collected_at is some(count) {
       count < @rewrites or count == @rewrites and @state().collects_to(@state())
     }
 
-    decreases (max(rewrite_limit - @rewrites, 0), Int(collected_at != @rewrites))
+    decreases (
+      max(rewrite_limit - @rewrites, 0),
+      Int(collected_at != @rewrites),
+      reader.steps_left(item_limit),
+    )
 
-    spec last = @state()
+    spec (last, goal) = (@state(), @task().root)
     spec (made, collected) = (@rewrites - old @rewrites, @collections - old @collections)
+    proof answer.awaited_is_due(reader, last, item_limit, goal)
+    proof rules.goal_faults_count(last, item_limit, goal)
     operator = match @walk() catch fault { return :fault(fault) } {
       :ready(operator) => operator
       :done(value) => {
-        next = reader.add(value, item_limit) catch fault { return :fault(fault) }
-        @start_walk(next else return :answer(take reader.pieces))
+        next = reader.add(value, item_limit, proof_only(last), proof_only(goal)) catch fault {
+          return :fault(fault)
+        }
+
+        part = next else return :answer(take reader.pieces)
+        proof answer.awaited_is_due(reader, last, item_limit, @term(part))
+        @start_walk(part)
         continue
       }
     }
 
-    proof redex_is_needed(@state(), @walked(), operator)
+    prove @state() == last
+    proof {
+      redex_is_needed(@task(), @walked(), operator)
+      call = call_on(@memory.slots, @walked().path, operator)
+      rules.may_stop_before(@state(), item_limit, goal, @redex(operator.arity), call)
+    }
+
     if @rewrites >= rewrite_limit { return :rewrite_limit }
     if @memory.free() < operator.new_cells {
       if collected_at == @rewrites { return :out_of_cells }
       collected_at = @rewrites
+      spec earlier = reader
       @collect(edit reader.parts)
-      proof rules.history_goes_on(start, last, @state(), made, collected)
+      prove last.collects_to(@state())
+      proof answer.reader_survives_collection(earlier, reader, last, @state(), item_limit, goal)
+      proof rules.history_goes_on(start, last, @state(), item_limit, made, collected)
       continue
     }
 
     @rewrite(operator) catch fault { return :fault(fault) }
     @rewrites += 1
-    proof rules.history_goes_on(start, last, @state(), made, collected)
+    proof answer.reader_survives_rewrite(reader, @root, last.rooted_at(goal), @task(), item_limit)
+    proof rules.history_goes_on(start, last, @state(), item_limit, made, collected)
     on_rewrite(self, operator)
   }
 }
@@ -164,17 +195,41 @@ pub fn Machine.expression(self, edit writer: notation.Writer) -> Text {
 // The spine may point to forwarding cells that this frees, so the walk starts again. `parts` is the
 // reader's place in a list, which is kept, since finding it again could take a million steps.
 fn Machine.collect(edit self, edit parts: List<Word>) {
+  proved require printing.are_live(@state(), terms_for(@memory.slots, parts))
+  claim terms_for(@memory.slots, parts) == terms_for(old @memory.slots, old parts)
+  claim @goal == (parts.last() else @root) and @collections == old @collections + 1
   claim (old self).state().collects_to(@state()) and @state().collects_to(@state())
   claim every slot in @memory.slots { slot is not :alias(_) }
 
-  for edit part in parts { part = @memory.fetch(part).word() }
+  for at in 0..parts.size {
+    invariant @memory.is_sound() and @memory.slots == old @memory.slots
+    invariant parts.size == old parts.size
+    invariant every other, part in parts {
+      if other < at {
+        part.meaning() == term_for(@memory.slots, (old parts)[other])
+      } else {
+        part == (old parts)[other]
+      }
+    }
+
+    parts[at] = @memory.fetch(parts[at]).word()
+  }
+
   @root = @memory.collect(@root)
   @collections += 1
-  @start_walk(parts.last() else @root)
+  @focus = parts.last() else @root
+  @goal = proof_only(@focus)
+  @spine.clear()
+  @base = 0
+  @waiting.clear()
   proof model.collection_leaves_no_garbage(old @memory.slots, @state().root, @memory.slots)
 }
 
 inline fn Machine.start_walk(edit self, goal: Word) {
+  proved require @holds(goal)
+  claim @goal == goal
+
+  @goal = proof_only(goal)
   @focus = goal
   @spine.clear()
   @base = 0
@@ -186,10 +241,10 @@ type Found = ready(Operator) | done(Value)
 // Walks to the next operator that can be rewritten, and leaves its arguments on top of the spine.
 inline fn Machine.walk(edit self) -> Found fails Fault {
   claim terminates
-  claim @state() == (old self).state()
+  claim @task() == (old self).task()
   claim if succeeds and result is :ready(operator) { @can_rewrite(operator) }
-  claim if succeeds and result is :done(value) { has_value(@memory.slots, @state().root, value) }
-  claim if fails fault { @state().has_fault(fault) }
+  claim if succeeds and result is :done(value) { has_value(@memory.slots, @task().root, value) }
+  claim if fails fault { @task().has_fault(fault) }
 
   loop {
     decreases (@cells_left(), @operands_left(), @moves_left())
@@ -198,8 +253,8 @@ inline fn Machine.walk(edit self) -> Found fails Fault {
       :pointer(_) => @descend()
       :operator(operator) => {
         if @spine.size - @base < operator.arity {
-          proof function_is_at_base(@state(), @walked(), operator)
-          proof function_is_awaited(@state(), @walked().back_to_base())
+          proof function_is_at_base(@task(), @walked(), operator)
+          proof node_is_awaited(@task(), @walked().back_to_base())
           if @waiting.last() is some(waiting) { fail wrong_operand(waiting.operator) }
           return :done(:function)
         }
@@ -218,8 +273,8 @@ inline fn Machine.walk(edit self) -> Found fails Fault {
 inline fn Machine.descend(edit self) fails Fault {
   proved require is_pointer(@focus)
   claim if succeeds { @is_further_than(old self) }
-  claim @state() == (old self).state()
-  claim if fails fault { @state().has_fault(fault) }
+  claim @task() == (old self).task()
+  claim if fails fault { @task().has_fault(fault) }
 
   spec before = @walked()
   match @memory.fetch(@focus) {
@@ -227,7 +282,7 @@ inline fn Machine.descend(edit self) fails Fault {
     :application(address, cell) => {
       // Each term that's being evaluated has a cell of its own, and puts at most two more on the
       // spine, which others may share. A longer spine has come back to one of those terms.
-      proof long_spine_has_ring(@state(), before)
+      proof long_spine_has_ring(@task(), before)
       if @spine.size >= 3 * @memory.used { fail Fault.self_dependent }
       @spine.push(Step { address, argument: cell.argument })
       @focus = cell.function
@@ -238,16 +293,16 @@ inline fn Machine.descend(edit self) fails Fault {
 
 // If an operand isn't a value yet, this makes the operator wait and turns the walk to that operand.
 inline fn Machine.has_operands(edit self, operator: Operator) -> Bool fails Fault {
-  proved require @walked().is_at(operator)
-  claim @state() == (old self).state()
+  proved require @walked().is_at(operator), operator is not :pair
+  claim @task() == (old self).task()
   claim if succeeds {
     if result { @can_rewrite(operator) } else { @is_further_than(old self) }
   }
 
-  claim if fails fault { @state().has_fault(fault) }
+  claim if fails fault { @task().has_fault(fault) }
 
   spec before = @walked()
-  proof awaited_value_faults(@state(), before, operator)
+  proof awaited_value_faults(@task(), before, operator)
   for position in 1..=operator.operands {
     invariant identical(self, old self)
 
@@ -285,12 +340,12 @@ fn wrong_operand(operator: Operator) -> Fault {
 inline fn Machine.deliver(edit self) -> Bool fails Fault {
   proved require @focus.meaning() is :number(_) | :truth(_) | :empty
   claim if succeeds and result { @is_further_than(old self) }
-  claim if succeeds and not result { @state().root == (old @focus).meaning() }
-  claim if fails fault { @state().has_fault(fault) }
-  claim @state() == (old self).state()
+  claim if succeeds and not result { @task().root == (old @focus).meaning() }
+  claim if fails fault { @task().has_fault(fault) }
+  claim @task() == (old self).task()
 
   spec before = @walked()
-  proof applied_value_faults(@state(), before)
+  proof applied_value_faults(@task(), before)
   if @spine.size > @base { fail Fault.not_a_function }
   waiting = @waiting.pop() else return false
   @spine[waiting.slot].argument = @focus
@@ -303,25 +358,37 @@ inline fn Machine.deliver(edit self) -> Bool fails Fault {
 // Remembers the parts of the pair that's on top of the spine, for any operator that's waiting.
 inline fn Machine.deliver_pair(edit self) -> Found fails Fault {
   proved require @walked().is_at(:pair)
+  claim @task() == (old self).task()
+  claim if succeeds and result is :ready(operator) { @can_rewrite(operator) }
+  claim if succeeds and result is :done(value) { has_value(@memory.slots, @task().root, value) }
+  claim if fails fault { @task().has_fault(fault) }
 
+  spec above = @walked().back_to(@spine.size - 2)
+  proof pair_is_above(@task(), @walked())
+  proof applied_value_faults(@task(), above)
   if @spine.size > @base + 2 { fail Fault.not_a_function }
   @pair = Pair { item: @argument(1), rest: @argument(2) }
   waiting = @waiting.last() else return :done(:pair(@pair))
-  if not waiting.operator.takes_list() { fail wrong_operand(waiting.operator) }
+  if not waiting.operator.takes_list() {
+    proof node_is_awaited(@task(), above)
+    fail wrong_operand(waiting.operator)
+  }
+
   _ = @waiting.pop()
   @spine.truncate(@base)
   @base = waiting.base
   @focus = Word.of(:operator(waiting.operator))
+  prove @walked() == above.resumed()
   :ready(waiting.operator)
 }
 
 // The rules. Each takes its arguments as they are, so a rule that uses one twice shares it, and one
 // that drops an argument never looks at it.
 inline fn Machine.rewrite(edit self, operator: Operator) fails Fault {
-  spec before = (old self).state()
+  spec before = (old self).task()
   proved require @can_rewrite(operator), @memory.free() >= operator.new_cells
-  claim if succeeds { before.rewrites_to(@state()) } else { @state() == before }
-  claim if fails fault { @state().has_fault(fault) }
+  claim if succeeds { before.rewrites_to(@task()) } else { @task() == before }
+  claim if fails fault { @task().has_fault(fault) }
 
   spec var made = Rewrite {
     at: @redex(operator.arity),
@@ -329,7 +396,7 @@ inline fn Machine.rewrite(edit self, operator: Operator) fails Fault {
     taken: [],
   }
 
-  proof redex_is_needed(@state(), @walked(), operator)
+  proof redex_is_needed(@task(), @walked(), operator)
   prove every fault: Fault {
     if is_faulty(before.slots, :pointer(made.at), fault) { before.has_fault(fault) }
   } by {
@@ -372,11 +439,12 @@ inline fn Machine.rewrite(edit self, operator: Operator) fails Fault {
   }
 
   // The rules are proved in groups, which is much quicker.
-  prove if operator is :s { before.after(made) == @state() }
-  prove if operator is :b | :c | :w { before.after(made) == @state() }
-  prove if operator is :k | :i | :y | :choose { before.after(made) == @state() }
-  prove if operator.operands == 2 { before.after(made) == @state() }
-  proof rules.is_rewritten_by(before, made, @state())
+  prove if operator is :s { before.after(made) == @task() }
+  prove if operator is :b | :c | :w { before.after(made) == @task() }
+  prove if operator is :k | :i | :y | :choose { before.after(made) == @task() }
+  prove if operator.takes_list() { before.after(made) == @task() }
+  prove if operator.operands == 2 { before.after(made) == @task() }
+  proof rules.is_rewritten_by(before, made, @task())
 }
 
 // The result of `head`, `tail` or `null`. A list that isn't [] is this pair.
@@ -406,7 +474,7 @@ inline fn Machine.apply(edit self, function: Word, argument: Word) -> Word {
   proved require @memory.free() > 0, @holds(function), @holds(argument)
   claim result.meaning() is :pointer(taken)
     and before.memory.slots.get(taken) == :free
-    and @state() == before.state().with_node(taken, before.term(function), before.term(argument))
+    and @task() == before.task().with_node(taken, before.term(function), before.term(argument))
   claim @memory.free() == before.memory.free() - 1
     and @holds(result)
     and @term(result) == result.meaning()
@@ -416,7 +484,7 @@ inline fn Machine.apply(edit self, function: Word, argument: Word) -> Word {
 
   pointer = @memory.allocate(Cell { function, argument })
   proof if pointer.meaning() is :pointer(taken) {
-    walk_survives(before.state(), @state(), before.walked(), taken, :pointer(taken))
+    walk_survives(before.task(), @task(), before.walked(), taken, :pointer(taken))
   }
 
   pointer
@@ -426,8 +494,8 @@ inline fn Machine.apply(edit self, function: Word, argument: Word) -> Word {
 inline fn Machine.overwrite(edit self, arity: Int, function: Word, argument: Word) {
   spec before = old self
   proved require @can_replace(arity), @holds(function), @holds(argument)
-  claim @state()
-    == before.state().with_node(before.redex(arity), before.term(function), before.term(argument))
+  claim @task()
+    == before.task().with_node(before.redex(arity), before.term(function), before.term(argument))
 
   top = @spine.size - arity
   @memory.overwrite(@spine[top].address, Cell { function, argument })
@@ -436,8 +504,8 @@ inline fn Machine.overwrite(edit self, arity: Int, function: Word, argument: Wor
   @focus = function
   proof {
     above = before.walked().back_to(top)
-    step_back(before.state(), before.walked(), top)
-    walk_survives(before.state(), @state(), above, before.redex(arity), above.focus)
+    step_back(before.task(), before.walked(), top)
+    walk_survives(before.task(), @task(), above, before.redex(arity), above.focus)
     prove @walked().back_to(top) == above
   }
 }
@@ -447,9 +515,9 @@ inline fn Machine.forward(edit self, arity: Int, to: Word) fails Fault {
   spec before = old self
   proved require @can_replace(arity), @holds(to)
   claim if before.term(to) == :pointer(before.redex(arity)) {
-    fails :self_dependent and @state() == before.state()
+    fails :self_dependent and @task() == before.task()
   } else {
-    succeeds and @state() == before.state().with_alias(before.redex(arity), before.term(to))
+    succeeds and @task() == before.task().with_alias(before.redex(arity), before.term(to))
   }
 
   top = @spine.size - arity
@@ -464,8 +532,8 @@ inline fn Machine.forward(edit self, arity: Int, to: Word) fails Fault {
   @focus = target
   proof {
     above = before.walked().back_to(top)
-    step_back(before.state(), before.walked(), top)
-    walk_survives(before.state(), @state(), above, address, target.meaning())
+    step_back(before.task(), before.walked(), top)
+    walk_survives(before.task(), @task(), above, address, target.meaning())
     prove @walked() == Walk { ..above, focus: target.meaning() }
   }
 }

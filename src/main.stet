@@ -192,6 +192,7 @@ fn run(graph: Graph, options: RunOptions, save_to: Destination) -> Status {
   spec so_far = Run {
     start: graph.in_pool(options.cells),
     end: machine.state(),
+    items: options.items,
     rewrites: machine.rewrites,
     collections: machine.collections,
   }
@@ -224,8 +225,10 @@ fn run(graph: Graph, options: RunOptions, save_to: Destination) -> Status {
 
 spec fn is_stopped(stopped: Run, graph: Graph, options: RunOptions) -> Bool {
   stopped.start == graph.in_pool(options.cells)
+    and stopped.items == options.items
     and stopped.follows_rules()
-    and (stopped.end.is_full() or stopped.rewrites == (options.max_rewrites else Int.max_value()))
+    and (stopped.end.is_full(options.items)
+      or stopped.rewrites == (options.max_rewrites else Int.max_value()))
 }
 
 fn run_quietly(edit machine: Machine, limit: Int, item_limit: ItemLimit) -> Outcome {

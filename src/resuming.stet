@@ -2,8 +2,13 @@
 // and so can be stopped, copied and resumed. None of this is compiled.
 part proofs/copies, proofs/runs
 
+import ./answer { Piece }
 import ./model { Distance, Slot, is_live, redirect, slot_of }
-import ./rules { Call, History, Rewrite, State, call_at, is_function, is_history, redex_at }
+import ./printing { due_at, has_answer, is_due, printed }
+import ./rules {
+  Advance, Call, History, Rewrite, State, call_at, is_function, is_history, is_value, pair_at,
+  redex_at,
+}
 import ./word { Address, Meaning, max_cells }
 
 // The two roots lead to graphs of the same shape, with the same atoms and the same sharing.
@@ -52,14 +57,16 @@ spec fn is_same_node(origins: [Address?], slot: Slot, original: Slot) -> Bool {
 }
 
 // What `Machine.run` claims of each of its calls.
-pub spec data Run { start: State, end: State, rewrites: Int, collections: Int }
+pub spec data Run { start: State, end: State, items: Int, rewrites: Int, collections: Int }
 
-pub spec fn Run.follows_rules(self) -> Bool { @start.becomes(@end, @rewrites, @collections) }
+pub spec fn Run.follows_rules(self) -> Bool {
+  @start.becomes(@end, @items, @rewrites, @collections)
+}
 
 // Two runs of a graph have the same graph after the same number of rewrites, in any two pools.
 pub proof fn pool_makes_no_difference(one: Run, other: Run) {
   require one.follows_rules(), other.follows_rules()
-  require is_copy(one.start, other.start), one.rewrites == other.rewrites
+  require is_copy(one.start, other.start), one.items == other.items, one.rewrites == other.rewrites
   claim is_copy(one.end, other.end)
 
   prove every mine: History {
@@ -78,6 +85,7 @@ pub proof fn pool_makes_no_difference(one: Run, other: Run) {
 pub proof fn resuming_loses_nothing(stopped: Run, resumed: Run, whole: Run) {
   require stopped.follows_rules(), resumed.follows_rules(), whole.follows_rules()
   require is_copy(stopped.start, whole.start), is_copy(resumed.start, stopped.end)
+  require stopped.items == whole.items, resumed.items == whole.items
   require whole.rewrites == stopped.rewrites + resumed.rewrites
   claim is_copy(resumed.end, whole.end)
 
@@ -95,8 +103,17 @@ pub proof fn resuming_loses_nothing(stopped: Run, resumed: Run, whole: Run) {
 }
 
 // A copy has an answer just when its original does, and it's the same one.
-pub proof fn copy_has_same_answer(state: State, original: State) {
+pub proof fn copy_has_same_answer(state: State, original: State, items: Int, pieces: [Piece]) {
   require is_copy(state, original)
   claim state.root == original.root or state.root is :pointer(_) and original.root is :pointer(_)
   claim is_function(state.slots, state.root) == is_function(original.slots, original.root)
+  claim has_answer(state, items, pieces) == has_answer(original, items, pieces)
+
+  prove every copying: Copying {
+    if is_copy_by(state, original, copying.origins) {
+      has_answer(state, items, pieces) == has_answer(original, items, pieces)
+    }
+  } by {
+    same_printing(state, original, copying.origins, items, pieces.size)
+  }
 }

@@ -8,6 +8,7 @@ import ./model {
   Distance, Slot, count_used, is_collection, is_node, redirect, redirect_slot, redirected, slot_of,
 }
 import ./operator { Operator }
+import ./printing { has_bad_rest, is_due }
 import ./word { Address, Meaning }
 
 pub spec data State { root: Meaning, slots: List<Slot> }
@@ -38,20 +39,32 @@ pub spec fn pair_at(slots: [Slot], term: Meaning) -> (Meaning, Meaning)? {
 
 pub spec fn is_pair(slots: [Slot], term: Meaning) -> Bool { pair_at(slots, term) is not none }
 
-pub spec fn is_value(slots: [Slot], term: Meaning) -> Bool {
-  term is :number(_) | :truth(_) or is_function(slots, term)
+pub spec fn is_list(slots: [Slot], term: Meaning) -> Bool { term is :empty or is_pair(slots, term) }
+
+// A value that can't be applied.
+pub spec fn is_data(slots: [Slot], term: Meaning) -> Bool {
+  term is :number(_) | :truth(_) or is_list(slots, term)
 }
 
-// A redex is an operator with exactly its number of arguments.
+pub spec fn is_value(slots: [Slot], term: Meaning) -> Bool {
+  is_data(slots, term) or is_function(slots, term)
+}
+
+// A redex is an operator other than `:`, with exactly its number of arguments.
 pub spec fn redex_at(slots: [Slot], term: Meaning) -> Call? {
   call = try call_at(slots, term)
-  if call.arguments.size == call.operator.arity { call } else { none }
+  if call.arguments.size == call.operator.arity and call.operator is not :pair {
+    call
+  } else {
+    none
+  }
 }
 
 // The first operand that isn't a value of the right type. A combinator waits for nothing.
-pub spec fn Call.awaited(self) -> Meaning? {
+pub spec fn Call.awaited(self, slots: [Slot]) -> Meaning? {
   match (@operator, @arguments) {
-    (:s | :k | :i | :b | :c | :w | :y, _) => none
+    (:s | :k | :i | :b | :c | :w | :y | :pair, _) => none
+    (:head | :tail | :null, [list]) => if is_list(slots, list) { none } else { list }
     (:choose, [condition, _, _]) => if condition is :truth(_) { none } else { condition }
     (_, [a, b]) => if a is not :number(_) { a } else if b is not :number(_) { b } else { none }
     else => none
@@ -60,8 +73,8 @@ pub spec fn Call.awaited(self) -> Meaning? {
 
 // What has to be evaluated before this term can be. No other argument is ever needed.
 pub spec fn needed_by(slots: [Slot], term: Meaning) -> Meaning? {
-  if is_function(slots, term) { return none }
-  if redex_at(slots, term) is some(call) { return call.awaited() }
+  if is_value(slots, term) { return none }
+  if redex_at(slots, term) is some(call) { return call.awaited(slots) }
   if slot_of(slots, term) is :node(function, _) { function } else { none }
 }
 
@@ -77,7 +90,7 @@ pub spec fn State.needs(self, term: Meaning) -> Bool {
 }
 
 pub spec fn State.is_next(self, at: Address, call: Call) -> Bool {
-  @needs(:pointer(at)) and redex_at(@slots, :pointer(at)) == call and call.awaited() is none
+  @needs(:pointer(at)) and redex_at(@slots, :pointer(at)) == call and call.awaited(@slots) is none
 }
 
 // A rewrite of the redex at an address, with the cells that it takes from the pool.
@@ -93,16 +106,19 @@ pub spec fn State.after(self, rewrite: Rewrite) -> State? {
     (:c, [f, g, x], [p]) => @with_node(p, f, x).with_node(at, :pointer(p), g)
     (:w, [f, x], [p]) => @with_node(p, f, x).with_node(at, :pointer(p), x)
     (:y, [f], []) => @with_node(at, f, :pointer(at))
-    (_, _, []) => @with_alias(at, try call.existing_result())
+    (_, _, []) => @with_alias(at, try call.existing_result(@slots))
     else => none
   }
 }
 
 // The result of a rule that makes no application.
-pub spec fn Call.existing_result(self) -> Meaning? {
+pub spec fn Call.existing_result(self, slots: [Slot]) -> Meaning? {
   match (@operator, @arguments) {
     (:k, [x, _]) | (:i, [x]) => x
     (:choose, [:truth(condition), a, b]) => if condition { a } else { b }
+    (:head, [list]) => pair_at(slots, list)?.0
+    (:tail, [list]) => pair_at(slots, list)?.1
+    (:null, [list]) => Meaning.truth(list is :empty)
     (_, [:number(a), :number(b)]) if @operator.operands == 2 => {
       word = calculate(@operator, a, b) catch _ { return none }
       word.meaning()
@@ -121,25 +137,47 @@ pub spec fn State.with_alias(self, at: Address, target: Meaning) -> State {
   State { root: redirect(@root, at, target), slots: redirected(@slots, at, target) }
 }
 
-// It's the next rewrite, its result isn't the redex itself, and it has its cells.
 pub spec fn State.allows(self, rewrite: Rewrite) -> Bool {
-  @is_next(rewrite.at, rewrite.call)
-    and rewrite.call.existing_result() != :pointer(rewrite.at)
+  @is_next(rewrite.at, rewrite.call) and @fits(rewrite)
+}
+
+// Its redex is there, its result isn't the redex itself, and it has its cells.
+pub spec fn State.fits(self, rewrite: Rewrite) -> Bool {
+  redex_at(@slots, :pointer(rewrite.at)) == rewrite.call
+    and rewrite.call.existing_result(@slots) != :pointer(rewrite.at)
     and rewrite.taken.size == rewrite.call.operator.new_cells
     and rewrite.taken.all_distinct(address => address)
     and every address in rewrite.taken { @slots.get(address) == :free }
 }
 
+// One rewrite toward the root's value.
 pub spec fn State.rewrites_to(self, after: State) -> Bool {
   opaque
 
   any rewrite: Rewrite { @allows(rewrite) and @after(rewrite) == after }
 }
 
+// The same pool, seen from one of its terms.
+pub spec fn State.rooted_at(self, goal: Meaning) -> State { State { root: goal, slots: @slots } }
+
+// One rewrite toward the answer, which is one toward the value of what's due to be printed.
+pub spec fn State.advances_to(self, after: State, items: Int) -> Bool {
+  opaque
+
+  any advance: Advance { @advances_by(advance, after, items) }
+}
+
+pub spec data Advance { goal: Meaning, rewrite: Rewrite }
+
+pub spec fn State.advances_by(self, advance: Advance, after: State, items: Int) -> Bool {
+  Advance { goal, rewrite } = advance
+  is_due(self, items, goal) and @rooted_at(goal).allows(rewrite) and @after(rewrite) == after
+}
+
 // A rewrite changes no other application, except that those which shared the redex share its
 // result.
 pub proof fn others_are_left_alone(state: State, rewrite: Rewrite, after: State, other: Address) {
-  spec result_term = rewrite.call.existing_result() else Meaning.pointer(rewrite.at)
+  spec result_term = rewrite.call.existing_result(state.slots) else Meaning.pointer(rewrite.at)
 
   require state.allows(rewrite), state.after(rewrite) == after
   require is_node(state.slots, :pointer(other)), other != rewrite.at
@@ -147,7 +185,8 @@ pub proof fn others_are_left_alone(state: State, rewrite: Rewrite, after: State,
   claim after.slots.get(other) == redirect_slot(state.slots[other], rewrite.at, result_term)
 }
 
-// Once a sum, a comparison or a choice is made, nothing that shared it can make it again.
+// Once a sum, a comparison, a choice or a selection is made, nothing that shared it can make it
+// again.
 pub proof fn work_is_not_left_behind(state: State, rewrite: Rewrite, after: State) {
   require state.allows(rewrite), state.after(rewrite) == after
   require rewrite.call.operator is not :s | :b | :c | :w | :y
@@ -166,11 +205,11 @@ pub spec fn State.collects_to(self, after: State) -> Bool {
 }
 
 // Whether exactly these many rewrites and collections, in some order, lead to the end.
-pub spec fn State.becomes(self, end: State, rewrites: Int, collections: Int) -> Bool {
+pub spec fn State.becomes(self, end: State, items: Int, rewrites: Int, collections: Int) -> Bool {
   opaque
 
   any history: History {
-    is_history(self, history.earlier, end, rewrites, collections)
+    is_history(self, history.earlier, end, items, rewrites, collections)
   }
 }
 
@@ -180,6 +219,7 @@ pub spec fn is_history(
   start: State,
   earlier: [State],
   end: State,
+  items: Int,
   rewrites: Int,
   collections: Int,
 ) -> Bool {
@@ -187,22 +227,40 @@ pub spec fn is_history(
 
   last = earlier.last() else return end == start and rewrites == 0 and collections == 0
   rest = earlier[..earlier.size - 1]
-  last.rewrites_to(end) and is_history(start, rest, last, rewrites - 1, collections)
-    or last.collects_to(end) and is_history(start, rest, last, rewrites, collections - 1)
+  last.advances_to(end, items) and is_history(start, rest, last, items, rewrites - 1, collections)
+    or last.collects_to(end) and is_history(start, rest, last, items, rewrites, collections - 1)
 }
 
-pub spec fn State.has_next(self) -> Bool {
+pub spec fn State.answer_needs(self, at: Address, call: Call, items: Int) -> Bool {
+  any goal: Meaning {
+    is_due(self, items, goal) and @rooted_at(goal).is_next(at, call)
+  }
+}
+
+pub spec fn State.has_next(self, items: Int) -> Bool {
+  opaque
+
   any at: Address {
-    redex_at(@slots, :pointer(at)) is some(call) and @is_next(at, call)
+    redex_at(@slots, :pointer(at)) is some(call) and @answer_needs(at, call, items)
   }
 }
 
 // There's nothing to collect, and the next rewrite takes more cells than are free.
-pub spec fn State.is_full(self) -> Bool {
+pub spec fn State.is_full(self, items: Int) -> Bool {
+  opaque
+
   @collects_to(self) and any at: Address {
     redex_at(@slots, :pointer(at)) is some(call)
-      and @is_next(at, call)
+      and @answer_needs(at, call, items)
       and count_used(@slots) + call.operator.new_cells > @slots.size
+  }
+}
+
+pub spec fn State.answer_has_fault(self, fault: Fault, items: Int) -> Bool {
+  opaque
+
+  fault is :not_a_list and has_bad_rest(self, items) or any goal: Meaning {
+    is_due(self, items, goal) and @rooted_at(goal).has_fault(fault)
   }
 }
 
@@ -225,14 +283,21 @@ pub spec fn State.has_ring(self) -> Bool {
 }
 
 pub spec fn is_faulty(slots: [Slot], term: Meaning, fault: Fault) -> Bool {
-  if slot_of(slots, term) is :node(:number(_) | :truth(_), _) { return fault is :not_a_function }
-  call = redex_at(slots, term) else return false
-  if call.awaited() is some(operand) {
-    return is_value(slots, operand)
-      and if call.operator is :choose { fault is :not_a_truth } else { fault is :not_a_number }
+  if slot_of(slots, term) is :node(applied, _) and is_data(slots, applied) {
+    return fault is :not_a_function
   }
 
-  if call.existing_result() == term { return fault is :self_dependent }
+  call = redex_at(slots, term) else return false
+  if call.awaited(slots) is some(operand) {
+    return is_value(slots, operand) and match call.operator {
+      :choose => fault is :not_a_truth
+      :head | :tail | :null => fault is :not_a_list
+      else => fault is :not_a_number
+    }
+  }
+
+  if call.operator is :head | :tail and call.arguments is [:empty] { return fault is :empty_list }
+  if call.existing_result(slots) == term { return fault is :self_dependent }
   [:number(a), :number(b)] = call.arguments else return false
   call.operator.operands == 2 and calculate(call.operator, a, b) fails found and found == fault
 }

@@ -44,6 +44,50 @@ proof fn same_call(
   }
 }
 
+proof fn same_pair(
+  state: State,
+  original: State,
+  origins: [Address?],
+  term: Meaning,
+  origin: Meaning,
+) {
+  require is_copy_by(state, original, origins), origin_of(origins, term) == origin
+  claim match (pair_at(state.slots, term), pair_at(original.slots, origin)) {
+    (some(mine), some(theirs)) =>
+      origin_of(origins, mine.0) == theirs.0 and origin_of(origins, mine.1) == theirs.1
+    (none, none) => true
+    else => false
+  }
+}
+
+proof fn same_operands(
+  state: State,
+  original: State,
+  origins: [Address?],
+  mine: Call,
+  theirs: Call,
+) {
+  require is_copy_by(state, original, origins), is_same_call(origins, mine, theirs)
+  claim is_same_term(origins, mine.awaited(state.slots), theirs.awaited(original.slots))
+  claim is_same_term(
+    origins,
+    mine.existing_result(state.slots),
+    theirs.existing_result(original.slots),
+  )
+
+  if mine.arguments is [list] {
+    same_pair(state, original, origins, list, theirs.arguments[0])
+  }
+}
+
+spec fn is_same_term(origins: [Address?], mine: Meaning?, theirs: Meaning?) -> Bool {
+  if mine is some(term) {
+    theirs is not none and origin_of(origins, term) == theirs
+  } else {
+    theirs is none
+  }
+}
+
 proof fn same_needs(state: State, original: State, origins: [Address?], depth: Int) {
   require is_copy_by(state, original, origins)
   decreases depth
@@ -56,6 +100,11 @@ proof fn same_needs(state: State, original: State, origins: [Address?], depth: I
     if state.needed_at(depth - 1) is some(term) and original.needed_at(depth - 1) is some(origin) {
       same_parts(state, original, origins, term, origin)
       same_call(state, original, origins, term, origin)
+      same_pair(state, original, origins, term, origin)
+      if call_at(state.slots, term) is some(mine)
+          and call_at(original.slots, origin) is some(theirs) {
+        same_operands(state, original, origins, mine, theirs)
+      }
     }
   }
 }
@@ -81,6 +130,7 @@ proof fn same_rewrite_is_next(
     if original.needed_at(depth.steps) is some(:pointer(there)) {
       same_call(state, original, origins, :pointer(mine.at), :pointer(there))
       if redex_at(original.slots, :pointer(there)) is some(call) {
+        same_operands(state, original, origins, mine.call, call)
         rules.one_rewrite_is_next(original, there, call, theirs.at, theirs.call)
       }
     }
@@ -121,16 +171,17 @@ proof fn same_rule_keeps_copy(
   mine: Rewrite,
   theirs: Rewrite,
 ) {
-  require is_copy_by(state, original, origins), state.allows(mine), original.allows(theirs)
+  require is_copy_by(state, original, origins), state.fits(mine), original.fits(theirs)
   require origin_of(origins, :pointer(mine.at)) == :pointer(theirs.at),
     is_same_call(origins, mine.call, theirs.call)
   claim if state.after(mine) is some(after) and original.after(theirs) is some(other) {
     is_copy(after, other)
   }
 
+  same_operands(state, original, origins, mine.call, theirs.call)
   if state.after(mine) is some(after) and original.after(theirs) is some(other) {
-    if mine.call.existing_result() is some(target)
-        and theirs.call.existing_result() is some(origin) {
+    if mine.call.existing_result(state.slots) is some(target)
+        and theirs.call.existing_result(original.slots) is some(origin) {
       alias_keeps_copy(state, original, origins, mine.at, theirs.at, target, origin)
     } else {
       copied_by(after, other, Copying { origins: with_taken(origins, mine.taken, theirs.taken) })
@@ -148,25 +199,84 @@ spec fn with_taken(origins: [Address?], mine: [Address], theirs: [Address]) -> [
   }
 }
 
+proof fn same_printing(state: State, original: State, origins: [Address?], items: Int, count: Int) {
+  require is_copy_by(state, original, origins)
+  decreases count
+  claim match (printed(state, items, count), printed(original, items, count)) {
+    (some(mine), some(theirs)) => mine.pieces == theirs.pieces
+      and mine.parts.size == theirs.parts.size
+      and every at, part in mine.parts { origin_of(origins, part) == theirs.parts[at] }
+    (none, none) => true
+    else => false
+  }
+
+  if count > 0 {
+    same_printing(state, original, origins, items, count - 1)
+    if due_at(state, items, count - 1) is some(term)
+        and due_at(original, items, count - 1) is some(origin) {
+      same_parts(state, original, origins, term, origin)
+      same_call(state, original, origins, term, origin)
+      same_pair(state, original, origins, term, origin)
+    }
+  }
+}
+
+proof fn same_goal(
+  state: State,
+  original: State,
+  origins: [Address?],
+  items: Int,
+  mine: Meaning,
+  theirs: Meaning,
+) {
+  require is_copy_by(state, original, origins)
+  require is_due(state, items, mine), not is_value(state.slots, mine)
+  require is_due(original, items, theirs), not is_value(original.slots, theirs)
+  claim origin_of(origins, mine) == theirs
+
+  prove every count: Distance {
+    if due_at(state, items, count.steps) == mine { origin_of(origins, mine) == theirs }
+  } by {
+    same_printing(state, original, origins, items, count.steps)
+    if due_at(original, items, count.steps) is some(origin) {
+      same_call(state, original, origins, mine, origin)
+      same_pair(state, original, origins, mine, origin)
+      printing.is_due_at(original, items, origin, count)
+      printing.one_goal_is_due(original, items, origin, theirs)
+    }
+  }
+}
+
 // A copy is still a copy once both have made their next rewrite.
-proof fn rewrites_keep_copy(state: State, original: State, after: State, original_after: State) {
-  require is_copy(state, original), state.rewrites_to(after), original.rewrites_to(original_after)
+proof fn rewrites_keep_copy(
+  state: State,
+  original: State,
+  after: State,
+  original_after: State,
+  items: Int,
+) {
+  require is_copy(state, original),
+    state.advances_to(after, items),
+    original.advances_to(original_after, items)
   claim is_copy(after, original_after)
 
   prove every copying: Copying {
-    every mine: Rewrite {
-      every theirs: Rewrite {
+    every mine: Advance {
+      every theirs: Advance {
         if is_copy_by(state, original, copying.origins)
-            and state.allows(mine)
-            and state.after(mine) == after
-            and original.allows(theirs)
-            and original.after(theirs) == original_after {
+            and state.advances_by(mine, after, items)
+            and original.advances_by(theirs, original_after, items) {
           is_copy(after, original_after)
         }
       }
     }
   } by {
-    same_rewrite_is_next(state, original, copying.origins, mine, theirs)
-    same_rule_keeps_copy(state, original, copying.origins, mine, theirs)
+    task = state.rooted_at(mine.goal)
+    their_task = original.rooted_at(theirs.goal)
+    rules.value_needs_nothing(task, mine.rewrite.at, mine.rewrite.call)
+    rules.value_needs_nothing(their_task, theirs.rewrite.at, theirs.rewrite.call)
+    same_goal(state, original, copying.origins, items, mine.goal, theirs.goal)
+    same_rewrite_is_next(task, their_task, copying.origins, mine.rewrite, theirs.rewrite)
+    same_rule_keeps_copy(state, original, copying.origins, mine.rewrite, theirs.rewrite)
   }
 }

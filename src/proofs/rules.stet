@@ -30,6 +30,17 @@ pub proof fn one_rewrite_is_next(
   }
 }
 
+pub proof fn value_needs_nothing(state: State, at: Address, call: Call) {
+  require state.is_next(at, call)
+  claim not is_value(state.slots, state.root)
+
+  prove every depth: Distance {
+    if state.needed_at(depth.steps) == :pointer(at) { not is_value(state.slots, state.root) }
+  } by {
+    needs_end(state, 0, depth.steps)
+  }
+}
+
 proof fn needs_end(state: State, depth: Int, deeper: Int) {
   decreases deeper
   claim if 0 <= depth < deeper
@@ -46,32 +57,44 @@ pub proof fn is_rewritten_by(state: State, rewrite: Rewrite, after: State) {
   claim state.rewrites_to(after)
 }
 
-pub proof fn history_begins(start: State) {
-  claim start.becomes(start, 0, 0)
+pub proof fn is_advanced_by(state: State, advance: Advance, after: State, items: Int) {
+  require state.advances_by(advance, after, items)
+  claim state.advances_to(after, items)
+}
 
-  becomes_by(start, History { earlier: [] }, start, 0, 0)
+pub proof fn history_begins(start: State, items: Int) {
+  claim start.becomes(start, items, 0, 0)
+
+  becomes_by(start, History { earlier: [] }, start, items, 0, 0)
 }
 
 pub proof fn history_goes_on(
   start: State,
   last: State,
   end: State,
+  items: Int,
   rewrites: Int,
   collections: Int,
 ) {
-  spec goes_on = (if last.rewrites_to(end) { start.becomes(end, rewrites + 1, collections) })
-    and (if last.collects_to(end) { start.becomes(end, rewrites, collections + 1) })
+  spec goes_on = (if last.advances_to(end, items) {
+    start.becomes(end, items, rewrites + 1, collections)
+  }) and (if last.collects_to(end) { start.becomes(end, items, rewrites, collections + 1) })
 
-  require start.becomes(last, rewrites, collections)
+  require start.becomes(last, items, rewrites, collections)
 
   claim goes_on
 
   prove every history: History {
-    if is_history(start, history.earlier, last, rewrites, collections) { goes_on }
+    if is_history(start, history.earlier, last, items, rewrites, collections) { goes_on }
   } by {
     longer = History { earlier: history.earlier + [last] }
-    if last.rewrites_to(end) { becomes_by(start, longer, end, rewrites + 1, collections) }
-    if last.collects_to(end) { becomes_by(start, longer, end, rewrites, collections + 1) }
+    if last.advances_to(end, items) {
+      becomes_by(start, longer, end, items, rewrites + 1, collections)
+    }
+
+    if last.collects_to(end) {
+      becomes_by(start, longer, end, items, rewrites, collections + 1)
+    }
   }
 }
 
@@ -79,11 +102,12 @@ pub proof fn becomes_by(
   start: State,
   history: History,
   end: State,
+  items: Int,
   rewrites: Int,
   collections: Int,
 ) {
-  require is_history(start, history.earlier, end, rewrites, collections)
-  claim start.becomes(end, rewrites, collections)
+  require is_history(start, history.earlier, end, items, rewrites, collections)
+  claim start.becomes(end, items, rewrites, collections)
 }
 
 // Reporting a ring never ends a run that could have gone on.
@@ -126,6 +150,23 @@ proof fn chain_has_no_gap(state: State, depth: Int, deeper: Int) {
 pub proof fn faults_at(state: State, term: Meaning, fault: Fault) {
   require state.needs(term), is_faulty(state.slots, term, fault)
   claim state.has_fault(fault)
+}
+
+pub proof fn goal_faults_count(state: State, items: Int, goal: Meaning) {
+  require is_due(state, items, goal)
+  claim if has_bad_rest(state, items) { state.answer_has_fault(:not_a_list, items) }
+  claim every fault: Fault {
+    if state.rooted_at(goal).has_fault(fault) { state.answer_has_fault(fault, items) }
+  }
+}
+
+pub proof fn may_stop_before(state: State, items: Int, goal: Meaning, at: Address, call: Call) {
+  require is_due(state, items, goal), state.rooted_at(goal).is_next(at, call)
+  claim state.has_next(items)
+  claim if state.collects_to(state)
+      and count_used(state.slots) + call.operator.new_cells > state.slots.size {
+    state.is_full(items)
+  }
 }
 
 // A chain of needs that has more cells than are in use has one of them twice.

@@ -118,7 +118,7 @@ proof fn collections_keep_copy(state: State, original: State, after: State, orig
 }
 
 spec fn Run.has_history(self, earlier: [State]) -> Bool {
-  is_history(@start, earlier, @end, @rewrites, @collections)
+  is_history(@start, earlier, @end, @items, @rewrites, @collections)
 }
 
 // The run without its last rewrite or collection.
@@ -143,13 +143,13 @@ proof fn last_move(run: Run, earlier: [State]) {
   claim if shorter.rewrites == run.rewrites {
     shorter.end.collects_to(run.end)
   } else {
-    shorter.end.rewrites_to(run.end)
+    shorter.end.advances_to(run.end, run.items)
   }
 }
 
 proof fn histories_keep_copy(one: Run, mine: [State], other: Run, theirs: [State]) {
   require one.has_history(mine), other.has_history(theirs)
-  require is_copy(one.start, other.start), one.rewrites == other.rewrites
+  require is_copy(one.start, other.start), one.items == other.items, one.rewrites == other.rewrites
   decreases mine.size + theirs.size
   claim is_copy(one.end, other.end)
 
@@ -176,19 +176,23 @@ proof fn histories_keep_copy(one: Run, mine: [State], other: Run, theirs: [State
         shorter,
         theirs[..theirs.size - 1],
       )
-      rewrites_keep_copy(one.shortened(mine).end, shorter.end, one.end, other.end)
+      rewrites_keep_copy(one.shortened(mine).end, shorter.end, one.end, other.end, one.items)
     }
   }
 }
 
 spec fn Run.starts_with(self, first: Run) -> Bool {
-  first.start == @start and first.follows_rules() and @after(first).follows_rules()
+  first.start == @start
+    and first.items == @items
+    and first.follows_rules()
+    and @after(first).follows_rules()
 }
 
 spec fn Run.after(self, first: Run) -> Run {
   Run {
     start: first.end,
     end: @end,
+    items: @items,
     rewrites: @rewrites - first.rewrites,
     collections: @collections - first.collections,
   }
@@ -215,7 +219,7 @@ proof fn history_splits(run: Run, earlier: [State], rewrites: Int) {
   claim run.splits_at(rewrites)
 
   if rewrites == run.rewrites {
-    rules.history_begins(run.end)
+    rules.history_begins(run.end, run.items)
     return
   }
 
@@ -225,6 +229,6 @@ proof fn history_splits(run: Run, earlier: [State], rewrites: Int) {
     if first.rewrites == rewrites and shorter.starts_with(first) { run.splits_at(rewrites) }
   } by {
     rest = shorter.after(first)
-    rules.history_goes_on(rest.start, rest.end, run.end, rest.rewrites, rest.collections)
+    rules.history_goes_on(rest.start, rest.end, run.end, run.items, rest.rewrites, rest.collections)
   }
 }

@@ -13,14 +13,20 @@ spec fn Machine.walked(self) -> Walk {
   }
 }
 
+// The pool, seen from the term that's being evaluated.
+spec fn Machine.task(self) -> State { State { root: @term(@goal), slots: @memory.slots } }
+
 spec fn Machine.term(self, word: Word) -> Meaning { term_for(@memory.slots, word) }
 spec fn Machine.holds(self, word: Word) -> Bool { is_term(@memory.slots, @term(word)) }
 
 spec fn Machine.can_rewrite(self, operator: Operator) -> Bool {
   @walked().is_at(operator)
-    and call_on(@memory.slots, @walked().path, operator).awaited() is none
+    and call_on(@memory.slots, @walked().path, operator).awaited(@memory.slots) is none
+    and operator is not :pair
     and every at in @spine.size - operator.operands..@spine.size {
-      @spine[at].argument.meaning() is not :pointer(_)
+      if is_pointer(@spine[at].argument) {
+        has_value(@memory.slots, @term(@spine[at].argument), :pair(@pair))
+      }
     }
 }
 
@@ -151,14 +157,14 @@ spec fn Walk.is_at(self, operator: Operator) -> Bool {
 }
 
 spec fn is_ready(slots: [Slot], address: Address) -> Bool {
-  redex_at(slots, :pointer(address)) is some(call) and call.awaited() is none
+  redex_at(slots, :pointer(address)) is some(call) and call.awaited(slots) is none
 }
 
 // The cells above an operator are its redex, and the functions on the way to that.
 proof fn redex_is_above(state: State, walk: Walk, operator: Operator) {
   spec top = walk.path.size - operator.arity
 
-  require is_walk(state, walk), walk.is_at(operator)
+  require is_walk(state, walk), walk.is_at(operator), operator is not :pair
 
   claim is_walk(state, walk.back_to(top)) and is_node(state.slots, :pointer(walk.path[top]))
   claim redex_at(state.slots, :pointer(walk.path[top])) == call_on(state.slots, walk.path, operator)
@@ -176,6 +182,19 @@ proof fn function_is_at_base(state: State, walk: Walk, operator: Operator) {
   claim is_walk(state, walk.back_to_base()) and is_function(state.slots, walk.back_to_base().focus)
 }
 
+proof fn pair_is_above(state: State, walk: Walk) {
+  spec above = walk.back_to(walk.path.size - 2)
+
+  require is_walk(state, walk), walk.is_at(:pair)
+
+  claim is_walk(state, above)
+  claim rules.pair_at(state.slots, above.focus)
+    == (argument_on(state.slots, walk.path, 1), argument_on(state.slots, walk.path, 2))
+
+  step_back(state, walk, walk.path.size - 1)
+  step_back(state, walk, walk.path.size - 2)
+}
+
 proof fn step_back(state: State, walk: Walk, top: Int) {
   require is_walk(state, walk), 0 <= walk.base <= top < walk.path.size
   decreases walk.path.size - top
@@ -191,10 +210,16 @@ spec fn Walk.depth(self) -> Int {
   @path.size - @waiting.sum(waiting => waiting.operator.arity - 1)
 }
 
+// Whether the walk is only looking into a value, on its way to the redex that has it.
+spec fn Walk.is_looking(self, slots: [Slot]) -> Bool {
+  if @path.size > @base { return is_function(slots, @focus) }
+  is_pair(slots, @focus) and @waiting.last() is some(last) and last.operator.takes_list()
+}
+
 // The walk goes only where it's needed, and never passes a redex that's ready.
 proof fn focus_is_needed(state: State, walk: Walk) {
   require is_walk(state, walk), is_node(state.slots, walk.focus)
-  require walk.path.size == walk.base or not is_function(state.slots, walk.focus)
+  require not walk.is_looking(state.slots)
   decreases walk.path.size
   claim state.needed_at(walk.depth()) == walk.focus
   claim 0 <= walk.depth() <= walk.path.size <= 3 * walk.depth()
@@ -209,7 +234,7 @@ proof fn focus_is_needed(state: State, walk: Walk) {
     if walk.waiting.last() is some(last) {
       above = walk.resumed().back_to(size - last.operator.arity)
       redex_is_above(state, walk.resumed(), last.operator)
-      prove call_on(state.slots, walk.path, last.operator).awaited() == walk.focus
+      prove call_on(state.slots, walk.path, last.operator).awaited(state.slots) == walk.focus
       focus_is_needed(state, above)
       prove needed_by(state.slots, above.focus) == walk.focus
         and not is_ready(state.slots, walk.path[above.path.size])
@@ -222,11 +247,11 @@ proof fn redex_is_needed(state: State, walk: Walk, operator: Operator) {
   spec top = walk.path.size - operator.arity
   spec call = call_on(state.slots, walk.path, operator)
 
-  require is_walk(state, walk), walk.is_at(operator)
+  require is_walk(state, walk), walk.is_at(operator), operator is not :pair
 
   claim state.needs(:pointer(walk.path[top]))
     and redex_at(state.slots, :pointer(walk.path[top])) == call
-  claim if call.awaited() is none { not walk.path[..top].has(walk.path[top]) }
+  claim if call.awaited(state.slots) is none { not walk.path[..top].has(walk.path[top]) }
 
   redex_is_above(state, walk, operator)
   focus_is_needed(state, walk.back_to(top))
