@@ -61,7 +61,8 @@ pub spec fn Reader.steps_left(self, item_limit: Int) -> Int {
 }
 
 // Takes the value of the root, and after that of each part that it has asked for. Returns the part
-// that it needs next, or none once the answer is complete.
+// that it needs next, or none once the answer is complete. Only the claims use `state`, which is
+// the graph, and `goal`, which is the term that has this value.
 pub fn Reader.add(
   edit self,
   value: Value,
@@ -77,7 +78,6 @@ pub fn Reader.add(
       and @steps_left(item_limit) < (old self).steps_left(item_limit)
   }
 
-  proof printing.rest_is_bad(state, item_limit, Distance { steps: @pieces.size })
   is_item = @pieces.last() is some(:open | :comma)
   piece = if is_item or @pieces.is_empty() { first_piece(value) } else { rest_piece(value) }
   @pieces.push(piece)

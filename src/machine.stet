@@ -101,6 +101,7 @@ pub fn Machine.run<E>(
   @start_walk(@root)
   var reader = Reader {}, collected_at: Int? = none
   loop {
+    // The rules have led here, and the walk is evaluating just what the reader needs next.
     invariant start.becomes(
       @state(),
       item_limit,
@@ -136,7 +137,6 @@ pub fn Machine.run<E>(
       }
     }
 
-    prove @state() == last
     proof {
       redex_is_needed(@task(), @walked(), operator)
       call = call_on(@memory.slots, @walked().path, operator)
@@ -149,7 +149,6 @@ pub fn Machine.run<E>(
       collected_at = @rewrites
       spec earlier = reader
       @collect(edit reader.parts)
-      prove last.collects_to(@state())
       proof answer.reader_survives_collection(earlier, reader, last, @state(), item_limit, goal)
       proof rules.history_goes_on(start, last, @state(), item_limit, made, collected)
       continue

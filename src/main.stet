@@ -189,6 +189,7 @@ fn run(graph: Graph, options: RunOptions, save_to: Destination) -> Status {
     run_quietly(edit machine, limit, options.items)
   }
 
+  // This is the run that the claim above speaks of.
   spec so_far = Run {
     start: graph.in_pool(options.cells),
     end: machine.state(),

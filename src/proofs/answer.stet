@@ -10,7 +10,6 @@ pub proof fn awaited_is_due(reader: Reader, state: State, items: Int, goal: Mean
   claim is_due(state, items, goal) and model.is_term(state.slots, goal)
   claim are_live(state, parts) and goal == (parts.last() else state.root)
 
-  printing.is_due_at(state, items, goal, Distance { steps: reader.pieces.size })
   printing.parts_are_live(state, items, reader.pieces.size)
 }
 

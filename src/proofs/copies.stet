@@ -74,10 +74,6 @@ proof fn same_operands(
     mine.existing_result(state.slots),
     theirs.existing_result(original.slots),
   )
-
-  if mine.arguments is [list] {
-    same_pair(state, original, origins, list, theirs.arguments[0])
-  }
 }
 
 spec fn is_same_term(origins: [Address?], mine: Meaning?, theirs: Meaning?) -> Bool {
@@ -240,8 +236,6 @@ proof fn same_goal(
     same_printing(state, original, origins, items, count.steps)
     if due_at(original, items, count.steps) is some(origin) {
       same_call(state, original, origins, mine, origin)
-      same_pair(state, original, origins, mine, origin)
-      printing.is_due_at(original, items, origin, count)
       printing.one_goal_is_due(original, items, origin, theirs)
     }
   }

@@ -1,15 +1,6 @@
 // Why only one term is waited for, and why what's been printed outlasts rewrites and collections.
 part of printing
 
-pub proof fn is_due_at(state: State, items: Int, goal: Meaning, count: Distance) {
-  require due_at(state, items, count.steps) == goal
-  claim is_due(state, items, goal)
-}
-
-pub proof fn rest_is_bad(state: State, items: Int, count: Distance) {
-  claim if is_bad_rest_at(state, items, count.steps) { has_bad_rest(state, items) }
-}
-
 proof fn printing_ends(state: State, items: Int, count: Int, more: Int) {
   decreases more
   claim if count <= more and printed(state, items, count) is none {
@@ -48,7 +39,6 @@ pub proof fn parts_are_live(state: State, items: Int, count: Int) {
   claim is_live(state.slots, state.root, state.root)
   claim if printed(state, items, count) is some(so_far) { are_live(state, so_far.parts) }
 
-  model.root_is_live(state.slots, state.root)
   if count > 0 {
     parts_are_live(state, items, count - 1)
     if due_at(state, items, count - 1) is some(term) { value_is_live(state, term) }
@@ -68,6 +58,8 @@ proof fn value_is_live(state: State, term: Meaning) {
   :node(function, rest) = model.slot_of(state.slots, term) else return
   model.part_is_live(state.slots, state.root, term, function)
   model.part_is_live(state.slots, state.root, term, rest)
+
+  // The same goes for the second cell.
   :node(inner, item) = model.slot_of(state.slots, function) else return
   model.part_is_live(state.slots, state.root, function, inner)
   model.part_is_live(state.slots, state.root, function, item)

@@ -134,19 +134,6 @@ spec fn Run.shortened(self, earlier: [State]) -> Run {
   Run { ..self, end, rewrites: @rewrites - 1 }
 }
 
-proof fn last_move(run: Run, earlier: [State]) {
-  spec shorter = run.shortened(earlier)
-
-  require earlier.size > 0, run.has_history(earlier)
-
-  claim shorter.start == run.start and shorter.has_history(earlier[..earlier.size - 1])
-  claim if shorter.rewrites == run.rewrites {
-    shorter.end.collects_to(run.end)
-  } else {
-    shorter.end.advances_to(run.end, run.items)
-  }
-}
-
 proof fn histories_keep_copy(one: Run, mine: [State], other: Run, theirs: [State]) {
   require one.has_history(mine), other.has_history(theirs)
   require is_copy(one.start, other.start), one.items == other.items, one.rewrites == other.rewrites
@@ -162,7 +149,6 @@ proof fn histories_keep_copy(one: Run, mine: [State], other: Run, theirs: [State
   }
 
   if theirs.size > 0 {
-    last_move(other, theirs)
     shorter = other.shortened(theirs)
     if shorter.rewrites == other.rewrites {
       histories_keep_copy(one, mine, shorter, theirs[..theirs.size - 1])

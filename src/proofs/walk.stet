@@ -190,9 +190,6 @@ proof fn pair_is_above(state: State, walk: Walk) {
   claim is_walk(state, above)
   claim rules.pair_at(state.slots, above.focus)
     == (argument_on(state.slots, walk.path, 1), argument_on(state.slots, walk.path, 2))
-
-  step_back(state, walk, walk.path.size - 1)
-  step_back(state, walk, walk.path.size - 2)
 }
 
 proof fn step_back(state: State, walk: Walk, top: Int) {
