@@ -59,18 +59,44 @@ It exits with 0 for an answer, 1 for a fault such as a division by zero, 2 for a
 that it can't use, 3 when it's out of cells, and 4 at the rewrite limit.
 
 ## The language
-A program is a list of definitions, and its answer is `main`: a number, `true`, `false` or a function.
-A definition starts at the left margin and goes on over indented lines. Any may refer to any other.
-examples/ has more, including an endless list of primes.
+A program is a list of definitions, and its answer is `main`: a number, `true`, `false`, a list or a
+function. A definition starts at the left margin and goes on over indented lines. Any may refer to any
+other. examples/ has more, including an endless list of primes.
 
 | Write | For |
 |-|-|
 | `f x y = …`, `\x y -> …`, `f a b` | Defining and applying functions |
 | `let f x = … in …` | A local definition, which may refer to itself |
 | `if … then … else …` | A choice |
-| `* / %`, `+ -`, `== != < <= > >=`, `&&`, `\|\|` | Operators, tightest first. `-x` negates, and `(+)` is a function |
+| `* / %`, `+ -`, `:`, `== != < <= > >=`, `&&`, `\|\|` | Operators, tightest first. `-x` negates, and `(+)` is a function |
+| `[]`, `x : xs`, `[a, b]` | The empty list, an item in front of a list, and `a : b : []` |
+| `head xs`, `tail xs`, `null xs` | A list's first item, its rest, and whether it's empty |
 | `S K I B C W Y` | The machine's combinators |
 | `-- …` | A comment |
+
+### Lists
+`:` groups to the right and evaluates neither side, so a list can be endless, or contain itself.
+
+    $ tail -n 2 examples/lists.lazy
+    add a b = head a + head b : add (tail a) (tail b)
+    main = 0 : 1 : add main (tail main)
+    $ grp run examples/lists.lazy --items 7
+    answer: [0, 1, 1, 2, 3, 5, 8, ...]
+    rewrites: 85
+    memory cycles: 382
+    collections: 0
+
+An answer is evaluated in the order in which it's printed, as far as `--items` says. That's 50 by
+default, and a million at most. An inner list counts as one item, and so does each of its own. After the
+last, nothing more is looked at, so `[1, 2]` with `--items 2` is `[1, 2, ...]`.
+
+The whole list stays in the pool, at two cells an item, so a long one needs more `--cells`. A run that
+faults or stops partway prints no answer, and a resumed one prints from the first item. `--items` isn't
+saved, so give it again.
+
+`head` or `tail` of `[]` is a fault, and so is `head`, `tail` or `null` of something that isn't a list.
+`tail (1 : 2)` is 2, but `1 : 2` as an answer is a fault. A definition or a variable of your own may be
+named `head`, `tail` or `null`, and hides the built-in one.
 
 ## The machine
 The compiler replaces variables with combinators, which leaves only these rules.
@@ -86,9 +112,12 @@ The compiler replaces variables with combinators, which leaves only these rules.
 | 6 | `Y f` | `f` applied to this same cell | |
 | 7 | `if c a b` | `a` or `b`, once `c` is evaluated | |
 | 8 to 18 | `+ a b`, then `- * / % == != < <= > >=` | the result, once `a` and then `b` are evaluated | |
+| 19 | `: x xs` | nothing else: it's a value, of two cells | |
+| 20 to 22 | `head l`, `tail l`, `null l` | the item, the rest or whether it's empty, once `l` is `[]` or a `:` | |
 
 **Words.** A cell is two 64-bit words. A word's low two bits are its tag, and the rest are a cell's
-address (tag 0), a signed 62-bit number (1), an operator's code (2), or 0 for false and 1 for true (3).
+address (tag 0), a signed 62-bit number (1), an operator's code (2), or a constant (3), which is 0 for
+false, 1 for true and 3 for `[]`.
 
 **Images.** An image is the bytes `89 47 52 41 50 48 00 01`, the number of cells, the root's word, and
 then each cell's function and argument, all 64 bits and little-endian. It has no checksum.
@@ -96,7 +125,9 @@ then each cell's function and argument, all 64 bits and little-endian. It has no
 **Memory cycles.** Each read or write of a cell is one cycle, including the collector's. When a
 rewrite's result already exists, its cell forwards there, and passing through it costs a read. On a
 chain of those, each but the last also costs a write, which shortens the chain. The processor
-remembers the path that it has walked, in a stack outside the pool that costs no cycles.
+remembers the path that it has walked, in a stack outside the pool that costs no cycles. Looking at a
+`:` reads its two cells, and the processor remembers both parts, so `head`, `tail` or `null` then costs
+what K does.
 
 **Collections.** When a rewrite needs more cells than are free, the processor frees those that the
 root doesn't lead to. It's out of cells only if that's not enough.
@@ -109,22 +140,25 @@ which matters from about a hundred.
 
 ## What's proved, and what's tested
 The machine is proved against a plain description of its graph and its rules, which is in
-src/model.stet, src/rules.stet and src/resuming.stet. These hold for every graph and every pool:
-- **Laziness.** It rewrites only what the answer needs next. That's found from the root, by going to
-  an application's function, to the condition of an `if`, or to an operand of arithmetic.
+src/model.stet, src/rules.stet, src/printing.stet and src/resuming.stet. These hold for every graph, every
+pool and every `--items`:
+- **Laziness.** It rewrites only what the answer needs next. That's found from the root, or in a list
+  from the first item or rest that isn't a value yet, by going to an application's function, to the
+  condition of an `if`, or to an operand of arithmetic, `head`, `tail` or `null`. Nothing is evaluated
+  after the last item that may be shown.
 - **Sharing.** Each rewrite follows its rule in the table, in place, and copies no argument. Whatever
   pointed to that cell gets the result, and no other cell that's in use changes its meaning.
 - **The pool.** A rewrite is never begun without its cells, and a cell that's in use is never handed
   out. A collection keeps the live graph as it was, and frees all the rest.
 - **Stopping.** It's out of cells only when the live graph and the next rewrite don't fit. An answer is
-  what the root has become, and a fault is one in a term that's needed. So "a value depends on itself"
-  is only said of one that does.
+  what the root has become, with a list's items in order, up to its end or to `--items`. A fault is one
+  in a term that's needed. So "a value depends on itself" is only said of one that does.
 - **Counting.** The counts of rewrites and collections are exact. It stops at the rewrite limit, and
   can't hang before that. The last is proved only without `--trace`.
 - **Resuming.** A run ends as resumable only after its save has succeeded. The bytes that it saves are
   an image that loads, in any pool with room, as a copy of the graph that it had reached. A run from
-  there has the same graph after each rewrite as one that never stopped, apart from its addresses,
-  and so the same answer.
+  there, with the same `--items`, has the same graph after each rewrite as one that never stopped, apart
+  from its addresses, and so the same answer.
 - **Arithmetic** gives the exact result or the right comparison. It faults just when the divisor is
   zero or the result doesn't fit.
 - **Images.** A word reads back as what was put in it, and an image as its graph. The reader accepts
@@ -134,21 +168,23 @@ It's also proved that no command writes a file except by a save, and that every 
 check of the file that it would replace. What that check accepts is only tested.
 
 The other proofs start from a graph and end at a run's outcome, so these are only tested:
-- That the compiler's graph means what the text does, with its sharing and laziness. 5,000 random
-  programs, with globals, hidden names and every operator, give the same answer as a call-by-need
+- That the compiler's graph means what the text does, with its sharing and laziness. 8,000 random
+  programs, with lists, globals, hidden names and every operator, print the same answer as a call-by-need
   interpreter, and never with more arithmetic.
 - That bad text is refused and doesn't crash the compiler. A plain grammar judges every short program
   over a sample of words, and 10,000 damaged ones. Others have their characters damaged.
 - Memory cycles, and that a collection is made only when a rewrite is short of cells. A separate meter
-  agrees at every rewrite of 25,000 runs, which use every rule.
+  agrees at every rewrite of 48,000 runs, which use every rule.
 - That the tags and the operators' codes are the ones above.
-- Reading the options and the file, what's printed, and the exit codes.
+- Reading the options and the file, what's printed, and the exit codes. That includes a list's brackets
+  and `...`, and leaving out "to resume" for a device.
+- That a million items take only seconds, and that older programs keep their counts.
 - That a save goes to the right file, isn't mixed with what's printed, and is never left half done.
 - That the check passes just an empty file or an image. It's tried on random contents, near misses of
   the signature, unreadable files, links, and files that change during a run. It can't see a change
   that another program makes while the image itself is being written.
 
-On 20,000 random graphs, the machine is also compared with a plain one, and resumed after every stop.
+On 40,000 random graphs, the machine is also compared with a plain one, and resumed after every stop.
 
 The addresses that the machine and its pool use are proved to be in range. Those in the compiler, in
 the printing of a graph and in the copy that's made for saving are checked at run time, and so is the

@@ -371,16 +371,26 @@ test "each example gives its answer" with scenarios {
       if name == "fibonacci.lazy" { continue }
       write_file("example", source)
       answer = match name {
-        "doubling.lazy" => 1 << 60
-        "primes.lazy" => 541
-        "square.lazy" => 49
-        "sum.lazy" => 500_500
-        "unneeded.lazy" => 42
+        "doubling.lazy" => "1152921504606846976"
+        "lists.lazy" => "[0, 1, 1, 2, 3, 5, 8, ...]"
+        "primes.lazy" => "541"
+        "square.lazy" => "49"
+        "sum.lazy" => "500500"
+        "unneeded.lazy" => "42"
         else => panic("{name} needs an answer here")
       }
 
-      result = run_command("run example --cells 10000 --max-rewrites 200000")
+      result = run_command("run example --cells 10000 --max-rewrites 200000 --items 7")
       expect result.stdout.starts_with("answer: {answer}\n")
     }
+  })
+}
+
+test "a program with its own head and tail costs what it did before there were lists"
+    with scenarios {
+  with_tool(() => {
+    for (name, source) in examples { write_file("./{name}", source) }
+    expect run_command("run primes.lazy --cells 10000")
+      == CommandResult { stdout: "answer: 541\n" + counts(176_634, 728_511, 17) }
   })
 }
