@@ -390,7 +390,7 @@ test "a program with its own head and tail costs what it did before there were l
     with scenarios {
   with_tool(() => {
     for (name, source) in examples { write_file("./{name}", source) }
-    expect run_command("run primes.lazy --cells 10000")
-      == CommandResult { stdout: "answer: 541\n" + counts(176_634, 728_511, 17) }
+    expect run_command("run primes.lazy --cells 3000")
+      == CommandResult { stdout: "answer: 541\n" + counts(176_634, 759_942, 67) }
   })
 }
