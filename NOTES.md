@@ -1,8 +1,7 @@
 # Notes
 
 ## Open questions
-- Should a run be able to save to a pipe? The ticket on lists speaks as if it could, but a save to a
-  named pipe, or to one behind `/dev/fd/3`, already failed with exit code 2, and it still does.
+None.
 
 ## Rules that must always hold
 1. A shared expression is evaluated at most once, and that includes a list's item or rest.
@@ -18,6 +17,8 @@
 8. A run that says that it can be resumed has left a graph that resumes.
 9. `--max-rewrites` ends every run.
 10. A program or an image from before there were lists keeps its answer, its counts and its cells.
+11. The operation that a fault shows is the one that faulted, and no value that it shows is wrong.
+12. A fault's line is the same in any pool, with or without `--trace`, and after any stop and resume.
 
 ## Other rules that a user would notice
 - Division rounds toward zero, and a remainder has the sign of the number that was divided.
@@ -28,6 +29,10 @@
   out of cells, reaches `--max-rewrites` or is interrupted. A fault or an interrupt saves nothing.
 - The walk notices such a value when its path would pass three times the cells in use, garbage
   included, and the cycles that it took to get that far are counted.
+- Showing a fault's operands evaluates nothing and costs no cycles. One that isn't a value in the graph
+  yet is `_`, so `true + (1 + 2)` shows `+ true _`. One that another use has evaluated shows its value.
+- So a list or a lambda that uses a variable may be `_` too, until the rewrites that build it are made.
+- Something that isn't a function is shown with just its first argument, so `1 2 3` shows `1 2`.
 - An answer that's a function is printed as `a function`, and nothing inside it is evaluated.
 - A run that finishes in exactly `--max-rewrites` rewrites prints its answer.
 - The answer and the number of rewrites don't depend on the pool's size. Memory cycles and collections
@@ -53,8 +58,9 @@
 - A run is refused if `--save` names the file or pipe that its standard output or error goes to.
 - If a stopped run can't save its graph, it says so and exits with 2. That includes when `stopped.grp`
   is a symbolic link. A link is followed only if `--save` or `--out` names it.
-- A run that saves to a device or a pipe gives its exit code and its reason for stopping, but doesn't
-  say how to resume.
+- A run that saves to a device gives its exit code and its reason for stopping, but doesn't say how to
+  resume.
+- A run can't save to a pipe. That fails with exit code 2.
 - A program's expressions may be nested 1,000 deep, and its names are ASCII. A list's length isn't
   nesting, whether it's written with commas or with `:`.
 - Hundreds of local variables may be costly. 200 `let`s that are all used at the end outgrow the default
