@@ -47,7 +47,8 @@ type Refusal { message: Text }
 // Where an image is saved, and whether the command line named it.
 type Destination { path: Path, is_named: Bool }
 
-// What a save writes to. A stream is a device or a pipe, which doesn't keep the image.
+// What a save writes to. A stream doesn't keep the image. For a run that's a device, since its save
+// to a pipe fails.
 type Medium = file | stream
 
 fn main() -> u8 {

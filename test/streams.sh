@@ -60,3 +60,9 @@ said '4 grp: reached the rewrite limit: to resume, run /dev/fd/3'
 to_files --max-rewrites 5 --save /dev/fd/3 3>&1 | cat
 test "$(cat code)" = 2
 grep -q "^grp: reached the rewrite limit, and couldn't save the graph" err
+
+# Nor can a named pipe, even if it has a reader.
+mkfifo pipe
+to_files --cells 100 --save pipe 3<> pipe
+test "$(cat code)" = 2
+grep -q "^grp: out of cells, and couldn't save the graph" err
