@@ -224,6 +224,18 @@ pub inline fn Memory.fetch(edit self, word: Word) -> Fetched {
   :atom(at)
 }
 
+// Finds what `fetch` would, for a report. It isn't the processor's work, so it takes no cycles.
+pub fn Memory.peek(self, word: Word) -> Fetched {
+  var at = word
+  while at.meaning() is :pointer(address) {
+    cell = @cells[address]
+    if not cell.is_forward() { return :application(address, cell) }
+    at = cell.argument
+  }
+
+  :atom(at)
+}
+
 // Frees every cell that the root doesn't lead to, and every forwarding cell. Returns the new root.
 // Any other pointer that the caller holds may now lead to a free cell.
 pub fn Memory.collect(edit self, root: Word) -> Word {

@@ -1,0 +1,52 @@
+// An operation that has faulted, as the fault's line shows it.
+import ./memory { Memory }
+import ./operator { Operator }
+import ./word { Number, Word }
+
+must only panic explicitly
+
+// `list` is any list but [].
+pub type Operand = number(Number) | truth(Bool) | empty | list | function | unevaluated
+
+pub type Operation =
+  | unary(Operator, Operand)
+  | binary(Operator, Operand, Operand)
+  | application(applied: Operand, argument: Operand)
+
+// What a word is as the graph stands. This evaluates nothing, and takes no cycles.
+pub fn operand_in(memory: Memory, word: Word) -> Operand {
+  // A value has two cells at most.
+  var head = memory.peek(word), arguments = 0
+  while arguments < 2 and head is :application(_, cell) {
+    head = memory.peek(cell.function)
+    arguments += 1
+  }
+
+  match (head.word().meaning(), arguments) {
+    (:number(number), 0) => :number(number)
+    (:truth(truth), 0) => :truth(truth)
+    (:empty, 0) => :empty
+    (:operator(:pair), 2) => :list
+    (:operator(operator), _) if arguments < operator.arity => :function
+    else => :unevaluated
+  }
+}
+
+pub fn Operation.text(self) -> Text {
+  match self {
+    :unary(operator, operand) => "{operator.symbol} {operand.text()}"
+    :binary(operator, first, second) => "{operator.symbol} {first.text()} {second.text()}"
+    :application(applied, argument) => "{applied.text()} {argument.text()}"
+  }
+}
+
+fn Operand.text(self) -> Text {
+  match self {
+    :number(number) => "{number}"
+    :truth(truth) => "{truth}"
+    :empty => "[]"
+    :list => "(a list)"
+    :function => "(a function)"
+    :unevaluated => "_"
+  }
+}
