@@ -5,7 +5,7 @@ fn shown(graph: Str, item_limit: ItemLimit) -> Text {
   var machine = Machine(graph_of(graph), 100)
   match machine.run(100, item_limit, (_, _) => {}) {
     :answer(pieces) => text(pieces)
-    :fault(fault) => fault.name
+    :fault(failure) => failure.fault.name
     :out_of_cells | :rewrite_limit => "stopped"
   }
 }

@@ -13,6 +13,7 @@ import ./graph { Graph, loaded_slots }
 import ./memory { Memory, PoolSize, term_for }
 import ./model { Distance, Slot, is_collection, is_node, is_term, redirect, redirect_slot, slot_of }
 import ./notation
+import ./operation { Failure, Operand, Operation, operand_in }
 import ./operator { Operator }
 import ./printing { has_answer }
 import ./resuming { is_copy }
@@ -23,7 +24,7 @@ import ./word { Address, Cell, Meaning, Number, Word }
 
 must only panic explicitly
 
-pub type Outcome = answer(List<Piece>) | fault(Fault) | out_of_cells | rewrite_limit
+pub type Outcome = answer(List<Piece>) | fault(Failure) | out_of_cells | rewrite_limit
 
 // A cell that the walk has passed through.
 type Step { address: Address, argument: Word }
@@ -123,11 +124,11 @@ pub fn Machine.run<E>(
     spec (made, collected) = (@rewrites - old @rewrites, @collections - old @collections)
     proof answer.awaited_is_due(reader, last, item_limit, goal)
     proof rules.goal_faults_count(last, item_limit, goal)
-    operator = match @walk() catch fault { return :fault(fault) } {
+    operator = match @walk() catch failure { return :fault(failure) } {
       :ready(operator) => operator
       :done(value) => {
         next = reader.add(value, item_limit, proof_only(last), proof_only(goal)) catch fault {
-          return :fault(fault)
+          return :fault(Failure { fault })
         }
 
         part = next else return :answer(take reader.pieces)
@@ -154,7 +155,7 @@ pub fn Machine.run<E>(
       continue
     }
 
-    @rewrite(operator) catch fault { return :fault(fault) }
+    @rewrite(operator) catch failure { return :fault(failure) }
     @rewrites += 1
     proof answer.reader_survives_rewrite(reader, @root, last.rooted_at(goal), @task(), item_limit)
     proof rules.history_goes_on(start, last, @state(), item_limit, made, collected)
@@ -238,12 +239,12 @@ inline fn Machine.start_walk(edit self, goal: Word) {
 type Found = ready(Operator) | done(Value)
 
 // Walks to the next operator that can be rewritten, and leaves its arguments on top of the spine.
-inline fn Machine.walk(edit self) -> Found fails Fault {
+inline fn Machine.walk(edit self) -> Found fails Failure {
   claim terminates
   claim @task() == (old self).task()
   claim if succeeds and result is :ready(operator) { @can_rewrite(operator) }
   claim if succeeds and result is :done(value) { has_value(@memory.slots, @task().root, value) }
-  claim if fails fault { @task().has_fault(fault) }
+  claim if fails failure { @task().has_fault(failure) }
 
   loop {
     decreases (@cells_left(), @operands_left(), @moves_left())
@@ -254,7 +255,7 @@ inline fn Machine.walk(edit self) -> Found fails Fault {
         if @spine.size - @base < operator.arity {
           proof function_is_at_base(@task(), @walked(), operator)
           proof node_is_awaited(@task(), @walked().back_to_base())
-          if @waiting.last() is some(waiting) { fail wrong_operand(waiting.operator) }
+          if @waiting.last() is some(waiting) { fail @refusal(waiting.operator, @base) }
           return :done(:function)
         }
 
@@ -269,11 +270,11 @@ inline fn Machine.walk(edit self) -> Found fails Fault {
   }
 }
 
-inline fn Machine.descend(edit self) fails Fault {
+inline fn Machine.descend(edit self) fails Failure {
   proved require is_pointer(@focus)
   claim if succeeds { @is_further_than(old self) }
   claim @task() == (old self).task()
-  claim if fails fault { @task().has_fault(fault) }
+  claim if fails failure { @task().has_fault(failure) }
 
   spec before = @walked()
   match @memory.fetch(@focus) {
@@ -282,7 +283,7 @@ inline fn Machine.descend(edit self) fails Fault {
       // Each term that's being evaluated has a cell of its own, and puts at most two more on the
       // spine, which others may share. A longer spine has come back to one of those terms.
       proof long_spine_has_ring(@task(), before)
-      if @spine.size >= 3 * @memory.used { fail Fault.self_dependent }
+      if @spine.size >= 3 * @memory.used { fail Failure { fault: :self_dependent } }
       @spine.push(Step { address, argument: cell.argument })
       @focus = cell.function
       prove @walked().back_to(before.path.size) == before
@@ -291,14 +292,14 @@ inline fn Machine.descend(edit self) fails Fault {
 }
 
 // If an operand isn't a value yet, this makes the operator wait and turns the walk to that operand.
-inline fn Machine.has_operands(edit self, operator: Operator) -> Bool fails Fault {
+inline fn Machine.has_operands(edit self, operator: Operator) -> Bool fails Failure {
   proved require @walked().is_at(operator), operator is not :pair
   claim @task() == (old self).task()
   claim if succeeds {
     if result { @can_rewrite(operator) } else { @is_further_than(old self) }
   }
 
-  claim if fails fault { @task().has_fault(fault) }
+  claim if fails failure { @task().has_fault(failure) }
 
   spec before = @walked()
   proof awaited_value_faults(@task(), before, operator)
@@ -318,11 +319,34 @@ inline fn Machine.has_operands(edit self, operator: Operator) -> Bool fails Faul
       :number(_) if operator.operands == 2 => {}
       :truth(_) if operator is :choose => {}
       :empty if operator.takes_list() => {}
-      else => fail wrong_operand(operator)
+      else => fail @refusal(operator, @spine.size)
     }
   }
 
   true
+}
+
+// The operator's arguments are on the spine, just below `top`.
+fn Machine.failure(self, fault: Fault, operator: Operator, top: Int) -> Failure {
+  first = operand_in(@memory, @spine[top - 1].argument)
+  if operator.operands < 2 {
+    return Failure { fault, operation: Operation.unary(operator, first) }
+  }
+
+  second = operand_in(@memory, @spine[top - 2].argument)
+  Failure { fault, operation: Operation.binary(operator, first, second) }
+}
+
+// The failure of an operator that has an operand of the wrong type.
+fn Machine.refusal(self, operator: Operator, top: Int) -> Failure {
+  @failure(wrong_operand(operator), operator, top)
+}
+
+fn Machine.misapplication(self, applied: Operand, argument: Word) -> Failure {
+  Failure {
+    fault: :not_a_function,
+    operation: Operation.application(applied, operand_in(@memory, argument)),
+  }
 }
 
 fn wrong_operand(operator: Operator) -> Fault {
@@ -336,16 +360,19 @@ fn wrong_operand(operator: Operator) -> Fault {
 }
 
 // Hands the value in focus to the operator that's waiting for it. Returns false if none is.
-inline fn Machine.deliver(edit self) -> Bool fails Fault {
+inline fn Machine.deliver(edit self) -> Bool fails Failure {
   proved require @focus.meaning() is :number(_) | :truth(_) | :empty
   claim if succeeds and result { @is_further_than(old self) }
   claim if succeeds and not result { @task().root == (old @focus).meaning() }
-  claim if fails fault { @task().has_fault(fault) }
+  claim if fails failure { @task().has_fault(failure) }
   claim @task() == (old self).task()
 
   spec before = @walked()
   proof applied_value_faults(@task(), before)
-  if @spine.size > @base { fail Fault.not_a_function }
+  if @spine.size > @base {
+    fail @misapplication(operand_in(@memory, @focus), @argument(1))
+  }
+
   waiting = @waiting.pop() else return false
   @spine[waiting.slot].argument = @focus
   @base = waiting.base
@@ -355,22 +382,22 @@ inline fn Machine.deliver(edit self) -> Bool fails Fault {
 }
 
 // Remembers the parts of the pair that's on top of the spine, for any operator that's waiting.
-inline fn Machine.deliver_pair(edit self) -> Found fails Fault {
+inline fn Machine.deliver_pair(edit self) -> Found fails Failure {
   proved require @walked().is_at(:pair)
   claim @task() == (old self).task()
   claim if succeeds and result is :ready(operator) { @can_rewrite(operator) }
   claim if succeeds and result is :done(value) { has_value(@memory.slots, @task().root, value) }
-  claim if fails fault { @task().has_fault(fault) }
+  claim if fails failure { @task().has_fault(failure) }
 
   spec above = @walked().back_to(@spine.size - 2)
   proof pair_is_above(@task(), @walked())
   proof applied_value_faults(@task(), above)
-  if @spine.size > @base + 2 { fail Fault.not_a_function }
+  if @spine.size > @base + 2 { fail @misapplication(:list, @argument(3)) }
   @pair = Pair { item: @argument(1), rest: @argument(2) }
   waiting = @waiting.last() else return :done(:pair(@pair))
   if not waiting.operator.takes_list() {
     proof node_is_awaited(@task(), above)
-    fail wrong_operand(waiting.operator)
+    fail @refusal(waiting.operator, @base)
   }
 
   _ = @waiting.pop()
@@ -383,11 +410,11 @@ inline fn Machine.deliver_pair(edit self) -> Found fails Fault {
 
 // The rules. Each takes its arguments as they are, so a rule that uses one twice shares it, and one
 // that drops an argument never looks at it.
-inline fn Machine.rewrite(edit self, operator: Operator) fails Fault {
+inline fn Machine.rewrite(edit self, operator: Operator) fails Failure {
   spec before = (old self).task()
   proved require @can_rewrite(operator), @memory.free() >= operator.new_cells
   claim if succeeds { before.rewrites_to(@task()) } else { @task() == before }
-  claim if fails fault { @task().has_fault(fault) }
+  claim if fails failure { @task().has_fault(failure) }
 
   spec var made = Rewrite {
     at: @redex(operator.arity),
@@ -396,10 +423,10 @@ inline fn Machine.rewrite(edit self, operator: Operator) fails Fault {
   }
 
   proof redex_is_needed(@task(), @walked(), operator)
-  prove every fault: Fault {
-    if is_faulty(before.slots, :pointer(made.at), fault) { before.has_fault(fault) }
+  prove every failure: Failure {
+    if is_faulty(before.slots, :pointer(made.at), failure) { before.has_fault(failure) }
   } by {
-    rules.faults_at(before, :pointer(made.at), fault)
+    rules.faults_at(before, :pointer(made.at), failure)
   }
 
   first = @argument(1)
@@ -431,7 +458,11 @@ inline fn Machine.rewrite(edit self, operator: Operator) fails Fault {
     :choose => @forward(3, @argument(if first == Word.of(:truth(true)) { 2 } else { 3 }))
     :add | :subtract | :multiply | :divide | :remainder | :equal | :unequal | :less | :at_most
         | :greater | :at_least => {
-      @forward(2, calculate(operator, number_in(first), number_in(@argument(2))))
+      value = calculate(operator, number_in(first), number_in(@argument(2))) catch fault {
+        fail @failure(fault, operator, @spine.size)
+      }
+
+      @forward(2, value)
     }
     :head | :tail | :null => @forward(1, select(operator, first, @pair))
     :pair => panic("a pair is never rewritten")
@@ -447,10 +478,13 @@ inline fn Machine.rewrite(edit self, operator: Operator) fails Fault {
 }
 
 // The result of `head`, `tail` or `null`. A list that isn't [] is this pair.
-inline fn select(operator: Operator, list: Word, pair: Pair) -> Word fails Fault {
+inline fn select(operator: Operator, list: Word, pair: Pair) -> Word fails Failure {
   is_empty = list.meaning() is :empty
   if operator is :null { return Word.of(:truth(is_empty)) }
-  if is_empty { fail Fault.empty_list }
+  if is_empty {
+    fail Failure { fault: :empty_list, operation: Operation.unary(operator, :empty) }
+  }
+
   if operator is :head { pair.item } else { pair.rest }
 }
 
@@ -510,11 +544,11 @@ inline fn Machine.overwrite(edit self, arity: Int, function: Word, argument: Wor
 }
 
 // Ends a rewrite whose result already exists. Copying that result's cell would evaluate it twice.
-inline fn Machine.forward(edit self, arity: Int, to: Word) fails Fault {
+inline fn Machine.forward(edit self, arity: Int, to: Word) fails Failure {
   spec before = old self
   proved require @can_replace(arity), @holds(to)
   claim if before.term(to) == :pointer(before.redex(arity)) {
-    fails :self_dependent and @task() == before.task()
+    fails Failure { fault: :self_dependent, operation: none } and @task() == before.task()
   } else {
     succeeds and @task() == before.task().with_alias(before.redex(arity), before.term(to))
   }
@@ -524,7 +558,7 @@ inline fn Machine.forward(edit self, arity: Int, to: Word) fails Fault {
 
   // This keeps forwarding cells from ever making a ring, which `fetch` would go around forever.
   target = @memory.fetch(to).word()
-  if target == Word.of(:pointer(address)) { fail Fault.self_dependent }
+  if target == Word.of(:pointer(address)) { fail Failure { fault: :self_dependent } }
 
   @memory.forward(address, target)
   @spine.truncate(top)

@@ -38,34 +38,50 @@ test after_one_rewrite {
 }
 
 test outcome_of {
-  "7"                           => :answer([:number(7)])
-  "< 1 2"                       => :answer([:truth(true)])
-  "+ (/ 1 0)"                   => :answer([:function])
-  "+ 1 (/ 1 0)"                 => :fault(:division_by_zero)
-  "+ true (/ 1 0)"              => :fault(:not_a_number)
-  "+ 1 (K 2)"                   => :fault(:not_a_number)
-  "if 1 2 3"                    => :fault(:not_a_truth)
-  "if (K 1) 2 3"                => :fault(:not_a_truth)
-  "+ 1 2 3"                     => :fault(:not_a_function)
-  "Y I"                         => :fault(:self_dependent)
-  "Y (+ 1)"                     => :fault(:self_dependent)
-  "#0 where #0 = #0 1"          => :fault(:self_dependent)
-  "W W W"                       => :rewrite_limit
-  ": (/ 1 0)"                   => :answer([:function])
-  "head (: I []) 7"             => :answer([:number(7)])
-  "head []"                     => :fault(:empty_list)
-  "tail (I [])"                 => :fault(:empty_list)
-  "head 1"                      => :fault(:not_a_list)
-  "tail (: 1)"                  => :fault(:not_a_list)
-  "null (I true)"               => :fault(:not_a_list)
-  "+ [] 1"                      => :fault(:not_a_number)
-  "+ 1 (: 1 [])"                => :fault(:not_a_number)
-  "if [] 1 2"                   => :fault(:not_a_truth)
-  "if (: 1 []) 1 2"             => :fault(:not_a_truth)
-  "[] 1"                        => :fault(:not_a_function)
-  "head (: 1 [] 2)"             => :fault(:not_a_function)
-  "Y head"                      => :fault(:self_dependent)
-  "#0 where #0 = tail (: 1 #0)" => :fault(:self_dependent)
+  "7"               => :answer([:number(7)])
+  "< 1 2"           => :answer([:truth(true)])
+  "+ (/ 1 0)"       => :answer([:function])
+  "W W W"           => :rewrite_limit
+  ": (/ 1 0)"       => :answer([:function])
+  "head (: I []) 7" => :answer([:number(7)])
+}
+
+fn fault_of(text: Str) -> Text {
+  :fault(failure) = outcome_of(text) else return "no fault"
+  shown = failure.operation else return failure.fault.name
+  "{failure.fault.name}: {shown.text()}"
+}
+
+test fault_of {
+  "+ 1 (/ 1 0)"                 => "division_by_zero: / 1 0"
+  "+ true (/ 1 0)"              => "not_a_number: + true _"
+  "+ 1 (K 2)"                   => "not_a_number: + 1 (a function)"
+  "if 1 2 3"                    => "not_a_truth: if 1"
+  "if (K 1) 2 3"                => "not_a_truth: if (a function)"
+  "+ 1 2 3"                     => "not_a_function: 3 3"
+  "Y I"                         => "self_dependent"
+  "Y (+ 1)"                     => "self_dependent"
+  "#0 where #0 = #0 1"          => "self_dependent"
+  "head []"                     => "empty_list: head []"
+  "tail (I [])"                 => "empty_list: tail []"
+  "head 1"                      => "not_a_list: head 1"
+  "tail (: 1)"                  => "not_a_list: tail (a function)"
+  "null (I true)"               => "not_a_list: null true"
+  "+ [] 1"                      => "not_a_number: + [] 1"
+  "+ 1 (: 1 [])"                => "not_a_number: + 1 (a list)"
+  "if [] 1 2"                   => "not_a_truth: if []"
+  "if (: 1 []) 1 2"             => "not_a_truth: if (a list)"
+  "[] 1"                        => "not_a_function: [] 1"
+  "head (: 1 [] 2)"             => "not_a_function: (a list) 2"
+  "Y head"                      => "self_dependent"
+  "#0 where #0 = tail (: 1 #0)" => "self_dependent"
+  "- (S K K) (: 1 [])"          => "not_a_number: - (a function) (a list)"
+  "< (: 1 []) (K 1) 3"          => "not_a_number: < (a list) (a function)"
+  "* 2 (- (I 3) (I K) 4)"       => "not_a_number: - 3 (a function)"
+  "#0 where #0 = + true #0"     => "not_a_number: + true _"
+  "1 2 3"                       => "not_a_function: 1 2"
+  "true (I 2)"                  => "not_a_function: true _"
+  ": 1 2 3 4"                   => "not_a_function: (a list) 3"
 }
 
 test "cycles, counted by hand" {

@@ -206,9 +206,9 @@ fn run(graph: Graph, options: RunOptions, save_to: Destination) -> Status {
       Console.print("answer: {answer.text(pieces)}\n{counts}")
       :done
     }
-    :fault(fault) => {
+    :fault(failure) => {
       Console.print(counts)
-      explain(:fault, "fault: {fault.message}")
+      explain(:fault, "fault: {failure.text()}")
     }
     :out_of_cells => {
       medium = leave_graph(machine, save_to, "out of cells")

@@ -43,7 +43,7 @@ test "a fault exits with 1" with scenarios {
     expect run_command("run zero.grp") == CommandResult {
       exit_code: 1,
       stdout: counts(0, 2),
-      stderr: "grp: fault: division by zero\n",
+      stderr: "grp: fault: division by zero, in / 1 0\n",
     }
   })
 }
@@ -104,7 +104,7 @@ test "a fault partway through a list prints no answer" with scenarios {
     expect run_program("main = [1, head []]") == CommandResult {
       exit_code: 1,
       stdout: counts(0, 5),
-      stderr: "grp: fault: an empty list has no head or tail\n",
+      stderr: "grp: fault: an empty list has no head or tail, in head []\n",
     }
 
     expect run_program("main = 1 : 2") == CommandResult {

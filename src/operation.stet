@@ -1,4 +1,5 @@
 // An operation that has faulted, as the fault's line shows it.
+import ./arithmetic { Fault }
 import ./memory { Memory }
 import ./operator { Operator }
 import ./word { Number, Word }
@@ -12,6 +13,9 @@ pub type Operation =
   | unary(Operator, Operand)
   | binary(Operator, Operand, Operand)
   | application(applied: Operand, argument: Operand)
+
+// A value that depends on itself has no operation, and nor has an answer's rest that isn't a list.
+pub data Failure { fault: Fault, operation: Operation? = none }
 
 // What a word is as the graph stands. This evaluates nothing, and takes no cycles.
 pub fn operand_in(memory: Memory, word: Word) -> Operand {
@@ -30,6 +34,11 @@ pub fn operand_in(memory: Memory, word: Word) -> Operand {
     (:operator(operator), _) if arguments < operator.arity => :function
     else => :unevaluated
   }
+}
+
+pub fn Failure.text(self) -> Text {
+  operation = @operation else return @fault.message
+  "{@fault.message}, in {operation.text()}"
 }
 
 pub fn Operation.text(self) -> Text {

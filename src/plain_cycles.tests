@@ -1,11 +1,12 @@
 // Checks the counts of cycles and collections, against a recursive evaluator that charges the
 // prices in README.md. The plain machine can't, since it has no forwarding cells and no collector.
 import ./answer { ItemLimit, Pair, Piece, Value }
-import ./arithmetic { calculate }
+import ./arithmetic { Fault, calculate }
 import ./compiler
 import ./graph { Graph }
 import ./helpers { Sample }
 import ./machine { Machine, Outcome }
+import ./operation { Failure }
 import ./operator { Operator }
 import ./random_programs { random_program }
 import ./word { Cell, Word }
@@ -25,6 +26,9 @@ type Meter {
   room: Int,               // This is how many more items may be printed.
   rests: List<Word> = [],  // Each list whose item is being printed has one.
 }
+
+// Showing a fault's operation is free, so the meter leaves that to the plain machine.
+fn faulted(fault: Fault) -> Outcome { :fault(Failure { fault }) }
 
 fn Meter.run(edit self) -> Outcome {
   @print(none) catch outcome { return outcome }
@@ -49,7 +53,7 @@ fn Meter.print(edit self, item: Word?) fails Outcome {
     if @room == 0 { return }
     rest = @rests.remove(@rests.size - 1)
     value = @look_at(rest)
-    if value is not :empty | :pair(_) { fail :fault(:not_a_list) }
+    if value is not :empty | :pair(_) { fail faulted(:not_a_list) }
     @pieces.push(if value is :empty { :close } else { :comma })
   }
 }
@@ -86,14 +90,14 @@ fn Meter.evaluate(edit self, word: Word, depth: Int) -> Value fails Outcome {
     match head.meaning() {
       :pointer(address) => {
         path.insert(0, address)
-        if depth + path.size > 3 * @cells.size { fail :fault(:self_dependent) }
+        if depth + path.size > 3 * @cells.size { fail faulted(:self_dependent) }
         head = @cells[address].function
       }
       :operator(operator) => {
         if path.size < operator.arity { return :function }
         arguments = path[..operator.arity].map(address => @cells[address].argument)
         if operator is :pair {
-          if path.size > 2 { fail :fault(:not_a_function) }
+          if path.size > 2 { fail faulted(:not_a_function) }
           return :pair(Pair { item: arguments[0], rest: arguments[1] })
         }
 
@@ -111,16 +115,16 @@ fn Meter.evaluate(edit self, word: Word, depth: Int) -> Value fails Outcome {
         head = if result.is_forward() { result.argument } else { result.function }
       }
       _ if path.is_empty() => return value_of(head)
-      else => fail :fault(:not_a_function)
+      else => fail faulted(:not_a_function)
     }
   }
 }
 
 fn check_operand(operator: Operator, value: Value) fails Outcome {
-  if operator is :choose and value is not :truth(_) { fail :fault(:not_a_truth) }
-  if operator.operands == 2 and value is not :number(_) { fail :fault(:not_a_number) }
+  if operator is :choose and value is not :truth(_) { fail faulted(:not_a_truth) }
+  if operator.operands == 2 and value is not :number(_) { fail faulted(:not_a_number) }
   if operator is :head | :tail | :null and value is not :empty | :pair(_) {
-    fail :fault(:not_a_list)
+    fail faulted(:not_a_list)
   }
 }
 
@@ -138,7 +142,7 @@ fn Meter.rewrite(edit self, operator: Operator, at: Int, arguments: [Word], oper
     else => (Cell.forward_to(@follow(existing_result(operator, arguments, operands))), 1)
   }
 
-  if result == Cell.forward_to(itself) { fail :fault(:self_dependent) }
+  if result == Cell.forward_to(itself) { fail faulted(:self_dependent) }
   @cells[at] = result
   @bill.cycles += writes
   @bill.rewrites.push((operator, @bill.cycles))
@@ -149,10 +153,10 @@ fn existing_result(operator: Operator, arguments: [Word], operands: [Value]) -> 
     (:k | :i, _) => arguments[0]
     (:choose, [:truth(truth)]) => arguments[if truth { 1 } else { 2 }]
     (:null, [list]) => Word.of(:truth(list is :empty))
-    (:head | :tail, [:empty]) => fail :fault(:empty_list)
+    (:head | :tail, [:empty]) => fail faulted(:empty_list)
     (:head, [:pair(pair)]) => pair.item
     (:tail, [:pair(pair)]) => pair.rest
-    (_, [:number(a), :number(b)]) => calculate(operator, a, b) catch fault { fail :fault(fault) }
+    (_, [:number(a), :number(b)]) => calculate(operator, a, b) catch fault { fail faulted(fault) }
     else => panic("no rule matches")
   }
 }
@@ -215,7 +219,7 @@ fn check_bill(graph: Graph, spare_cells: Int, limit: Int, items: ItemLimit) -> B
   var machine = Machine(graph, pool_size), rewrites = List<(Operator, Int)>()
   outcome =
     machine.run(limit, items, (after, operator) => rewrites.push((operator, after.memory.cycles)))
-  expect outcome == meter.run()
+  expect meter.run() == if outcome is :fault(failure) { faulted(failure.fault) } else { outcome }
   expect Bill { cycles: machine.memory.cycles, collections: machine.collections, rewrites }
     == meter.bill
   meter.bill

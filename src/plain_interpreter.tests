@@ -4,6 +4,7 @@ import ./answer { ItemLimit }
 import ./arithmetic { Fault }
 import ./compiler
 import ./machine { Machine, Outcome }
+import ./operation { Failure }
 import ./plain_machine { check_against_plain, check_resuming, check_stepping }
 import ./random_programs { Expr, Program, random_program }
 
@@ -19,7 +20,24 @@ type Value =
   | pair(item: Int, rest: Int)
 
 type Thunk = delayed(Expr, Scope) | running | done(Value)
-type Stuck = fault(Fault) | never_ends | too_long
+type Stuck = fault(Report) | never_ends | too_long
+
+// `words` shows the operation. `skipped` is the thunk of a last operand that it didn't look at.
+type Report { fault: Fault, words: List<Text>, skipped: Int? }
+
+fn faulted(fault: Fault, take words: List<Text>, skipped: Int? = none) -> Stuck {
+  :fault(Report { fault, words, skipped })
+}
+
+fn word_for(value: Value) -> Text {
+  match value {
+    :number(number) => "{number}"
+    :truth(truth) => "{truth}"
+    :closure(_, _, _) | :built_in(_) => "(a function)"
+    :empty => "[]"
+    :pair(_, _) => "(a list)"
+  }
+}
 
 type Interpreter {
   thunks: List<Thunk> = [],
@@ -52,7 +70,7 @@ fn Interpreter.show(edit self, take value: Value) -> Text fails Stuck {
 
   var shown = List<Text>()
   while value is not :empty {
-    :pair(item, rest) = value else fail :fault(:not_a_list)
+    :pair(item, rest) = value else fail faulted(:not_a_list, [])
     @items_left -= 1
     shown.push(@show(@force(item)))
     if @items_left == 0 { return "[{shown.join(", ")}, ...]" }
@@ -79,7 +97,7 @@ fn Interpreter.evaluate(edit self, expr: Expr, scope: Scope) -> Value fails Stuc
       :closure(parameter, body, captured) =>
         @evaluate(body, with_name(captured, parameter, @delay(argument, scope)))
       :built_in(name) => @select(name, @evaluate(argument, scope))
-      else => fail :fault(:not_a_function)
+      other => fail faulted(:not_a_function, [word_for(other)], @delay(argument, scope))
     }
     :list(items) if items.is_empty() => :empty
     :list(items) => :pair(@delay(items[0], scope), @delay(:list(items[1..]), scope))
@@ -93,8 +111,10 @@ fn Interpreter.evaluate(edit self, expr: Expr, scope: Scope) -> Value fails Stuc
     :binary("&&", a, b) => if @holds(a, scope) { @evaluate(b, scope) } else { :truth(false) }
     :binary("||", a, b) => if @holds(a, scope) { :truth(true) } else { @evaluate(b, scope) }
     :binary(symbol, a, b) => {
-      :number(m) = @evaluate(a, scope) else fail :fault(:not_a_number)
-      :number(n) = @evaluate(b, scope) else fail :fault(:not_a_number)
+      left = @evaluate(a, scope)
+      :number(m) = left else fail faulted(:not_a_number, [symbol, word_for(left)], @delay(b, scope))
+      right = @evaluate(b, scope)
+      :number(n) = right else fail faulted(:not_a_number, [symbol, "{m}", word_for(right)])
       value = combine(symbol, m, n)
       @calculations += 1
       value
@@ -114,13 +134,14 @@ fn Interpreter.select(edit self, name: Str, list: Value) -> Value fails Stuck {
     ("tail", :pair(_, rest)) => @force(rest)
     ("null", :pair(_, _)) => :truth(false)
     ("null", :empty) => :truth(true)
-    (_, :empty) => fail :fault(:empty_list)
-    else => fail :fault(:not_a_list)
+    (_, :empty) => fail faulted(:empty_list, [name, "[]"])
+    else => fail faulted(:not_a_list, [name, word_for(list)])
   }
 }
 
 fn Interpreter.holds(edit self, condition: Expr, scope: Scope) -> Bool fails Stuck {
-  :truth(truth) = @evaluate(condition, scope) else fail :fault(:not_a_truth)
+  value = @evaluate(condition, scope)
+  :truth(truth) = value else fail faulted(:not_a_truth, ["if", word_for(value)])
   truth
 }
 
@@ -146,13 +167,23 @@ fn combine(symbol: Str, m: i128, n: i128) -> Value fails Stuck {
     "+" => m + n
     "-" => m - n
     "*" => m * n
-    _ if n == 0 => fail :fault(:division_by_zero)
+    _ if n == 0 => fail faulted(:division_by_zero, [symbol, "{m}", "0"])
     "/" => m / n
     else => m % n
   }
 
-  if not -(1 << 61) <= exact < 1 << 61 { fail :fault(:overflow) }
+  if not -(1 << 61) <= exact < 1 << 61 { fail faulted(:overflow, [symbol, "{m}", "{n}"]) }
   :number(Int(exact))
+}
+
+// The machine needn't have a value for an operand that was skipped, but any that it shows is right.
+fn Interpreter.check_report(edit self, report: Report, line: Str) {
+  var words = copy report.words
+  if report.skipped is some(thunk) {
+    words.push(if line.ends_with(" _") { "_" } else { word_for(@force(thunk)) })
+  }
+
+  expect line == report.fault.message + if words.is_empty() { "" } else { ", in {words.join(" ")}" }
 }
 
 // Returns whether the program has an answer.
@@ -163,8 +194,15 @@ fn check_against_interpreter(program: Program, items: ItemLimit) -> Bool {
 
   var interpreter = Interpreter { items_left: items }
   expected = interpreter.run(program) catch stuck {
-    if stuck is :fault(fault) { expect outcome == :fault(fault) }
-    if stuck is :never_ends { expect outcome is :rewrite_limit | :fault(:self_dependent) }
+    if stuck is :fault(report) {
+      :fault(failure) = outcome else panic("the machine should fault too")
+      interpreter.check_report(report, failure.text())
+    }
+
+    if stuck is :never_ends {
+      expect outcome is :rewrite_limit or outcome == :fault(Failure { fault: :self_dependent })
+    }
+
     return false
   }
 

@@ -5,12 +5,17 @@ import ./arithmetic { Fault, calculate }
 import ./graph { Graph }
 import ./helpers { Sample }
 import ./machine { Machine, Outcome }
+import ./operation { Failure, Operand, Operation }
 import ./operator { Operator }
 import ./word { Cell, Word }
 
 type Plain { root: Word, cells: List<Cell> }
 
 type Next = value(Value) | stop(Outcome) | rewrite(Operator, at: Int, arguments: List<Word>)
+
+fn faulted(fault: Fault, shown: Operation? = none) -> Outcome {
+  :fault(Failure { fault, operation: shown })
+}
 
 // What's been printed, and how many more items may be.
 type Line { pieces: List<Piece> = [], room: Int }
@@ -31,7 +36,7 @@ fn Plain.print(self, word: Word, edit line: Line) fails Next {
     @print(pair.item, edit line)
     if line.room == 0 { return }
     value = @value(pair.rest)
-    if value is not :empty | :pair(_) { fail :stop(:fault(:not_a_list)) }
+    if value is not :empty | :pair(_) { fail :stop(faulted(:not_a_list)) }
     line.pieces.push(if value is :empty { :close } else { :comma })
   }
 }
@@ -51,7 +56,7 @@ fn Plain.next_for_answer(self, items: ItemLimit) -> Next {
 fn Plain.next(self, word: Word, needed_by: [Int]) -> Next {
   var head = word, path = List<Int>()
   while head.meaning() is :pointer(address) {
-    if path.has(address) or needed_by.has(address) { return :stop(:fault(:self_dependent)) }
+    if path.has(address) or needed_by.has(address) { return :stop(faulted(:self_dependent)) }
     path.insert(0, address)
     head = @cells[address].function
   }
@@ -61,28 +66,59 @@ fn Plain.next(self, word: Word, needed_by: [Int]) -> Next {
     :number(number) if path.is_empty() => return :value(:number(number))
     :truth(truth) if path.is_empty() => return :value(:truth(truth))
     :empty if path.is_empty() => return :value(:empty)
-    else => return :stop(:fault(:not_a_function))
+    else => return :stop(faulted(:not_a_function, @application(path[0])))
   }
 
   if path.size < operator.arity { return :value(:function) }
   at = path[operator.arity - 1]
   arguments = path[..operator.arity].map(address => @cells[address].argument)
   if operator is :pair {
-    if path.size > 2 { return :stop(:fault(:not_a_function)) }
+    if path.size > 2 {
+      return :stop(faulted(:not_a_function, @application(path[2])))
+    }
+
     return :value(:pair(Pair { item: arguments[0], rest: arguments[1] }))
   }
 
   for operand in arguments[..operator.operands] {
     inner = @next(operand, needed_by + [at])
     :value(value) = inner else return inner
-    if operator is :choose and value is not :truth(_) { return :stop(:fault(:not_a_truth)) }
-    if operator.operands == 2 and value is not :number(_) { return :stop(:fault(:not_a_number)) }
+    if operator is :choose and value is not :truth(_) {
+      return :stop(faulted(:not_a_truth, @call(operator, arguments)))
+    }
+
+    if operator.operands == 2 and value is not :number(_) {
+      return :stop(faulted(:not_a_number, @call(operator, arguments)))
+    }
+
     if operator is :head | :tail | :null and value is not :empty | :pair(_) {
-      return :stop(:fault(:not_a_list))
+      return :stop(faulted(:not_a_list, @call(operator, arguments)))
     }
   }
 
   :rewrite(operator, at, arguments)
+}
+
+fn Plain.call(self, operator: Operator, arguments: [Word]) -> Operation {
+  if operator is :choose | :head | :tail | :null { return :unary(operator, @operand(arguments[0])) }
+  :binary(operator, @operand(arguments[0]), @operand(arguments[1]))
+}
+
+fn Plain.application(self, at: Int) -> Operation {
+  :application(@operand(@cells[at].function), @operand(@cells[at].argument))
+}
+
+fn Plain.operand(self, word: Word, applied_to: Int = 0) -> Operand {
+  match word.meaning() {
+    :pointer(address) if applied_to < @cells.size =>
+      @operand(@cells[address].function, applied_to + 1)
+    :operator(operator) if applied_to < operator.arity => :function
+    :operator(:pair) if applied_to == 2 => :list
+    :number(number) if applied_to == 0 => :number(number)
+    :truth(truth) if applied_to == 0 => :truth(truth)
+    :empty if applied_to == 0 => :empty
+    else => :unevaluated
+  }
 }
 
 fn Plain.rewrite(edit self, operator: Operator, at: Int, arguments: [Word]) fails Fault {
@@ -144,7 +180,13 @@ fn plain_run(start: Graph, pool_size: Int, limit: Int, items: ItemLimit) -> Run 
       :rewrite(operator, at, arguments) => {
         if rules.size == limit { return Run { outcome: :rewrite_limit, rules, graph } }
         plain.rewrite(operator, at, arguments) catch fault {
-          return Run { outcome: :fault(fault), rules, graph }
+          shown: Operation? = if fault is :self_dependent {
+            none
+          } else {
+            plain.call(operator, arguments)
+          }
+
+          return Run { outcome: faulted(fault, shown), rules, graph }
         }
 
         if plain.cells.size > pool_size { return Run { outcome: :out_of_cells, rules, graph } }
@@ -204,6 +246,10 @@ test "the machine agrees with the plain one" (sample: Sample, spare_cells: u8) {
   for graph in sample.graphs() { check_against_plain(graph, spare_cells, 100, 50) }
 }
 
+fn failure_in(outcome: Outcome) -> Failure? {
+  if outcome is :fault(failure) { failure } else { none }
+}
+
 test "these checks hold for 40,000 graphs, which between them end in every way" {
   var outcomes = List<Outcome>()
   for seed in 0..20_000 {
@@ -222,5 +268,13 @@ test "these checks hold for 40,000 graphs, which between them end in every way" 
   expect outcomes.count(outcome => outcome is :answer([:open, ..])) > 200
 
   // These small numbers are too far from overflowing.
-  expect Fault.all.filter(fault => not outcomes.has(:fault(fault))) == [:overflow]
+  failures = outcomes.filter_map(failure_in)
+  expect Fault.all.filter(fault => not failures.any(failure => failure.fault == fault))
+    == [:overflow]
+
+  for last in ["3", "true", "false", "[]", "(a list)", "(a function)", "_"] {
+    for fault in [Fault.not_a_number, Fault.not_a_function] {
+      expect failures.any(failure => failure.fault == fault and failure.text().ends_with(" {last}"))
+    }
+  }
 }

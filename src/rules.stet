@@ -7,6 +7,7 @@ import ./arithmetic { Fault, calculate }
 import ./model {
   Distance, Slot, count_used, is_collection, is_node, redirect, redirect_slot, redirected, slot_of,
 }
+import ./operation { Failure, Operand, Operation }
 import ./operator { Operator }
 import ./printing { has_bad_rest, is_due }
 import ./word { Address, Meaning }
@@ -256,20 +257,20 @@ pub spec fn State.is_full(self, items: Int) -> Bool {
   }
 }
 
-pub spec fn State.answer_has_fault(self, fault: Fault, items: Int) -> Bool {
+pub spec fn State.answer_has_fault(self, failure: Failure, items: Int) -> Bool {
   opaque
 
-  fault is :not_a_list and has_bad_rest(self, items) or any goal: Meaning {
-    is_due(self, items, goal) and @rooted_at(goal).has_fault(fault)
+  failure == Failure { fault: :not_a_list } and has_bad_rest(self, items) or any goal: Meaning {
+    is_due(self, items, goal) and @rooted_at(goal).has_fault(failure)
   }
 }
 
 // Only a term that's needed can fault.
-pub spec fn State.has_fault(self, fault: Fault) -> Bool {
+pub spec fn State.has_fault(self, failure: Failure) -> Bool {
   opaque
 
-  fault is :self_dependent and @has_ring()
-    or any term: Meaning { @needs(term) and is_faulty(@slots, term, fault) }
+  failure == Failure { fault: :self_dependent } and @has_ring()
+    or any term: Meaning { @needs(term) and is_faulty(@slots, term, failure) }
 }
 
 // Some term needs itself.
@@ -282,7 +283,17 @@ pub spec fn State.has_ring(self) -> Bool {
   }
 }
 
-pub spec fn is_faulty(slots: [Slot], term: Meaning, fault: Fault) -> Bool {
+// The term has this fault, and is itself the operation that's shown.
+pub spec fn is_faulty(slots: [Slot], term: Meaning, failure: Failure) -> Bool {
+  is_fault_of(slots, term, failure.fault)
+    and if failure.fault is :self_dependent {
+      failure.operation is none
+    } else {
+      failure.operation is not none and failure.operation == operation_at(slots, term)
+    }
+}
+
+spec fn is_fault_of(slots: [Slot], term: Meaning, fault: Fault) -> Bool {
   if slot_of(slots, term) is :node(applied, _) and is_data(slots, applied) {
     return fault is :not_a_function
   }
@@ -300,4 +311,32 @@ pub spec fn is_faulty(slots: [Slot], term: Meaning, fault: Fault) -> Bool {
   if call.existing_result(slots) == term { return fault is :self_dependent }
   [:number(a), :number(b)] = call.arguments else return false
   call.operator.operands == 2 and calculate(call.operator, a, b) fails found and found == fault
+}
+
+// A redex is shown with the operands that it waits for, and any other cell with its two parts.
+pub spec fn operation_at(slots: [Slot], term: Meaning) -> Operation? {
+  if redex_at(slots, term) is some(call) { return call.shown(slots) }
+  :node(applied, argument) = slot_of(slots, term) else return none
+  Operation.application(operand_at(slots, applied), operand_at(slots, argument))
+}
+
+pub spec fn Call.shown(self, slots: [Slot]) -> Operation? {
+  match (@operator, @arguments) {
+    (:s | :k | :i | :b | :c | :w | :y | :pair, _) => none
+    (:head | :tail | :null, [x]) | (:choose, [x, _, _]) =>
+      Operation.unary(@operator, operand_at(slots, x))
+    (_, [a, b]) => Operation.binary(@operator, operand_at(slots, a), operand_at(slots, b))
+    else => none
+  }
+}
+
+pub spec fn operand_at(slots: [Slot], term: Meaning) -> Operand {
+  match term {
+    :number(number) => :number(number)
+    :truth(truth) => :truth(truth)
+    :empty => :empty
+    _ if is_pair(slots, term) => :list
+    _ if is_function(slots, term) => :function
+    else => :unevaluated
+  }
 }

@@ -2,13 +2,25 @@
 part of machine
 
 proof fn applied_value_faults(state: State, walk: Walk) {
+  spec shown = Operation.application(
+    rules.operand_at(state.slots, walk.focus),
+    rules.operand_at(state.slots, argument_on(state.slots, walk.path, 1)),
+  )
+
   require is_walk(state, walk), is_data(state.slots, walk.focus)
-  claim if walk.path.size > walk.base { state.has_fault(:not_a_function) }
+
+  claim if walk.path.size > walk.base {
+    state.has_fault(Failure { fault: :not_a_function, operation: shown })
+  }
 
   if walk.path.size > walk.base {
     above = walk.back_to(walk.path.size - 1)
     focus_is_needed(state, above)
   }
+}
+
+spec fn refusal_on(slots: [Slot], path: [Address], operator: Operator) -> Failure {
+  Failure { fault: wrong_operand(operator), operation: call_on(slots, path, operator).shown(slots) }
 }
 
 proof fn awaited_value_faults(state: State, walk: Walk, operator: Operator) {
@@ -17,7 +29,9 @@ proof fn awaited_value_faults(state: State, walk: Walk, operator: Operator) {
 
   require is_walk(state, walk), walk.is_at(operator), operator is not :pair
 
-  claim if is_wrong { state.has_fault(wrong_operand(operator)) }
+  claim if is_wrong {
+    state.has_fault(refusal_on(state.slots, walk.path, operator))
+  }
 
   redex_is_needed(state, walk, operator)
 }
@@ -25,7 +39,9 @@ proof fn awaited_value_faults(state: State, walk: Walk, operator: Operator) {
 proof fn node_is_awaited(state: State, walk: Walk) {
   require is_walk(state, walk), walk.path.size == walk.base, not walk.is_looking(state.slots)
   require is_function(state.slots, walk.focus) or is_pair(state.slots, walk.focus)
-  claim if walk.waiting.last() is some(last) { state.has_fault(wrong_operand(last.operator)) }
+  claim if walk.waiting.last() is some(last) {
+    state.has_fault(refusal_on(state.slots, walk.path, last.operator))
+  }
 
   if walk.waiting.last() is some(last) {
     awaited_value_faults(state, walk.resumed(), last.operator)
@@ -35,7 +51,9 @@ proof fn node_is_awaited(state: State, walk: Walk) {
 // Each term that's needed adds at most three cells to the spine.
 proof fn long_spine_has_ring(state: State, walk: Walk) {
   require is_walk(state, walk), is_node(state.slots, walk.focus)
-  claim if walk.path.size >= 3 * model.count_used(state.slots) { state.has_fault(:self_dependent) }
+  claim if walk.path.size >= 3 * model.count_used(state.slots) {
+    state.has_fault(Failure { fault: :self_dependent })
+  }
 
   needed_focus_has_ring(state, walk)
   selection_has_ring(state, walk)
@@ -59,7 +77,7 @@ proof fn selection_has_ring(state: State, walk: Walk) {
 
   require is_walk(state, walk)
 
-  claim if is_selected and is_deep { state.has_fault(:self_dependent) }
+  claim if is_selected and is_deep { state.has_fault(Failure { fault: :self_dependent }) }
 
   if is_selected and walk.waiting.last() is some(last) {
     redex_is_above(state, walk.resumed(), last.operator)
@@ -73,7 +91,7 @@ proof fn needed_focus_has_ring(state: State, walk: Walk) {
 
   require is_walk(state, walk), is_node(state.slots, walk.focus)
 
-  claim if is_needed and is_deep { state.has_fault(:self_dependent) }
+  claim if is_needed and is_deep { state.has_fault(Failure { fault: :self_dependent }) }
 
   if is_needed and is_deep {
     focus_is_needed(state, walk)

@@ -147,16 +147,19 @@ proof fn chain_has_no_gap(state: State, depth: Int, deeper: Int) {
   claim state.needed_at(depth) is not none
 }
 
-pub proof fn faults_at(state: State, term: Meaning, fault: Fault) {
-  require state.needs(term), is_faulty(state.slots, term, fault)
-  claim state.has_fault(fault)
+pub proof fn faults_at(state: State, term: Meaning, failure: Failure) {
+  require state.needs(term), is_faulty(state.slots, term, failure)
+  claim state.has_fault(failure)
 }
 
 pub proof fn goal_faults_count(state: State, items: Int, goal: Meaning) {
   require is_due(state, items, goal)
-  claim if has_bad_rest(state, items) { state.answer_has_fault(:not_a_list, items) }
-  claim every fault: Fault {
-    if state.rooted_at(goal).has_fault(fault) { state.answer_has_fault(fault, items) }
+  claim if has_bad_rest(state, items) {
+    state.answer_has_fault(Failure { fault: :not_a_list }, items)
+  }
+
+  claim every failure: Failure {
+    if state.rooted_at(goal).has_fault(failure) { state.answer_has_fault(failure, items) }
   }
 }
 
@@ -173,7 +176,7 @@ pub proof fn may_stop_before(state: State, items: Int, goal: Meaning, at: Addres
 pub proof fn long_chain_has_ring(state: State, depth: Int) {
   require depth >= count_used(state.slots),
     state.needed_at(depth) is some(term) and is_node(state.slots, term)
-  claim state.has_fault(:self_dependent)
+  claim state.has_fault(Failure { fault: :self_dependent })
 
   chain_is_of_nodes(state, depth)
   chain_takes_cells(state, depth + 1, state.slots)
