@@ -115,6 +115,81 @@ test "a fault partway through a list prints no answer" with scenarios {
   })
 }
 
+fn faulted(message: Str, rewrites: Int, cycles: Int) -> CommandResult {
+  CommandResult {
+    exit_code: 1,
+    stdout: counts(rewrites, cycles),
+    stderr: "grp: fault: {message}\n",
+  }
+}
+
+test "a fault shows its operation after its message, at no cost" with scenarios {
+  not_a_number = "arithmetic or a comparison was given something that isn't a number"
+  with_tool(() => {
+    expect run_program("main = (6 * 7) / (3 - 3)") == faulted("division by zero, in / 42 0", 2, 8)
+    expect run_program("square x = x * x\nmain = square (0 - 3000000000)")
+      == faulted("a result doesn't fit in a 62-bit number, in * -3000000000 -3000000000", 2, 9)
+    expect run_program("main = [1, 2 + (3 > 4)]") == faulted("{not_a_number}, in + 2 false", 1, 9)
+    expect run_program("main = 50 + 5 && true")
+      == faulted("a condition isn't true or false, in if 55", 1, 6)
+    expect run_program("main = head (tail [1])")
+      == faulted("an empty list has no head or tail, in head []", 1, 5)
+    expect run_program("double x = x + x\nmain = double 4 57")
+      == faulted("something that isn't a function was applied to an argument, in 8 57", 2, 7)
+  })
+}
+
+test "a fault shows values that were found before the run was resumed" with scenarios {
+  with_tool(() => {
+    expect run_program("main = (30 + 1) * 3 % (2 - 2)", "--max-rewrites 2") == CommandResult {
+      exit_code: 4,
+      stdout: counts(2, 10),
+      stderr: "grp: reached the rewrite limit: to resume, run ./stopped.grp\n",
+    }
+
+    expect run_command("run stopped.grp") == faulted("division by zero, in % 93 0", 1, 5)
+  })
+}
+
+const operations: List<(Text, Text)> = [
+  ("main = -true", "- 0 true"),
+  ("main = 2 + 3 || true", "if 5"),
+  ("main = 1 : tail (3 + 4)", "tail 7"),
+  ("main = true + (1 + 2)", "+ true _"),
+  ("main = (1 + 2) (1 / 0)", "3 _"),
+  ("f x = true + [x]\nmain = f 1", "+ true _"),
+
+  // These last operands are behind forwarding cells, until there's a collection or a save.
+  ("x = I (I (6 * 7))\nmain = (x > 0) + x", "+ true 42"),
+  ("x = tail [1, 2]\nmain = null x == x", "== false (a list)"),
+  ("f = I (+)\nmain = f 1 2 (f 3)", "3 (a function)"),
+]
+
+test "a fault's line is the same with a trace, and after a stop at every rewrite" with scenarios {
+  with_tool(() => {
+    for (source, shown) in operations {
+      line = run_program(source).stderr
+      expect line.ends_with(", in {shown}\n")
+      expect run_program(source, "--trace").stderr == line
+
+      var part = run_program(source, "--max-rewrites 0")
+      while part.exit_code == 4 {
+        part = run_command("run stopped.grp --max-rewrites 1 --cells 12")
+      }
+
+      expect part.stderr == line
+    }
+  })
+}
+
+test "a value that depends on itself shows no operation" with scenarios {
+  with_tool(() => {
+    for source in ["main = main + 1", "main = head [main]", "main = true && main"] {
+      expect run_program(source).stderr == "grp: fault: a value depends on itself\n"
+    }
+  })
+}
+
 test "a run that stops in a list resumes from its first item, with any --items" with scenarios {
   with_tool(() => {
     expect run_program("main = 1 + 1 : 2 + 2 : [3 + 3]", "--max-rewrites 2") == CommandResult {

@@ -45,6 +45,13 @@ printf 'down n = if n == 0 then true else down (n - 1)\nmain = down 1000000\n' >
 expect_exit 0 run loop.lazy --cells 50
 expect_field answer true
 
+# A fault finds that loop's result, even at the end of a million forwarding cells.
+printf 'down n = if n == 0 then 7 else down (n - 1)\nx = down 1000000\nmain = (x > 0) + x\n' > fault.lazy
+for cells in 50 20000000; do
+  expect_exit 1 run fault.lazy --cells $cells
+  grep -q ', in + true 7$' err
+done
+
 # A program with 100,000 definitions, and an expression with as many terms.
 awk 'BEGIN {
   for (i = 0; i < 100000; i++) print "v" i " = 1 + v" i + 1
