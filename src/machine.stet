@@ -92,7 +92,7 @@ pub fn Machine.run<E>(
   claim if succeeds {
     match result {
       :answer(pieces) => has_answer(@state(), item_limit, pieces)
-      :fault(fault) => @state().answer_has_fault(fault, item_limit)
+      :fault(failure) => @state().answer_has_fault(failure, item_limit)
       :out_of_cells => @state().is_full(item_limit)
       :rewrite_limit => @rewrites >= rewrite_limit and @state().has_next(item_limit)
     }
@@ -328,6 +328,11 @@ inline fn Machine.has_operands(edit self, operator: Operator) -> Bool fails Fail
 
 // The operator's arguments are on the spine, just below `top`.
 fn Machine.failure(self, fault: Fault, operator: Operator, top: Int) -> Failure {
+  proved require operator.operands > 0, operator.arity <= top <= @spine.size
+  claim result.fault == fault
+  claim result.operation
+    == call_on(@memory.slots, @walked().path[..top], operator).shown(@memory.slots)
+
   first = operand_in(@memory, @spine[top - 1].argument)
   if operator.operands < 2 {
     return Failure { fault, operation: Operation.unary(operator, first) }
@@ -339,10 +344,15 @@ fn Machine.failure(self, fault: Fault, operator: Operator, top: Int) -> Failure 
 
 // The failure of an operator that has an operand of the wrong type.
 fn Machine.refusal(self, operator: Operator, top: Int) -> Failure {
+  proved require operator.operands > 0, operator.arity <= top <= @spine.size
+  claim result == refusal_on(@memory.slots, @walked().path[..top], operator)
+
   @failure(wrong_operand(operator), operator, top)
 }
 
 fn Machine.misapplication(self, applied: Operand, argument: Word) -> Failure {
+  proved require @holds(argument)
+
   Failure {
     fault: :not_a_function,
     operation: Operation.application(applied, operand_in(@memory, argument)),

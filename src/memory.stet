@@ -226,8 +226,19 @@ pub inline fn Memory.fetch(edit self, word: Word) -> Fetched {
 
 // Finds what `fetch` would, for a report. It isn't the processor's work, so it takes no cycles.
 pub fn Memory.peek(self, word: Word) -> Fetched {
+  proved require @is_sound(), is_term(@slots, term_for(@slots, word))
+  claim terminates
+  claim result.word().meaning() == term_for(@slots, word)
+  claim match result {
+    :atom(atom) => atom.meaning() is not :pointer(_)
+    :application(found, contents) => @slots.get(found) == node_for(@slots, contents)
+  }
+
   var at = word
   while at.meaning() is :pointer(address) {
+    invariant term_for(@slots, at) == term_for(@slots, word)
+    decreases chain_limit(@slots, @ages, at.meaning())
+
     cell = @cells[address]
     if not cell.is_forward() { return :application(address, cell) }
     at = cell.argument

@@ -1,7 +1,9 @@
 // An operation that has faulted, as the fault's line shows it.
 import ./arithmetic { Fault }
-import ./memory { Memory }
+import ./memory { Memory, term_for }
+import ./model { is_term }
 import ./operator { Operator }
+import ./rules { operand_at }
 import ./word { Number, Word }
 
 must only panic explicitly
@@ -19,9 +21,15 @@ pub data Failure { fault: Fault, operation: Operation? = none }
 
 // What a word is as the graph stands. This evaluates nothing, and takes no cycles.
 pub fn operand_in(memory: Memory, word: Word) -> Operand {
+  spec term = term_for(memory.slots, word)
+  proved require memory.is_sound(), is_term(memory.slots, term)
+  claim result == operand_at(memory.slots, term)
+  claim terminates
+
   // A value has two cells at most.
   var head = memory.peek(word), arguments = 0
-  while arguments < 2 and head is :application(_, cell) {
+  for _ in 0..2 {
+    :application(_, cell) = head else break
     head = memory.peek(cell.function)
     arguments += 1
   }
