@@ -81,7 +81,7 @@ pub spec fn has_bad_rest(state: State, items: Int) -> Bool {
   any count: Distance { is_bad_rest_at(state, items, count.steps) }
 }
 
-spec fn is_bad_rest_at(state: State, items: Int, count: Int) -> Bool {
+pub spec fn is_bad_rest_at(state: State, items: Int, count: Int) -> Bool {
   printed(state, items, count) is some(so_far)
     and so_far.is_at_rest()
     and so_far.due(state.root, items) is some(rest)

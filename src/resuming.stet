@@ -1,13 +1,14 @@
 // Why a run doesn't depend on where its cells are, on the size of its pool or on when it collects,
 // and so can be stopped, copied and resumed. None of this is compiled.
-part proofs/copies, proofs/runs
+part proofs/copies, proofs/runs, proofs/same_faults
 
 import ./answer { Piece }
 import ./model { Distance, Slot, is_live, redirect, slot_of }
-import ./printing { due_at, has_answer, is_due, printed }
+import ./operation { Failure }
+import ./printing { due_at, has_answer, has_bad_rest, is_due, printed }
 import ./rules {
-  Advance, Call, History, Rewrite, State, call_at, is_function, is_history, is_value, pair_at,
-  redex_at,
+  Advance, Call, History, Rewrite, State, call_at, is_faulty, is_function, is_history, is_value,
+  needed_by, operand_at, pair_at, redex_at,
 }
 import ./word { Address, Meaning, max_cells }
 
@@ -115,5 +116,45 @@ pub proof fn copy_has_same_answer(state: State, original: State, items: Int, pie
     }
   } by {
     same_printing(state, original, copying.origins, items, pieces.size)
+  }
+}
+
+// Two runs of a graph that fault do so after the same rewrites and show the same, in any two pools.
+pub proof fn pool_changes_no_fault(one: Run, other: Run, mine: Failure, theirs: Failure) {
+  require one.follows_rules(), other.follows_rules()
+  require is_copy(one.start, other.start), one.items == other.items
+  require one.end.answer_has_fault(mine, one.items), other.end.answer_has_fault(theirs, one.items)
+  claim mine == theirs and one.rewrites == other.rewrites
+
+  no_run_passes_fault(one, other, mine)
+  no_run_passes_fault(other, one, theirs)
+  pool_makes_no_difference(one, other)
+  copy_has_same_fault(one.end, other.end, one.items, mine)
+  one_fault_is_due(other.end, one.items, mine, theirs)
+}
+
+// The same goes for a run that's stopped and resumed, and one that never stopped.
+pub proof fn resuming_changes_no_fault(
+  stopped: Run,
+  resumed: Run,
+  whole: Run,
+  mine: Failure,
+  theirs: Failure,
+) {
+  require stopped.follows_rules(), resumed.follows_rules(), whole.follows_rules()
+  require is_copy(stopped.start, whole.start), is_copy(resumed.start, stopped.end)
+  require stopped.items == whole.items, resumed.items == whole.items
+  require resumed.end.answer_has_fault(mine, whole.items)
+  require whole.end.answer_has_fault(theirs, whole.items)
+  claim mine == theirs
+
+  no_run_passes_fault(whole, stopped, theirs)
+  run_splits(whole, stopped.rewrites)
+  prove every first: Run {
+    if first.rewrites == stopped.rewrites and whole.starts_with(first) { mine == theirs }
+  } by {
+    pool_makes_no_difference(stopped, first)
+    copy_of_copy(resumed.start, stopped.end, first.end)
+    pool_changes_no_fault(resumed, whole.after(first), mine, theirs)
   }
 }

@@ -87,9 +87,7 @@ spec fn is_same_term(origins: [Address?], mine: Meaning?, theirs: Meaning?) -> B
 proof fn same_needs(state: State, original: State, origins: [Address?], depth: Int) {
   require is_copy_by(state, original, origins)
   decreases depth
-  claim if state.needed_at(depth) is some(term) {
-    original.needed_at(depth) is some(origin) and origin_of(origins, term) == origin
-  }
+  claim is_same_term(origins, state.needed_at(depth), original.needed_at(depth))
 
   if depth > 0 {
     same_needs(state, original, origins, depth - 1)

@@ -27,6 +27,20 @@ pub proof fn one_goal_is_due(state: State, items: Int, goal: Meaning, other: Mea
   }
 }
 
+pub proof fn goal_hides_bad_rest(state: State, items: Int, goal: Meaning) {
+  require is_due(state, items, goal), not is_value(state.slots, goal)
+  claim not has_bad_rest(state, items)
+
+  prove every one: Distance {
+    every two: Distance {
+      if due_at(state, items, one.steps) == goal { not is_bad_rest_at(state, items, two.steps) }
+    }
+  } by {
+    printing_ends(state, items, max(one.steps, 0) + 1, two.steps)
+    printing_ends(state, items, max(two.steps, 0) + 1, one.steps)
+  }
+}
+
 pub spec fn are_live(state: State, terms: [Meaning]) -> Bool {
   every term in terms {
     is_term(state.slots, term) and is_live(state.slots, state.root, term)

@@ -41,7 +41,7 @@ pub proof fn value_needs_nothing(state: State, at: Address, call: Call) {
   }
 }
 
-proof fn needs_end(state: State, depth: Int, deeper: Int) {
+pub proof fn needs_end(state: State, depth: Int, deeper: Int) {
   decreases deeper
   claim if 0 <= depth < deeper
       and state.needed_at(depth) is some(term)
@@ -132,7 +132,7 @@ pub proof fn ring_is_stuck(state: State, at: Address, call: Call) {
   is_needed_at(state, state.root, Distance { steps: 0 })
 }
 
-proof fn ring_has_no_end(state: State, depth: Int, again: Int, end: Int) {
+pub proof fn ring_has_no_end(state: State, depth: Int, again: Int, end: Int) {
   require 0 <= depth < again, 0 <= end
   require state.needed_at(again) is not none, state.needed_at(depth) == state.needed_at(again)
   decreases end - depth
