@@ -98,6 +98,27 @@ saved, so give it again.
 `tail (1 : 2)` is 2, but `1 : 2` as an answer is a fault. A definition or a variable of your own may be
 named `head`, `tail` or `null`, and hides the built-in one.
 
+### Faults
+A fault shows the operation that failed, with its operator first, as in a trace.
+
+    $ echo 'main = (6 * 7) / (3 - 3)' > zero.lazy
+    $ grp run zero.lazy
+    rewrites: 2
+    memory cycles: 8
+    collections: 0
+    grp: fault: division by zero, in / 42 0
+
+| What failed | What's shown | For example |
+|-|-|-|
+| Arithmetic or a comparison | Both operands. A negation is a subtraction | `+ 1 true`, `- 0 true` |
+| `if`, `&&` or `\|\|` | `if` and the condition | `if 5` |
+| `head`, `tail` or `null` | Its operand | `head []` |
+| Applying something that isn't a function | That, and its argument | `8 57` |
+
+An operand is shown as a number, `true`, `false`, `[]`, `(a list)` or `(a function)`. Nothing is evaluated
+just to be shown, so one that has no value yet is `_`, and `true + (1 + 2)` shows `+ true _`. No operation
+is shown for a value that depends on itself, or for an answer whose rest isn't a list.
+
 ## The machine
 The compiler replaces variables with combinators, which leaves only these rules.
 
@@ -159,6 +180,10 @@ pool and every `--items`:
   an image that loads, in any pool with room, as a copy of the graph that it had reached. A run from
   there, with the same `--items`, has the same graph after each rewrite as one that never stopped, apart
   from its addresses, and so the same answer.
+- **Faults.** A fault's operation is the needed term that has that fault. Each operand is given as the
+  value that it has in the graph, and as `_` just when it has none. Two runs of a graph that fault, with the
+  same `--items`, give the same fault, operation and operands, in any two pools, and even if one of them
+  was stopped and resumed.
 - **Arithmetic** gives the exact result or the right comparison. It faults just when the divisor is
   zero or the result doesn't fit.
 - **Images.** A word reads back as what was put in it, and an image as its graph. The reader accepts
@@ -170,14 +195,14 @@ check of the file that it would replace. What that check accepts is only tested.
 The other proofs start from a graph and end at a run's outcome, so these are only tested:
 - That the compiler's graph means what the text does, with its sharing and laziness. 8,000 random
   programs, with lists, globals, hidden names and every operator, print the same answer as a call-by-need
-  interpreter, and never with more arithmetic.
+  interpreter, and never with more arithmetic. Those that fault show its operation and its values.
 - That bad text is refused and doesn't crash the compiler. A plain grammar judges every short program
   over a sample of words, and 10,000 damaged ones. Others have their characters damaged.
 - Memory cycles, and that a collection is made only when a rewrite is short of cells. A separate meter
   agrees at every rewrite of 48,000 runs, which use every rule.
 - That the tags and the operators' codes are the ones above.
 - Reading the options and the file, what's printed, and the exit codes. That includes a list's brackets
-  and `...`, and leaving out "to resume" for a device.
+  and `...`, the text of a fault's line, and leaving out "to resume" for a device.
 - That a million items take only seconds, and that older programs keep their counts.
 - That a save goes to the right file, isn't mixed with what's printed, and is never left half done.
 - That the check passes just an empty file or an image. It's tried on random contents, near misses of
