@@ -195,7 +195,8 @@ check of the file that it would replace. What that check accepts is only tested.
 The other proofs start from a graph and end at a run's outcome, so these are only tested:
 - That the compiler's graph means what the text does, with its sharing and laziness. 8,000 random
   programs, with lists, globals, hidden names and every operator, print the same answer as a call-by-need
-  interpreter, and never with more arithmetic. Those that fault show its operation and its values.
+  interpreter, and never with more arithmetic. One that faults shows the same operation, though an
+  operand that it didn't need may be `_`.
 - That bad text is refused and doesn't crash the compiler. A plain grammar judges every short program
   over a sample of words, and 10,000 damaged ones. Others have their characters damaged.
 - Memory cycles, and that a collection is made only when a rewrite is short of cells. A separate meter

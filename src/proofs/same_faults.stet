@@ -89,6 +89,8 @@ proof fn goal_has_one_fault(state: State, failure: Failure, other: Failure) {
     }
   } by {
     faulty_need_is_last(state, one, failure)
+
+    // The other faulty term is the last need too, so they're the same term.
     faulty_need_is_last(state, two, other)
     one_need_is_last(state, one, two)
   }
@@ -130,7 +132,6 @@ proof fn rewritten_goal_has_no_fault(state: State, rewrite: Rewrite, failure: Fa
   claim not state.has_fault(failure)
 
   if state.has_ring() { rules.ring_is_stuck(state, rewrite.at, rewrite.call) }
-  prove not is_faulty(state.slots, :pointer(rewrite.at), failure)
   prove every term: Meaning {
     if state.needs(term) and is_faulty(state.slots, term, failure) { term == :pointer(rewrite.at) }
   } by {
@@ -170,9 +171,6 @@ proof fn same_operand(
 ) {
   require is_copy_by(state, original, origins), origin_of(origins, term) == origin
   claim operand_at(state.slots, term) == operand_at(original.slots, origin)
-
-  same_call(state, original, origins, term, origin)
-  same_pair(state, original, origins, term, origin)
 }
 
 proof fn same_term_fault(
@@ -217,8 +215,6 @@ proof fn same_goal_fault(state: State, original: State, origins: [Address?], fai
     if state.needed_at(depth.steps) is some(term)
         and original.needed_at(depth.steps) is some(origin) {
       same_term_fault(state, original, origins, term, origin, failure)
-      rules.is_needed_at(state, term, depth)
-      rules.is_needed_at(original, origin, depth)
       if is_faulty(state.slots, term, failure) {
         rules.faults_at(state, term, failure)
         rules.faults_at(original, origin, failure)
@@ -283,8 +279,6 @@ proof fn same_answer_fault(
     if due_at(state, items, count.steps) is some(goal)
         and due_at(original, items, count.steps) is some(origin) {
       same_goal_fault(state.rooted_at(goal), original.rooted_at(origin), origins, failure)
-      rules.goal_faults_count(state, items, goal)
-      rules.goal_faults_count(original, items, origin)
     }
   }
 }
