@@ -440,6 +440,13 @@ inline fn Machine.rewrite(edit self, operator: Operator) fails Failure {
   }
 
   first = @argument(1)
+
+  // Saying this before the pool changes makes the proof of `if` much quicker.
+  prove if operator is :choose {
+    made.call.existing_result(before.slots)
+      == made.call.arguments[if first == Word.of(:truth(true)) { 1 } else { 2 }]
+  }
+
   match operator {
     :s => {
       function = @apply(first, @argument(3))
