@@ -163,36 +163,35 @@ which matters from about a hundred.
 The machine is proved against a plain description of its graph and its rules, which is in
 src/model.stet, src/rules.stet, src/printing.stet and src/resuming.stet. These hold for every graph, every
 pool and every `--items`:
-- **Laziness.** It rewrites only what the answer needs next. That's found from the root, or in a list
-  from the first item or rest that isn't a value yet, by going to an application's function, to the
-  condition of an `if`, or to an operand of arithmetic, `head`, `tail` or `null`. Nothing is evaluated
-  after the last item that may be shown.
+- **Laziness.** It rewrites only what the answer needs next. An application needs its function, and an `if`
+  its condition. Arithmetic, comparisons, `head`, `tail` and `null` need their operands. A list is
+  evaluated in the order in which it's printed, and not past the last item that may be shown.
 - **Sharing.** Each rewrite follows its rule in the table, in place, and copies no argument. Whatever
   pointed to that cell gets the result, and no other cell that's in use changes its meaning.
 - **The pool.** A rewrite is never begun without its cells, and a cell that's in use is never handed
   out. A collection keeps the live graph as it was, and frees all the rest.
-- **Stopping.** It's out of cells only when the live graph and the next rewrite don't fit. An answer is
-  what the root has become, with a list's items in order, up to its end or to `--items`. A fault is one
-  in a term that's needed. So "a value depends on itself" is only said of one that does.
-- **Counting.** The counts of rewrites and collections are exact. It stops at the rewrite limit, and
-  can't hang before that. The last is proved only without `--trace`.
-- **Resuming.** A run ends as resumable only after its save has succeeded. The bytes that it saves are
-  an image that loads, in any pool with room, as a copy of the graph that it had reached. A run from
-  there, with the same `--items`, has the same graph after each rewrite as one that never stopped, apart
-  from its addresses, and so the same answer.
-- **Faults.** A fault's operation is the needed term that has that fault. Each operand is given as the
-  value that it has in the graph, and as `_` just when it has none. Two runs of a graph that fault, with the
-  same `--items`, give the same fault, operation and operands, in any two pools, and even if one of them
-  was stopped and resumed.
-- **Arithmetic** gives the exact result or the right comparison. It faults just when the divisor is
-  zero or the result doesn't fit.
-- **Images.** A word reads back as what was put in it, and an image as its graph. The reader accepts
-  every valid image and nothing else, and no bytes can crash it.
+- **Stopping.** It's out of cells only when the live graph and the next rewrite don't fit. It never goes
+  past the rewrite limit. It can't hang on the way there, though that's proved only without `--trace`.
+- **Answers.** An answer is what the root has become, with a list's items in order, up to its end or to
+  `--items`.
+- **Counting.** Each rewrite and each collection adds one to its count.
+- **Resuming.** A run ends as resumable only after its save has succeeded. What it saves loads, in any pool
+  with room, as the graph that it had reached. With the same `--items`, a run from there makes the same
+  rewrites as one that never stopped, and so gives the same answer.
+- **Faults.** Only something that the answer needs can fault, and "a value depends on itself" is only said
+  of one that does. The operation that's reported is the one that failed. Each operand is reported as its
+  value in the graph, or as `_` just when it has none yet. If two runs of one graph both fault, with the
+  same `--items`, they report the same, whatever their pools, and even if one was stopped and resumed.
+- **Arithmetic** gives the exact result or the right comparison, with division rounding toward zero. Given
+  two numbers, it faults just when the divisor is zero or the result doesn't fit.
+- **Images.** A word reads back as what was put in it, and an image as its graph. Loading accepts every
+  valid image and nothing else, and no bytes can crash it. Damage that leaves a valid image, such as a
+  changed number, goes unnoticed.
 
 It's also proved that no command writes a file except by a save, and that every save first passes a
-check of the file that it would replace. What that check accepts is only tested.
+check of the file that it would replace.
 
-The other proofs start from a graph and end at a run's outcome, so these are only tested:
+The machine's proofs start from a graph, and end before anything is printed. These are only tested:
 - That the compiler's graph means what the text does, with its sharing and laziness. 8,000 random
   programs, with lists, globals, hidden names and every operator, print the same answer as a call-by-need
   interpreter, and never with more arithmetic. One that faults shows the same operation, though an
@@ -201,14 +200,14 @@ The other proofs start from a graph and end at a run's outcome, so these are onl
   over a sample of words, and 10,000 damaged ones. Others have their characters damaged.
 - Memory cycles, and that a collection is made only when a rewrite is short of cells. A separate meter
   agrees at every rewrite of 48,000 runs, which use every rule.
-- That the tags and the operators' codes are the ones above.
+- That the tags, and the operators' codes and symbols, are the ones above.
 - Reading the options and the file, what's printed, and the exit codes. That includes a list's brackets
   and `...`, the text of a fault's line, and leaving out "to resume" for a device.
 - That a million items take only seconds, and that older programs keep their counts.
 - That a save goes to the right file, isn't mixed with what's printed, and is never left half done.
-- That the check passes just an empty file or an image. It's tried on random contents, near misses of
-  the signature, unreadable files, links, and files that change during a run. It can't see a change
-  that another program makes while the image itself is being written.
+- That a save's check passes a file only if it's empty or begins with an image's signature. It's tried on
+  random contents, near misses of the signature, unreadable files, links, and files that change during a
+  run. It can't see a change that another program makes while the image itself is being written.
 
 On 40,000 random graphs, the machine is also compared with a plain one, and resumed after every stop.
 
