@@ -19,6 +19,8 @@ None.
 10. A program or an image from before there were lists keeps its answer, its counts and its cells.
 11. The operation that a fault shows is the one that faulted, and no value that it shows is wrong.
 12. A fault's line is the same in any pool, with or without `--trace`, and after any stop and resume.
+13. After any save, whether it works or fails, a file that held an image holds that image or the new one,
+    whole.
 
 ## Other rules that a user would notice
 - Division rounds toward zero, and a remainder has the sign of the number that was divided.
@@ -51,6 +53,7 @@ None.
   the run goes ahead, and only its save fails.
 - A name is judged by the file that it leads to. That goes for `/dev/stdout` too, so
   `build -o /dev/stdout >> notes.txt` is refused. Devices and pipes aren't judged.
+- A save through a descriptor needs an empty file, and may leave part of an image there if it fails.
 - The last look at a file is just before the image is written. Whatever another program puts there
   during that write is still replaced.
 - A command whose output is its own program's text is refused before it starts, even if that text is in

@@ -55,6 +55,9 @@ doesn't start. If that file is the default, or turns up during the run, it's kep
     $ grp build square.grp -o examples/square.lazy
     grp: saving to examples/square.lazy would overwrite a file that isn't an image
 
+A save through a descriptor, such as /dev/stdout or /dev/fd/3, can't replace a file in one step. So it's
+refused in the same way unless the file is empty. `build` can also write to a pipe.
+
 It exits with 0 for an answer, 1 for a fault such as a division by zero, 2 for a file or an option
 that it can't use, 3 when it's out of cells, and 4 at the rewrite limit.
 

@@ -1,4 +1,5 @@
 import cli
+import file_details
 import io
 import system
 import ./answer { ItemLimit }
@@ -113,9 +114,11 @@ fn save(destination: Destination, bytes: [u8]) -> Medium {
   medium
 }
 
-// Refuses an ordinary file, unless it's empty or begins as an image does. Whatever else is there is
-// left for `io.save` to write to or refuse, and that includes a link that the command didn't name.
-fn check_replaceable(destination: Destination) -> Medium uses files.read {
+// Refuses an ordinary file, unless it's empty, or begins as an image does and would be replaced in
+// one step. Whatever else is there is left for `io.save` to write to or refuse, and that includes a
+// link that the command didn't name.
+fn check_replaceable(destination: Destination) -> Medium
+    uses files.read, file_details.resolve_link {
   path = destination.path
   target = if destination.is_named { io.stat(path) } else { io.stat_no_follow(path) }
   kind = target?.kind else return :file
@@ -128,11 +131,24 @@ fn check_replaceable(destination: Destination) -> Medium uses files.read {
     }
   }
 
-  if not start.is_empty() and start != image.signature {
+  if start.is_empty() { return :file }
+  if start != image.signature {
     fail Refusal { message: "saving to {path} would overwrite a file that isn't an image" }
   }
 
+  // `resolve_link` refuses the other names for a descriptor, such as a link or /proc/self/fd/3.
+  if destination.is_named and is_written_in_place(file_details.resolve_link(path)) {
+    fail Refusal { message: "can't save to {path}, since it's a descriptor whose file isn't empty" }
+  }
+
   :file
+}
+
+// `io.save` renames a new file over the old one, except at a path in /dev, such as /dev/fd/3.
+fn is_written_in_place(path: Path) -> Bool {
+  text = path.display()
+  names = text.split('/').filter(name => name is not "" | ".")
+  text.starts_with("/") and names is ["dev", next, ..] and next is not "shm" | ".."
 }
 
 fn read_start(path: Path, max_bytes: Size) -> List<u8> {

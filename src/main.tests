@@ -375,6 +375,9 @@ test "a file that can be written but not read is kept, whatever it holds" with s
   })
 }
 
+expect is_written_in_place("/dev/fd/3") and is_written_in_place("//dev//stdin")
+expect not is_written_in_place("/dev/shm/k.grp") and not is_written_in_place("dev/k.grp")
+
 test "any other reason to refuse a command is given before its output is judged" with scenarios {
   with_tool(() => {
     expect run_command("build x -o square.lazy") == refused("x: no such file or folder")

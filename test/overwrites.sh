@@ -46,7 +46,11 @@ for name in link onward /dev/fd/3; do
 
     head -c 10 sum.grp > stopped.grp
     grp $command $name > out 3>> stopped.grp
-    "$PROGRAM" run stopped.grp | grep -qx 'answer: 500500' || complain "$command $name"
+    if [ $name = /dev/fd/3 ]; then
+      [ "$(cat code)" = 2 ] && head -c 10 sum.grp | cmp -s - stopped.grp
+    else
+      "$PROGRAM" run stopped.grp | grep -qx 'answer: 500500'
+    fi || complain "$command $name"
   done
 done
 
