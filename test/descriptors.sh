@@ -85,3 +85,8 @@ for way in '/dev/fd/3 3<>' '/dev/fd/3 3>>' '/dev/stdin <' '/dev/stdout >>'; do
   grp unlimited "build big.grp -o $way k.grp"
   [ $code = 0 ] && cmp -s big.grp k.grp || complain "didn't save"
 done
+
+# The reason for refusing mustn't land in the image either.
+for way in '/dev/stderr 2>> k.grp' '/dev/fd/2 2<> k.grp' '/dev/stdout >> k.grp 2>&1'; do
+  check_descriptor "$way"
+done
