@@ -54,6 +54,8 @@ None.
 - A name is judged by the file that it leads to. That goes for `/dev/stdout` too, so
   `build -o /dev/stdout >> notes.txt` is refused. Devices and pipes aren't judged.
 - A save through a descriptor needs an empty file, and may leave part of an image there if it fails.
+- A save that's refused because standard error goes to the image there exits with 2 and says nothing,
+  since the message would damage that image. Other text that the shell sends into an image still does.
 - The last look at a file is just before the image is written. Whatever another program puts there
   during that write is still replaced.
 - A command whose output is its own program's text is refused before it starts, even if that text is in

@@ -43,7 +43,8 @@ table Status    | code: u8 {
   rewrite_limit | 4
 }
 
-type Refusal { message: Text }
+// A refusal is silent if its message would be written into the image that it keeps from a save.
+type Refusal { message: Text, is_silent: Bool = false }
 
 // Where an image is saved, and whether the command line named it.
 type Destination { path: Path, is_named: Bool }
@@ -56,6 +57,7 @@ fn main() -> u8 {
   command = cli.read<Command>("grp") catch e { return cli.report(e) }
   status = perform(command) catch e {
     match e {
+      Refusal(refusal) if refusal.is_silent => :refused
       Refusal(refusal) => explain(:refused, refusal.message)
       io.Error(error) => explain(:refused, error.unquoted())
     }
@@ -72,7 +74,10 @@ fn perform(command: Command) -> Status {
     :run(file, options) => {
       named = options.save?.path()
       if named is some(path) and is_printed_to(path) {
-        fail Refusal { message: "can't save to {path}, since that's where the run prints" }
+        fail Refusal {
+          message: "can't save to {path}, since that's where the run prints",
+          is_silent: is_image_on_stderr(path),
+        }
       }
 
       graph = load(file.path(), output: named else "stopped.grp")
@@ -98,6 +103,12 @@ fn is_printed_to(path: Path) -> Bool {
   target = io.stat(path) else return false
   target.kind is not :char_device
     and (io.is_same_file(path, "/dev/stdout") or io.is_same_file(path, "/dev/stderr"))
+}
+
+fn is_image_on_stderr(path: Path) -> Bool {
+  io.stat(path)?.kind == :file
+    and io.is_same_file(path, "/dev/stderr")
+    and (read_start(path, image.signature.size) catch _ { return false }) == image.signature
 }
 
 // A save to this path refuses a link. The working folder may be someone else's, and a link there
@@ -138,7 +149,10 @@ fn check_replaceable(destination: Destination) -> Medium
 
   // `resolve_link` refuses the other names for a descriptor, such as a link or /proc/self/fd/3.
   if destination.is_named and is_written_in_place(file_details.resolve_link(path)) {
-    fail Refusal { message: "can't save to {path}, since it's a descriptor whose file isn't empty" }
+    fail Refusal {
+      message: "can't save to {path}, since it's a descriptor whose file isn't empty",
+      is_silent: is_image_on_stderr(path),
+    }
   }
 
   :file
