@@ -378,6 +378,26 @@ test "a file that can be written but not read is kept, whatever it holds" with s
 expect is_written_in_place("/dev/fd/3") and is_written_in_place("//dev//stdin")
 expect not is_written_in_place("/dev/shm/k.grp") and not is_written_in_place("dev/k.grp")
 
+test "a --save that can never work is refused before the run" with scenarios {
+  with_tool(() => {
+    write_file("lesson/notes.txt", "Lesson 3: sharing\n")
+    expect run_command("run square.lazy --trace --max-rewrites 1 --save no/x.grp")
+      == refused("no/x.grp: no such file or folder")
+    expect run_command("run square.lazy --save lesson") == refused("lesson: it's a folder")
+    expect run_command("run square.lazy --save lesson/notes.txt/x.grp")
+      == refused("lesson/notes.txt/x.grp: it isn't a folder")
+
+    expect run_command("run square.lazy --max-rewrites 1 --save lesson/x.grp") == CommandResult {
+      exit_code: 4,
+      stdout: counts(1, 7),
+      stderr: "grp: reached the rewrite limit: to resume, run lesson/x.grp\n",
+    }
+
+    expect run_command("run lesson/x.grp")
+      == CommandResult { stdout: "answer: 49\n" + counts(2, 7) }
+  })
+}
+
 test "any other reason to refuse a command is given before its output is judged" with scenarios {
   with_tool(() => {
     expect run_command("build x -o square.lazy") == refused("x: no such file or folder")
