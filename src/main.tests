@@ -398,6 +398,41 @@ test "a --save that can never work is refused before the run" with scenarios {
   })
 }
 
+// Each link's name, and where it leads.
+const links: List<(Text, Path)> = [
+  ("to_folder", "folder"),
+  ("to_image", "sum.grp"),
+  ("to_pipe", "pipe"),
+  ("to_new", "folder/new"),
+  ("to_no_folder", "missing/new"),
+  ("to_below_image", "sum.grp/new"),
+  ("to_itself", "to_itself"),
+]
+
+test "a run starts just if an image can be saved where --save says" with scenarios {
+  first = each(["folder", "sum.grp", "pipe", "missing", "."] + links.map(((name, _)) => name))
+  path = first + each("", "/", "/.", "/new", "/new/", "/new/new", "/../new")
+  with_tool(() => {
+    write_file("folder/notes.txt", "")
+    main_host().run_function(() => {
+      file_details.make_pipe("pipe", 0o600)
+      for (name, target) in links { file_details.make_symlink(target, "./{name}") }
+    })
+
+    finished = run_command("run square.grp --trace --save {path}")
+    stopped = run_command("run square.grp --trace --max-rewrites 1 --save {path}")
+
+    // `build` has no work to lose, so it finds out by trying.
+    if run_command("build square.grp -o {path}").exit_code == 0 {
+      expect (finished.exit_code, stopped.exit_code) == (0, 4)
+    } else {
+      expect (finished.exit_code, finished.stdout) == (2, "")
+      expect finished.stderr.starts_with("grp: {path}: ")
+      expect stopped == finished
+    }
+  })
+}
+
 test "any other reason to refuse a command is given before its output is judged" with scenarios {
   with_tool(() => {
     expect run_command("build x -o square.lazy") == refused("x: no such file or folder")
