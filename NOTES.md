@@ -65,7 +65,8 @@ None.
   is a symbolic link. A link is followed only if `--save` or `--out` names it.
 - A run that saves to a device gives its exit code and its reason for stopping, but doesn't say how to
   resume.
-- A run can't save to a pipe. That fails with exit code 2.
+- `--save` is also refused before the run if it ends in `/`, or names a socket, a descriptor that isn't
+  open, or a link into a missing folder. A lack of room or of permission to write shows only at the save.
 - A program's expressions may be nested 1,000 deep, and its names are ASCII. A list's length isn't
   nesting, whether it's written with commas or with `:`.
 - Hundreds of local variables may be costly. 200 `let`s that are all used at the end outgrow the default

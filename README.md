@@ -58,6 +58,9 @@ doesn't start. If that file is the default, or turns up during the run, it's kep
 A save through a descriptor, such as /dev/stdout or /dev/fd/3, can't replace a file in one step. So it's
 refused in the same way unless the file is empty. `build` can also write to a pipe.
 
+A run is also refused before it starts if `--save` names a folder, a pipe, or a file whose folder is
+missing or isn't a folder.
+
 It exits with 0 for an answer, 1 for a fault such as a division by zero, 2 for a file or an option
 that it can't use, 3 when it's out of cells, and 4 at the rewrite limit.
 

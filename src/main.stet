@@ -1,7 +1,8 @@
 import cli
 import file_details
 import io
-import system
+import system { FsError }
+import unix { FileInfo }
 import ./answer { ItemLimit }
 import ./compiler
 import ./graph { Graph }
@@ -165,6 +166,33 @@ fn is_written_in_place(path: Path) -> Bool {
   text.starts_with("/") and names is ["dev", next, ..] and next is not "shm" | ".."
 }
 
+// Refuses a name that a run could never save to, whatever room the disk has.
+fn check_usable(path: Path) uses files.read, file_details.resolve_link {
+  problem: FsError? = match io.stat(path)?.kind {
+    some(:folder) => :is_folder
+    some(:pipe | :socket) => :not_file
+    some(_) => none
+    none => why_not_creatable(path)
+  }
+
+  if problem is some(reason) { fail io.error(path, reason) }
+}
+
+// Looks for the folder that a new file would go in. The limits don't let `io.stat` see that folder.
+fn why_not_creatable(path: Path) -> FsError? {
+  // `:denied` is said here of a link into a missing folder, and of a descriptor that isn't open.
+  target = file_details.resolve_link(path) catch e {
+    return if e.reason is :denied { :missing } else { e.reason }
+  }
+
+  if target.display().ends_with("/") { return :invalid }
+  match FileInfo.open_parent(target, :read) {
+    :ok(_) => none
+    :failed(:denied) => :missing
+    :failed(reason) => reason
+  }
+}
+
 fn read_start(path: Path, max_bytes: Size) -> List<u8> {
   var start = List<u8>()
   io.open(path).read_with(max_bytes: max_bytes, chunk => start.extend(chunk))
@@ -201,7 +229,7 @@ fn run(graph: Graph, options: RunOptions, save_to: Destination) -> Status {
     }
   }
 
-  claim never uses files except [io.save, check_replaceable]
+  claim never uses files except [io.save, check_replaceable, check_usable]
 
   if graph.cells.size > options.cells {
     fail Refusal {
@@ -210,7 +238,10 @@ fn run(graph: Graph, options: RunOptions, save_to: Destination) -> Status {
   }
 
   // The default only matters to a run that stops. Either is checked when the graph is saved.
-  if save_to.is_named { _ = check_replaceable(save_to) }
+  if save_to.is_named {
+    check_usable(save_to.path)
+    _ = check_replaceable(save_to)
+  }
 
   var machine = Machine(graph, options.cells)
   limit = options.max_rewrites else Int.max_value()

@@ -213,8 +213,7 @@ test "what can't be run or saved is refused" with scenarios {
       == refused("short.grp is damaged: its size doesn't match its count of cells")
     expect run_command("run sum.grp --cells 5")
       == refused("the graph doesn't fit in the pool: it needs --cells 6 or more")
-    expect run_command("run sum.grp --cells 6 --save x/y")
-      == refused("out of cells, and couldn't save the graph: x/y: no such file or folder")
+    expect run_command("run sum.grp --cells 6 --save x/y") == refused("x/y: no such file or folder")
     for option in [
       "--cells 0", "--cells 4294967297", "--max-rewrites -1", "--items 0", "--items 1000001",
     ] {
@@ -395,6 +394,15 @@ test "a --save that can never work is refused before the run" with scenarios {
 
     expect run_command("run lesson/x.grp")
       == CommandResult { stdout: "answer: 49\n" + counts(2, 7) }
+  })
+}
+
+test "a full disk shows only at the save" with scenarios {
+  with_tool(() => {
+    main_host().set_disk_fault(:full)
+    expect run_command("run sum.grp --save x.grp").exit_code == 0
+    expect run_command("run sum.grp --cells 6 --save x.grp")
+      == refused("out of cells, and couldn't save the graph: x.grp: the disk is full")
   })
 }
 

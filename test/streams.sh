@@ -55,14 +55,23 @@ for path in /dev/null nowhere; do
 done
 
 # A descriptor that leads to a file does keep it, and one that leads to a pipe can't be saved to.
+is_pipe="it's a pipe, a socket or a device that can't be used here"
 to_files --max-rewrites 5 --save /dev/fd/3 3> kept
 said '4 grp: reached the rewrite limit: to resume, run /dev/fd/3'
-to_files --max-rewrites 5 --save /dev/fd/3 3>&1 | cat
-test "$(cat code)" = 2
-grep -q "^grp: reached the rewrite limit, and couldn't save the graph" err
+to_files --max-rewrites 5 --save /dev/fd/3 --trace 3>&1 | cat
+said "2 grp: /dev/fd/3: $is_pipe"
+test ! -s out
 
 # Nor can a named pipe, even if it has a reader.
 mkfifo pipe
-to_files --cells 100 --save pipe 3<> pipe
-test "$(cat code)" = 2
-grep -q "^grp: out of cells, and couldn't save the graph" err
+to_files --cells 100 --save pipe --trace 3<> pipe
+said "2 grp: pipe: $is_pipe"
+test ! -s out
+
+# A missing folder or descriptor is found before the run too, within the program's real limits.
+ln -s no/x.grp dangling
+for path in no/x.grp dangling /dev/fd/9; do
+  to_files --save $path 9>&-
+  said "2 grp: $path: no such file or folder"
+  test ! -s out
+done
