@@ -205,6 +205,23 @@ test "a run that stops in a list resumes from its first item, with any --items" 
   })
 }
 
+test "the advice on resuming repeats --items, unless it's 50" with scenarios {
+  with_tool(() => {
+    expect run_program("main = [1+1, 2+2, 1/0]", "--items 2 --max-rewrites 1") == CommandResult {
+      exit_code: 4,
+      stdout: counts(1, 9),
+      stderr: "grp: reached the rewrite limit: to resume, run ./stopped.grp with --items 2\n",
+    }
+
+    expect run_command("run stopped.grp --items 2")
+      == CommandResult { stdout: "answer: [2, 4, ...]\n" + counts(1, 7) }
+
+    advice = "grp: out of cells: to resume, run ./stopped.grp with --cells above 6"
+    expect run_command("run sum.grp --cells 6 --items 60").stderr == "{advice} and --items 60\n"
+    expect run_command("run sum.grp --cells 6 --items 50").stderr == "{advice}\n"
+  })
+}
+
 test "what can't be run or saved is refused" with scenarios {
   with_tool(() => {
     expect run_command("run x") == refused("x: no such file or folder")
