@@ -222,6 +222,42 @@ test "the advice on resuming repeats --items, unless it's 50" with scenarios {
   })
 }
 
+// Runs the command that a stopped run advises, with twice the cells if it asks for more.
+fn resume_as_told(stopped: CommandResult) -> CommandResult {
+  (_, some(advice)) = stopped.stderr.trim().cut_text("to resume, ") else panic("there's no advice")
+  var words = List<Text>(), is_bound = false
+  for word in advice.words() {
+    if is_bound {
+      words.push("{(word.to_int() else panic("the bound isn't a number")) * 2}")
+    } else if word is not "with" | "and" | "above" {
+      words.push(word)
+    }
+
+    is_bound = word == "above"
+  }
+
+  run_command(words.join(" "))
+}
+
+fn without_counts(result: CommandResult) -> CommandResult {
+  CommandResult { ..result, stdout: result.stdout.cut_text("rewrites: ").0 }
+}
+
+type FewItems = Int where 1 <= it <= 70
+
+test "resuming as told ends as a run that never stopped" (items: FewItems, faulty_item: FewItems)
+    with scenarios {
+  source = "from n = 99 / ({faulty_item} - n) : from (n + 1)\nmain = from 1"
+  with_tool(() => {
+    whole = run_program(source, "--items {items}")
+    for stop in ["--max-rewrites 1", "--cells {compiler.compile(source).cells.size} --save k.grp"] {
+      var part = resume_as_told(run_program(source, "--items {items} {stop}"))
+      while part.exit_code == 3 { part = resume_as_told(part) }
+      expect without_counts(part) == without_counts(whole)
+    }
+  })
+}
+
 test "what can't be run or saved is refused" with scenarios {
   with_tool(() => {
     expect run_command("run x") == refused("x: no such file or folder")
