@@ -21,6 +21,7 @@ None.
 12. A fault's line is the same in any pool, with or without `--trace`, and after any stop and resume.
 13. After any save, whether it works or fails, a file that held an image holds that image or the new one,
     whole.
+14. Resuming as told, with enough cells, gives the answer or the fault of a run that never stopped.
 
 ## Other rules that a user would notice
 - Division rounds toward zero, and a remainder has the sign of the number that was divided.

@@ -98,7 +98,7 @@ last, nothing more is looked at, so `[1, 2]` with `--items 2` is `[1, 2, ...]`.
 
 The whole list stays in the pool, at two cells an item, so a long one needs more `--cells`. A run that
 faults or stops partway prints no answer, and a resumed one prints from the first item. `--items` isn't
-saved, so give it again.
+saved, so "to resume" repeats it unless it's 50.
 
 `head` or `tail` of `[]` is a fault, and so is `head`, `tail` or `null` of something that isn't a list.
 `tail (1 : 2)` is 2, but `1 : 2` as an answer is a fault. A definition or a variable of your own may be

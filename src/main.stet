@@ -18,12 +18,14 @@ type Command =
   | build(file: cli.File, BuildOptions)  // compile a program to an image of binary cells
   | show(file: cli.File)                 // list the cells of a program or an image
 
+const default_items = 50
+
 data RunOptions {
   cells: PoolSize = 1_000_000,  // how many cells the pool has
-  items: ItemLimit = 50,        // show at most N items of a list
+  items: ItemLimit = default_items,  // show at most N items of a list
   max_rewrites: RewriteLimit?,  // stop after N rewrites
-  save: cli.File?,              // where a run that stops leaves its graph (default: stopped.grp)
-  trace: Bool,                  // print the graph after each rewrite
+  save: cli.File?,  // where a run that stops leaves its graph (default: stopped.grp)
+  trace: Bool,  // print the graph after each rewrite
 }
 
 data BuildOptions {
@@ -274,13 +276,13 @@ fn run(graph: Graph, options: RunOptions, save_to: Destination) -> Status {
     :out_of_cells => {
       medium = leave_graph(machine, save_to, "out of cells")
       Console.print(counts)
-      advice = how_to_resume(medium, "{save_to.path} with --cells above {options.cells}")
+      advice = how_to_resume(medium, save_to.path, options.items, full_pool: options.cells)
       explain(:out_of_cells, "out of cells{advice}")
     }
     :rewrite_limit => {
       medium = leave_graph(machine, save_to, "reached the rewrite limit")
       Console.print(counts)
-      advice = how_to_resume(medium, "{save_to.path}")
+      advice = how_to_resume(medium, save_to.path, options.items, full_pool: none)
       explain(:rewrite_limit, "reached the rewrite limit{advice}")
     }
   }
@@ -337,9 +339,14 @@ fn leave_graph(take machine: Machine, destination: Destination, reason: Str) -> 
   }
 }
 
-fn how_to_resume(medium: Medium, arguments: Str) -> Text {
+fn how_to_resume(medium: Medium, path: Path, items: ItemLimit, full_pool: PoolSize?) -> Text {
+  var needed = List<Text>()
+  if full_pool is some(cells) { needed.push("--cells above {cells}") }
+  if items != default_items { needed.push("--items {items}") }
+
   match medium {
-    :file => ": to resume, run {arguments}"
+    :file if needed.is_empty() => ": to resume, run {path}"
+    :file => ": to resume, run {path} with {needed.join(" and ")}"
     :stream => ""
   }
 }
