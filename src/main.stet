@@ -57,6 +57,10 @@ type Destination { path: Path, is_named: Bool }
 type Medium = file | stream
 
 fn main() -> u8 {
+  // Any exit code but 2 means that all of standard output was written.
+  claim result == 2 or last Stdout.flush returned :done
+  claim before Console.print(_) { Stdout.flush never called }
+
   command = cli.read<Command>("grp") catch e { return cli.report(e) }
   status = perform(command) catch e {
     match e {

@@ -21,3 +21,47 @@ grp 8 'run sum.lazy --trace --max-rewrites 200 > trace.txt'
 expect 2 "grp: reached the rewrite limit: to resume, run ./stopped.grp
 $lost"
 "$PROGRAM" run stopped.grp | grep -qx 'answer: 500500'
+
+# However a command ends, losing any of its output adds one line and changes the exit code.
+printf 'down n = if n == 0 then 1 / 0 else down (n - 1)\nmain = down 100\n' > fault.lazy
+printf 'main = 1 : main\n' > ones.lazy
+"$PROGRAM" build sum.lazy -o sum.grp
+
+for command in 'show sum.lazy' 'run ones.lazy --items 100000' 'run fault.lazy --trace' \
+  'run sum.lazy --trace --cells 50' 'run sum.lazy --trace --max-rewrites 50' 'run --help'; do
+  cp sum.grp stopped.grp
+  grp unlimited "$command > whole"
+  usual_code=$code usual=$said
+  mv stopped.grp usual.grp
+  for output in '> out' '> /dev/full' '>&-' '1< whole'; do
+    cp sum.grp stopped.grp
+    rm -f out
+    grp 2 "$command $output"
+    if cmp -s whole out; then
+      expect $usual_code "$usual"
+    else
+      expect 2 "${usual:+$usual
+}$lost"
+    fi
+
+    cmp usual.grp stopped.grp
+  done
+done
+
+# A failed save is reported too.
+grp 1 'run sum.lazy --trace --cells 100 > /dev/full'
+expect 2 "grp: out of cells, and couldn't save the graph: ./stopped.grp: it's too large
+$lost"
+
+# A reader that leaves early ends the command quietly.
+mkfifo pipe
+for command in 'run sum.lazy --trace' 'run ones.lazy --items 1000000'; do
+  head -c 1 < pipe > out &
+  grp unlimited "$command > pipe"
+  wait
+  expect 141 ''
+done
+
+# So does one that has gone before the first write.
+grp unlimited 'show sum.lazy 3<> pipe > pipe 3<&-'
+expect 141 ''
