@@ -22,6 +22,7 @@ None.
 13. After any save, whether it works or fails, a file that held an image holds that image or the new one,
     whole.
 14. Resuming as told, with enough cells, gives the answer or the fault of a run that never stopped.
+15. Exit codes 0, 1, 3 and 4 mean that all of standard output was written.
 
 ## Other rules that a user would notice
 - Division rounds toward zero, and a remainder has the sign of the number that was divided.
@@ -68,6 +69,7 @@ None.
   resume.
 - `--save` is also refused before the run if it ends in `/`, or names a socket, a descriptor that isn't
   open, or a link into a missing folder. A lack of room or of permission to write shows only at the save.
+- A run whose standard output can't be written goes on until it would have ended, and only then says so.
 - A program's expressions may be nested 1,000 deep, and its names are ASCII. A list's length isn't
   nesting, whether it's written with commas or with `:`.
 - Hundreds of local variables may be costly. 200 `let`s that are all used at the end outgrow the default

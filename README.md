@@ -64,6 +64,10 @@ missing or isn't a folder.
 It exits with 0 for an answer, 1 for a fault such as a division by zero, 2 for a file or an option
 that it can't use, 3 when it's out of cells, and 4 at the rewrite limit.
 
+If any of its standard output was lost, it ends with `grp: couldn't write standard output` and exits
+with 2. A fault still gives its line first, and a stopped run still saves its graph and says how to
+resume. A reader that leaves early, as in `| head`, ends it quietly with 141.
+
 ## The language
 A program is a list of definitions, and its answer is `main`: a number, `true`, `false`, a list or a
 function. A definition starts at the left margin and goes on over indented lines. Any may refer to any

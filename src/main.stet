@@ -61,7 +61,16 @@ fn main() -> u8 {
   claim result == 2 or last Stdout.flush returned :done
   claim before Console.print(_) { Stdout.flush never called }
 
-  command = cli.read<Command>("grp") catch e { return cli.report(e) }
+  code = perform_command_line()
+  match Stdout.flush() {
+    :done => code
+    :failed(_) => explain(:refused, "couldn't write standard output").code
+  }
+}
+
+fn perform_command_line() -> u8 {
+  // `cli.report` prints the help, since `cli.read` would then exit without main's check.
+  command = cli.read<Command>("grp", prints_help: false) catch e { return cli.report(e) }
   status = perform(command) catch e {
     match e {
       Refusal(refusal) if refusal.is_silent => :refused
