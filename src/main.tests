@@ -356,6 +356,13 @@ test "a text named stopped.grp is kept, and only matters to a run that stops" wi
   })
 }
 
+test "a link named stopped.grp that leads to itself doesn't stop a run" with scenarios {
+  with_tool(() => {
+    main_host().run_function(() => file_details.make_symlink("stopped.grp", "stopped.grp"))
+    expect run_program("main = 6 * 7") == CommandResult { stdout: "answer: 42\n" + counts(1, 3) }
+  })
+}
+
 const signature: [u8] = [0x89, 0x47, 0x52, 0x41, 0x50, 0x48, 0x00, 0x01]
 
 // Each way to save stopped.grp, with its exit code, and what it says before a reason for refusing.
