@@ -50,3 +50,26 @@ code=0
 "$PROGRAM" run sum.lazy --cells 100 --save stopped.grp > "$top/out" 2> "$top/err" || code=$?
 test $code = 3
 "$PROGRAM" run ../kept.grp | grep -qx 'answer: 500500'
+
+# Whatever has the default name, it makes no difference until a run saves.
+outcome() { "$PROGRAM" run "$@" 2>&1 || echo "exit $?"; }
+
+cd "$top"
+for make in 'ln -s stopped.grp' 'ln -s back' 'ln -s stopped.grp/x' 'ln -s sum.lazy/x' \
+  "ln -s $(printf %0300d 0)" 'ln -s missing/x' 'ln -s ../profile' 'ln -s ..' 'ln -s pipe' \
+  'ln -s /dev/stdout' 'ln -s sum.lazy' 'ln -s sum.grp' mkdir mkfifo 'cp ../profile'; do
+  set_up
+  ln -s stopped.grp back
+  echo 'main = 1 / (1 - 1)' > zero.lazy
+  for file in sum.lazy sum.grp zero.lazy; do
+    usual=$(outcome $file)
+    $make stopped.grp
+    [ "$(outcome $file)" = "$usual" ] || { echo "$make, $file: $(outcome $file)"; exit 1; }
+    case $(outcome $file --max-rewrites 1) in
+      *"grp: reached the rewrite limit, and couldn't save the graph: "*"exit 2") ;;
+      *) echo "$make, $file: didn't fail at its save"; exit 1 ;;
+    esac
+    rm -r stopped.grp
+  done
+  cd "$top"
+done
