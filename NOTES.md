@@ -61,7 +61,7 @@ None.
 - The last look at a file is just before the image is written. Whatever another program puts there
   during that write is still replaced.
 - A command whose output is its own program's text is refused before it starts, even if that text is in
-  the default `stopped.grp`.
+  the default `stopped.grp`. A link with that default name never stops a run, wherever it leads.
 - A run is refused if `--save` names the file or pipe that its standard output or error goes to.
 - If a stopped run can't save its graph, it says so and exits with 2. That includes when `stopped.grp`
   is a symbolic link. A link is followed only if `--save` or `--out` names it.

@@ -96,7 +96,7 @@ fn perform(command: Command) -> Status {
         }
       }
 
-      graph = load(file.path(), output: named else "stopped.grp")
+      graph = load(file.path(), output: named else if_ordinary_file("stopped.grp"))
       path = named else without_links("stopped.grp")
       run(graph, options, Destination { path, is_named: named is not none })
     }
@@ -125,6 +125,13 @@ fn is_image_on_stderr(path: Path) -> Bool {
   io.stat(path)?.kind == :file
     and io.is_same_file(path, "/dev/stderr")
     and (read_start(path, image.signature.size) catch _ { return false }) == image.signature
+}
+
+// Only an ordinary file with the default name can be the program's text. Anything else there, or a
+// failure to look, is for the save to report.
+fn if_ordinary_file(take path: Path) -> Path? {
+  found = io.stat_no_follow(path) catch _ { return none }
+  if found?.kind == :file { path } else { none }
 }
 
 // A save to this path refuses a link. The working folder may be someone else's, and a link there
