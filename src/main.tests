@@ -595,3 +595,11 @@ test "a program with its own head and tail costs what it did before there were l
       == CommandResult { stdout: "answer: 541\n" + counts(176_634, 759_942, 67) }
   })
 }
+
+test "a run may save in a folder that it can't list" with scenarios {
+  with_tool(() => {
+    main_host().run_function(() => file_details.make_folder("drop", 0o300))
+    expect run_command("run square.grp --max-rewrites 1 --save drop/x.grp").exit_code == 4
+    expect run_command("run drop/x.grp").stdout.starts_with("answer: 49\n")
+  })
+}
