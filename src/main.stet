@@ -57,13 +57,14 @@ type Destination { path: Path, is_named: Bool }
 type Medium = file | stream
 
 fn main() -> u8 {
-  // Any exit code but 2 means that all of standard output was written.
-  claim result == 2 or last Stdout.flush returned :done
+  // Any other exit code means that all of standard output was written.
+  claim result is 2 | 141 or last Stdout.flush returned :done
   claim before Console.print(_) { Stdout.flush never called }
 
   code = perform_command_line()
   match Stdout.flush() {
     :done => code
+    :failed(:closed) => 141  // The reader left early, and this is the code that SIGPIPE gives.
     :failed(_) => explain(:refused, "couldn't write standard output").code
   }
 }

@@ -62,6 +62,9 @@ for command in 'run sum.lazy --trace' 'run ones.lazy --items 1000000'; do
   expect 141 ''
 done
 
-# So does one that has gone before the first write.
-grp unlimited 'show sum.lazy 3<> pipe > pipe 3<&-'
-expect 141 ''
+# So does one that has gone before the first write, even if the caller ignores SIGPIPE.
+for action in - ''; do
+  trap "$action" PIPE
+  grp unlimited 'show sum.lazy 3<> pipe > pipe 3<&-'
+  expect 141 ''
+done
