@@ -54,8 +54,9 @@ None.
 - If it's the default file that may not be replaced, or one that appeared or changed during the run,
   the run goes ahead, and only its save fails.
 - A name is judged by the file that it leads to. That goes for `/dev/stdout` too, so
-  `build -o /dev/stdout >> notes.txt` is refused. Devices and pipes aren't judged.
-- A save through a descriptor needs an empty file, and may leave part of an image there if it fails.
+  `build -o /dev/stdout >> notes.txt` is refused. What a device or a pipe holds isn't judged.
+- A descriptor can be saved to only by its name in /dev. By a link or /proc/self/fd it's denied, which a
+  run finds out only at its save if the file is empty.
 - A save that's refused because standard error goes to the image there exits with 2 and says nothing,
   since the message would damage that image. Other text that the shell sends into an image still does.
 - The last look at a file is just before the image is written. Whatever another program puts there

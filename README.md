@@ -199,7 +199,8 @@ pool and every `--items`:
   changed number, goes unnoticed.
 
 It's also proved that no command writes a file except by a save, and that every save first passes a
-check of the file that it would replace.
+check of the file that it would replace. And a command exits with 0, 1, 3 or 4 only after standard output
+has been flushed with nothing lost, and prints nothing more to it.
 
 The machine's proofs start from a graph, and end before anything is printed. These are only tested:
 - That the compiler's graph means what the text does, with its sharing and laziness. 8,000 random
@@ -214,7 +215,12 @@ The machine's proofs start from a graph, and end before anything is printed. The
 - Reading the options and the file, what's printed, and the exit codes. That includes a list's brackets
   and `...`, the text of a fault's line, and leaving out "to resume" for a device.
 - That a million items take only seconds, and that older programs keep their counts.
-- That a save goes to the right file, isn't mixed with what's printed, and is never left half done.
+- That "to resume" gives the options that lead to the same answer or fault.
+- That a save goes to the right file, isn't mixed with what's printed, and leaves the old image or the
+  new one, whole. It's tried by names, links and descriptors, on a disk that fills. A failed save through
+  a descriptor may leave part of an image in a file that was empty.
+- That a `--save` with no folder to go in, or that names a folder or a pipe, is refused before the run, and
+  that a link named stopped.grp matters only to a save.
 - That a save's check passes a file only if it's empty or begins with an image's signature. It's tried on
   random contents, near misses of the signature, unreadable files, links, and files that change during a
   run. It can't see a change that another program makes while the image itself is being written.
