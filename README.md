@@ -199,8 +199,8 @@ pool and every `--items`:
   changed number, goes unnoticed.
 
 It's also proved that no command writes a file except by a save, and that every save first passes a
-check of the file that it would replace. And a command exits with 0, 1, 3 or 4 only after standard output
-has been flushed with nothing lost, and prints nothing more to it.
+check of the file that it would replace. And `run` and `show` exit with 0, 1, 3 or 4 only if all that they
+printed on standard output was written. For `--help`, and an image that's saved there, that's only tested.
 
 The machine's proofs start from a graph, and end before anything is printed. These are only tested:
 - That the compiler's graph means what the text does, with its sharing and laziness. 8,000 random

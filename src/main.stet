@@ -60,6 +60,8 @@ fn main() -> u8 {
   // Any other exit code means that all of standard output was written.
   claim result is 2 | 141 or last Stdout.flush returned :done
   claim before Console.print(_) { Stdout.flush never called }
+  claim never uses Stdout except [Stdout.flush, Console.print, cli.read, cli.report]
+  claim never uses Exit except [cli.read]
 
   code = perform_command_line()
   match Stdout.flush() {

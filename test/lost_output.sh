@@ -53,6 +53,10 @@ grp 1 'run sum.lazy --trace --cells 100 > /dev/full'
 expect 2 "grp: out of cells, and couldn't save the graph: ./stopped.grp: it's too large
 $lost"
 
+# An image that's lost there is a failed save.
+grp unlimited 'build sum.lazy -o /dev/stdout > /dev/full'
+expect 2 'grp: /dev/stdout: the disk is full'
+
 # A reader that leaves early ends the command quietly.
 mkfifo pipe
 for command in 'run sum.lazy --trace' 'run ones.lazy --items 1000000'; do
