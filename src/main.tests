@@ -62,6 +62,21 @@ test "a run that's out of cells leaves a graph that a larger pool finishes" with
   })
 }
 
+test "a pool may be too small to start, too small to rewrite, or just enough" with scenarios {
+  with_tool(() => {
+    expect run_program("main = S (+) I 4\n", "--cells 2")
+      == refused("the graph doesn't fit in the pool: it needs --cells 3 or more")
+    expect run_command("run p.lazy --cells 4") == CommandResult {
+      exit_code: 3,
+      stdout: counts(0, 9, 1),
+      stderr: "grp: out of cells: to resume, run ./stopped.grp with --cells above 4\n",
+    }
+
+    expect run_command("run stopped.grp --cells 5")
+      == CommandResult { stdout: "answer: 8\n" + counts(3, 10) }
+  })
+}
+
 test "a run can be taken a rewrite at a time, in one file" with scenarios {
   with_tool(() => {
     step = "run square.grp --max-rewrites 1 --save square.grp"
@@ -84,6 +99,20 @@ test "a list shows 50 items, or as many as --items says" with scenarios {
 fn run_program(source: Str, options: Str = "") -> CommandResult {
   write_file("p.lazy", source)
   run_command("run p.lazy {options}")
+}
+
+test "nothing is evaluated inside an answer that's a function" with scenarios {
+  with_tool(() => {
+    expect run_program("loop n = loop (n + 1)\nmain = K (+) (loop 0)\n")
+      == CommandResult { stdout: "answer: a function\n" + counts(1, 3) }
+  })
+}
+
+test "division rounds toward zero, and a remainder has the dividend's sign" with scenarios {
+  with_tool(() => {
+    expect run_program("main = [-7 / 2, -7 % 2, 7 % -2]\n")
+      == CommandResult { stdout: "answer: [-3, -1, 1]\n" + counts(3, 15) }
+  })
 }
 
 test "a list is printed on one line, and what isn't shown isn't evaluated" with scenarios {
@@ -184,6 +213,7 @@ test "a fault's line is the same with a trace, and after a stop at every rewrite
 
 test "a value that depends on itself shows no operation" with scenarios {
   with_tool(() => {
+    expect run_program("main = main + 1\n") == faulted("a value depends on itself", 0, 7)
     for source in ["main = main + 1", "main = head [main]", "main = true && main"] {
       expect run_program(source).stderr == "grp: fault: a value depends on itself\n"
     }
@@ -301,6 +331,8 @@ test "a program that uses every part of the language" with scenarios {
 
 test "a mistake in a program is refused, with its place" with scenarios {
   with_tool(() => {
+    expect run_program("square x = x * x\nmain =\n  sqare 2\n")
+      == refused("p.lazy:3:3: sqare isn't defined")
     write_file("bad.lazy", "main =\n  sqare 2")
     expect run_command("build bad.lazy -o bad.grp") == refused("bad.lazy:2:3: sqare isn't defined")
     expect read_file_bytes("bad.grp") is none
@@ -552,6 +584,20 @@ test "show lists each cell's bits and meaning" with scenarios {
   with_tool(() => {
     write_file("small.lazy", "main = 3 + -1")
     expect run_command("show small.lazy") == CommandResult { stdout: "{listing}\n" }
+  })
+}
+
+test "show lists the bits of true and []" with scenarios {
+  listing = """
+    graph: if true [] -1
+    root: #0
+        #0  0000000000000004 fffffffffffffffd  #1 -1
+        #1  0000000000000008 000000000000000f  #2 []
+        #2  000000000000001e 0000000000000007  if true
+    """
+  with_tool(() => {
+    write_file("p.lazy", "main = if true then [] else -1\n")
+    expect run_command("show p.lazy") == CommandResult { stdout: "{listing}\n" }
   })
 }
 
