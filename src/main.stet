@@ -11,6 +11,7 @@ import ./machine { Machine, Outcome }
 import ./memory { PoolSize }
 import ./notation
 import ./resuming { Run }
+import ./status { Refusal, Status, explain, or_refuse }
 
 // A graph reduction processor, which runs a program by rewriting its graph in place.
 type Command =
@@ -38,17 +39,6 @@ Command is cli.Cli
 RunOptions is cli.Cli
 BuildOptions is cli.Cli { out as "-o --out" }
 
-table Status    | code: u8 {
-  done          | 0
-  fault         | 1
-  refused       | 2
-  out_of_cells  | 3
-  rewrite_limit | 4
-}
-
-// A refusal is silent if its message would be written into the image that it keeps from a save.
-type Refusal { message: Text, is_silent: Bool = false }
-
 // Where an image is saved, and whether the command line named it.
 type Destination { path: Path, is_named: Bool }
 
@@ -66,7 +56,7 @@ fn main() -> u8 {
   code = perform_command_line()
   match Stdout.flush() {
     :done => code
-    :failed(:closed) => 141  // The reader left early, and this is the code that SIGPIPE gives.
+    :failed(:closed) => Status.reader_left.code
     :failed(_) => explain(:refused, "couldn't write standard output").code
   }
 }
@@ -74,12 +64,8 @@ fn main() -> u8 {
 fn perform_command_line() -> u8 {
   // `cli.report` prints the help, since `cli.read` would then exit without main's check.
   command = cli.read<Command>("grp", prints_help: false) catch e { return cli.report(e) }
-  status = perform(command) catch e {
-    match e {
-      Refusal(refusal) if refusal.is_silent => :refused
-      Refusal(refusal) => explain(:refused, refusal.message)
-      io.Error(error) => explain(:refused, error.unquoted())
-    }
+  status = or_refuse(() => perform(command)) catch refusal {
+    if refusal.is_silent { :refused } else { explain(:refused, refusal.message) }
   }
 
   status.code
@@ -352,13 +338,9 @@ fn print_listing(graph: Graph) {
 fn leave_graph(take machine: Machine, destination: Destination, reason: Str) -> Medium {
   claim before io.save(_, bytes, _) { image.decode(bytes).resumes(machine.state()) }
 
-  save(destination, image.encode(machine.into_graph())) catch e {
-    cause = match e {
-      Refusal(refusal) => refusal.message
-      io.Error(error) => error.unquoted()
-    }
-
-    fail Refusal { message: "{reason}, and couldn't save the graph: {cause}" }
+  bytes = image.encode(machine.into_graph())
+  or_refuse(() => save(destination, bytes)) catch cause {
+    fail Refusal { message: "{reason}, and couldn't save the graph: {cause.message}" }
   }
 }
 
@@ -380,11 +362,4 @@ fn counts_text(machine: Machine) -> Text {
     memory cycles: {machine.memory.cycles}
     collections: {machine.collections}
     """
-}
-
-fn explain(status: Status, message: Str) -> Status {
-  claim result == status
-
-  Log.line("grp: {system.unquoted_line(message)}")
-  status
 }
