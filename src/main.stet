@@ -4,9 +4,9 @@ import io
 import system { FsError }
 import unix { FileInfo }
 import ./answer { ItemLimit }
-import ./compiler
 import ./graph { Graph }
 import ./image
+import ./input { Input }
 import ./machine { Machine, Outcome }
 import ./memory { PoolSize }
 import ./notation
@@ -85,18 +85,22 @@ fn perform(command: Command) -> Status {
         }
       }
 
-      graph = load(file.path(), output: named else if_ordinary_file("stopped.grp"))
+      input = Input.read(file.path())
+      if (named else if_ordinary_file("stopped.grp")) is some(out) { check_not_source(out, input) }
+      graph = input.into_graph()
       path = named else without_links("stopped.grp")
       run(graph, options, Destination { path, is_named: named is not none })
     }
     :build(file, options) => {
       out = options.out.path()
-      graph = load(file.path(), output: out)
+      input = Input.read(file.path())
+      check_not_source(out, input)
+      graph = input.into_graph()
       _ = save(Destination { path: out, is_named: true }, image.encode(graph))
       :done
     }
     :show(file) => {
-      print_listing(load(file.path(), output: none))
+      print_listing(Input.read(file.path()).into_graph())
       :done
     }
   }
@@ -210,20 +214,9 @@ fn read_start(path: Path, max_bytes: Size) -> List<u8> {
   start
 }
 
-// Reads an image, or compiles a program. `output` is where the command may go on to save an image.
-fn load(path: Path, output: Path?) -> Graph {
-  bytes = io.read(path)
-  if image.is_meant_as_image(bytes) {
-    return image.decode(bytes) catch e { fail Refusal { message: "{path} is damaged: {e}" } }
-  }
-
-  source = bytes.utf8() else fail Refusal { message: "{path} is neither an image nor UTF-8 text" }
-  if output is some(out) and io.is_same_file(path, out) {
-    fail Refusal { message: "saving to {out} would overwrite the program's text" }
-  }
-
-  compiler.compile(source.trim_prefix("\u{feff}")) catch e {
-    fail Refusal { message: "{path}:{e.line}:{e.column}: {e.message}" }
+fn check_not_source(path: Path, input: Input) {
+  if input is :program(source, _) and io.is_same_file(source, path) {
+    fail Refusal { message: "saving to {path} would overwrite the program's text" }
   }
 }
 

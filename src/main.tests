@@ -4,6 +4,7 @@ import server/scenarios {
   CommandResult, check_all_or_nothing, check_concurrent, main_host, read_file_bytes, run_command,
   write_file,
 }
+import ./compiler
 import ./helpers { graph_of }
 
 const square = "square x = x * x\nmain = square (3 + 4)\n"
