@@ -1,8 +1,6 @@
 import cli
 import file_details
 import io
-import system { FsError }
-import unix { FileInfo }
 import ./answer { ItemLimit }
 import ./graph { Graph }
 import ./image
@@ -11,6 +9,7 @@ import ./machine { Machine, Outcome }
 import ./memory { PoolSize }
 import ./notation
 import ./resuming { Run }
+import ./saving { Destination }
 import ./status { Refusal, Status, explain, or_refuse }
 
 // A graph reduction processor, which runs a program by rewriting its graph in place.
@@ -39,13 +38,6 @@ Command is cli.Cli
 RunOptions is cli.Cli
 BuildOptions is cli.Cli { out as "-o --out" }
 
-// Where an image is saved, and whether the command line named it.
-type Destination { path: Path, is_named: Bool }
-
-// What a save writes to. A stream doesn't keep the image. For a run that's a device, since its save
-// to a pipe fails.
-type Medium = file | stream
-
 fn main() -> u8 {
   // Any other exit code means that all of standard output was written.
   claim result is 2 | 141 or last Stdout.flush returned :done
@@ -73,30 +65,15 @@ fn perform_command_line() -> u8 {
 
 fn perform(command: Command) -> Status {
   // No command changes a file, except by a save that checks what it would replace.
-  claim never uses files except [files.read, save]
+  claim never uses files except [files.read, saving.save]
 
   match command {
     :run(file, options) => {
-      named = options.save?.path()
-      if named is some(path) and is_printed_to(path) {
-        fail Refusal {
-          message: "can't save to {path}, since that's where the run prints",
-          is_silent: is_image_on_stderr(path),
-        }
-      }
-
-      input = Input.read(file.path())
-      if (named else if_ordinary_file("stopped.grp")) is some(out) { check_not_source(out, input) }
-      graph = input.into_graph()
-      path = named else without_links("stopped.grp")
-      run(graph, options, Destination { path, is_named: named is not none })
+      save_to = Destination.of(options.save?.path())
+      run(prepare(file.path(), options.cells, save_to), options, save_to)
     }
     :build(file, options) => {
-      out = options.out.path()
-      input = Input.read(file.path())
-      check_not_source(out, input)
-      graph = input.into_graph()
-      _ = save(Destination { path: out, is_named: true }, image.encode(graph))
+      build(file.path(), :named(options.out.path()))
       :done
     }
     :show(file) => {
@@ -106,124 +83,37 @@ fn perform(command: Command) -> Status {
   }
 }
 
-// Whether printed text would be mixed with what's saved here. A device like /dev/null keeps
-// neither.
-fn is_printed_to(path: Path) -> Bool {
-  target = io.stat(path) else return false
-  target.kind is not :char_device
-    and (io.is_same_file(path, "/dev/stdout") or io.is_same_file(path, "/dev/stderr"))
+fn build(path: Path, save_to: Destination) {
+  input = Input.read(path)
+  saving.check_not_source(save_to, input)
+  saving.save(save_to, image.encode(input.into_graph()))
 }
 
-fn is_image_on_stderr(path: Path) -> Bool {
-  io.stat(path)?.kind == :file
-    and io.is_same_file(path, "/dev/stderr")
-    and (read_start(path, image.signature.size) catch _ { return false }) == image.signature
-}
-
-// Only an ordinary file with the default name can be the program's text. Anything else there, or a
-// failure to look, is for the save to report.
-fn if_ordinary_file(take path: Path) -> Path? {
-  found = io.stat_no_follow(path) catch _ { return none }
-  if found?.kind == :file { path } else { none }
-}
-
-// A save to this path refuses a link. The working folder may be someone else's, and a link there
-// could lead to any of the user's files.
-fn without_links(name: Str) -> Path { "./{name}" }
-
-fn save(destination: Destination, bytes: [u8]) -> Medium {
-  claim before io.save(path, _, _) {
-    path == destination.path and check_replaceable(destination) returned _
-  }
-
-  medium = check_replaceable(destination)
-  io.save(destination.path, bytes)
-  medium
-}
-
-// Refuses an ordinary file, unless it's empty, or begins as an image does and would be replaced in
-// one step. Whatever else is there is left for `io.save` to write to or refuse, and that includes a
-// link that the command didn't name.
-fn check_replaceable(destination: Destination) -> Medium
+// Returns the graph to run, unless there's a reason not to start.
+fn prepare(path: Path, pool_size: PoolSize, save_to: Destination) -> Graph
     uses files.read, file_details.resolve_link {
-  path = destination.path
-  target = if destination.is_named { io.stat(path) } else { io.stat_no_follow(path) }
-  kind = target?.kind else return :file
-  if kind is not :file { return :stream }
+  claim if succeeds { result.cells.size <= pool_size }
 
-  start = read_start(path, image.signature.size) catch e {
-    if e.reason is :missing { return :file }  // It has just been removed.
+  saving.check_not_printed_to(save_to)
+  input = Input.read(path)
+  saving.check_not_source(save_to, input)
+  graph = input.into_graph()
+  if graph.cells.size > pool_size {
     fail Refusal {
-      message: "saving to {path} would overwrite a file that can't be read: {e.reason}",
+      message: "the graph doesn't fit in the pool: it needs --cells {graph.cells.size} or more",
     }
   }
 
-  if start.is_empty() { return :file }
-  if start != image.signature {
-    fail Refusal { message: "saving to {path} would overwrite a file that isn't an image" }
-  }
-
-  // `resolve_link` refuses the other names for a descriptor, such as a link or /proc/self/fd/3.
-  if destination.is_named and is_written_in_place(file_details.resolve_link(path)) {
-    fail Refusal {
-      message: "can't save to {path}, since it's a descriptor whose file isn't empty",
-      is_silent: is_image_on_stderr(path),
-    }
-  }
-
-  :file
-}
-
-// `io.save` renames a new file over the old one, except at a path in /dev, such as /dev/fd/3.
-fn is_written_in_place(path: Path) -> Bool {
-  text = path.display()
-  names = text.split('/').filter(name => name is not "" | ".")
-  text.starts_with("/") and names is ["dev", next, ..] and next is not "shm" | ".."
-}
-
-// Refuses a name that a run could never save to, whatever room the disk has.
-fn check_usable(path: Path) uses files.read, file_details.resolve_link {
-  problem: FsError? = match io.stat(path)?.kind {
-    some(:folder) => :is_folder
-    some(:pipe | :socket) => :not_file
-    some(_) => none
-    none => why_not_creatable(path)
-  }
-
-  if problem is some(reason) { fail io.error(path, reason) }
-}
-
-// Looks for the folder that a new file would go in. The limits don't let `io.stat` see that folder.
-fn why_not_creatable(path: Path) -> FsError? {
-  // `:denied` is said here of a link into a missing folder, and of a descriptor that isn't open.
-  target = file_details.resolve_link(path) catch e {
-    return if e.reason is :denied { :missing } else { e.reason }
-  }
-
-  if target.display().ends_with("/") { return :invalid }
-  match FileInfo.open_parent(target, :read) {
-    :ok(_) => none
-    :failed(:denied) => :missing
-    :failed(reason) => reason
-  }
-}
-
-fn read_start(path: Path, max_bytes: Size) -> List<u8> {
-  var start = List<u8>()
-  io.open(path).read_with(max_bytes: max_bytes, chunk => start.extend(chunk))
-  start
-}
-
-fn check_not_source(path: Path, input: Input) {
-  if input is :program(source, _) and io.is_same_file(source, path) {
-    fail Refusal { message: "saving to {path} would overwrite the program's text" }
-  }
+  saving.check_before_run(save_to)
+  graph
 }
 
 fn run(graph: Graph, options: RunOptions, save_to: Destination) -> Status {
+  proved require graph.cells.size <= options.cells
+
   // A run only says that it can be resumed once its graph is on the disk.
   claim if succeeds and result is :out_of_cells | :rewrite_limit {
-    io.save(save_to.path, _, _) returned _
+    io.save(save_to.path(), _, _) returned _
   }
 
   // What it saves is an image of the graph that the rules had reached when it had to stop.
@@ -233,19 +123,7 @@ fn run(graph: Graph, options: RunOptions, save_to: Destination) -> Status {
     }
   }
 
-  claim never uses files except [io.save, check_replaceable, check_usable]
-
-  if graph.cells.size > options.cells {
-    fail Refusal {
-      message: "the graph doesn't fit in the pool: it needs --cells {graph.cells.size} or more",
-    }
-  }
-
-  // The default only matters to a run that stops. Either is checked when the graph is saved.
-  if save_to.is_named {
-    check_usable(save_to.path)
-    _ = check_replaceable(save_to)
-  }
+  claim never uses files except [saving.save, Destination.keeps_image]
 
   var machine = Machine(graph, options.cells)
   limit = options.max_rewrites else Int.max_value()
@@ -276,15 +154,15 @@ fn run(graph: Graph, options: RunOptions, save_to: Destination) -> Status {
       explain(:fault, "fault: {failure.text()}")
     }
     :out_of_cells => {
-      medium = leave_graph(machine, save_to, "out of cells")
+      is_kept = leave_graph(machine, save_to, "out of cells")
       Console.print(counts)
-      advice = how_to_resume(medium, save_to.path, options.items, full_pool: options.cells)
+      advice = how_to_resume(is_kept, save_to.path(), options.items, full_pool: options.cells)
       explain(:out_of_cells, "out of cells{advice}")
     }
     :rewrite_limit => {
-      medium = leave_graph(machine, save_to, "reached the rewrite limit")
+      is_kept = leave_graph(machine, save_to, "reached the rewrite limit")
       Console.print(counts)
-      advice = how_to_resume(medium, save_to.path, options.items, full_pool: none)
+      advice = how_to_resume(is_kept, save_to.path(), options.items, full_pool: none)
       explain(:rewrite_limit, "reached the rewrite limit{advice}")
     }
   }
@@ -328,25 +206,29 @@ fn print_listing(graph: Graph) {
   for address, cell in graph.cells { Console.print(notation.cell_line(address, cell)) }
 }
 
-fn leave_graph(take machine: Machine, destination: Destination, reason: Str) -> Medium {
+// Saves the graph, and returns whether the destination keeps it.
+fn leave_graph(take machine: Machine, destination: Destination, reason: Str) -> Bool {
   claim before io.save(_, bytes, _) { image.decode(bytes).resumes(machine.state()) }
 
   bytes = image.encode(machine.into_graph())
-  or_refuse(() => save(destination, bytes)) catch cause {
+  or_refuse(() => {
+    is_kept = destination.keeps_image()
+    saving.save(destination, bytes)
+    is_kept
+  }) catch cause {
     fail Refusal { message: "{reason}, and couldn't save the graph: {cause.message}" }
   }
 }
 
-fn how_to_resume(medium: Medium, path: Path, items: ItemLimit, full_pool: PoolSize?) -> Text {
+fn how_to_resume(is_kept: Bool, path: Path, items: ItemLimit, full_pool: PoolSize?) -> Text {
+  if not is_kept { return "" }
+
   var needed = List<Text>()
   if full_pool is some(cells) { needed.push("--cells above {cells}") }
   if items != default_items { needed.push("--items {items}") }
 
-  match medium {
-    :file if needed.is_empty() => ": to resume, run {path}"
-    :file => ": to resume, run {path} with {needed.join(" and ")}"
-    :stream => ""
-  }
+  if needed.is_empty() { return ": to resume, run {path}" }
+  ": to resume, run {path} with {needed.join(" and ")}"
 }
 
 fn counts_text(machine: Machine) -> Text {

@@ -467,9 +467,6 @@ test "a file that can be written but not read is kept, whatever it holds" with s
   })
 }
 
-expect is_written_in_place("/dev/fd/3") and is_written_in_place("//dev//stdin")
-expect not is_written_in_place("/dev/shm/k.grp") and not is_written_in_place("dev/k.grp")
-
 test "a --save that can never work is refused before the run" with scenarios {
   with_tool(() => {
     write_file("lesson/notes.txt", "Lesson 3: sharing\n")
