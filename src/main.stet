@@ -1,16 +1,10 @@
 import cli
-import file_details
-import io
-import ./answer { ItemLimit }
-import ./graph { Graph }
 import ./image
 import ./input { Input }
-import ./machine { Machine, Outcome }
-import ./memory { PoolSize }
 import ./notation
-import ./resuming { Run }
+import ./running { RunOptions }
 import ./saving { Destination }
-import ./status { Refusal, Status, explain, or_refuse }
+import ./status { Status, explain, or_refuse }
 
 // A graph reduction processor, which runs a program by rewriting its graph in place.
 type Command =
@@ -18,24 +12,11 @@ type Command =
   | build(file: cli.File, BuildOptions)  // compile a program to an image of binary cells
   | show(file: cli.File)                 // list the cells of a program or an image
 
-const default_items = 50
-
-data RunOptions {
-  cells: PoolSize = 1_000_000,  // how many cells the pool has
-  items: ItemLimit = default_items,  // show at most N items of a list
-  max_rewrites: RewriteLimit?,  // stop after N rewrites
-  save: cli.File?,  // where a run that stops leaves its graph (default: stopped.grp)
-  trace: Bool,  // print the graph after each rewrite
-}
-
 data BuildOptions {
   out: cli.File,  // where to save the image
 }
 
-type RewriteLimit = Int where it >= 0, "can't be negative"
-
 Command is cli.Cli
-RunOptions is cli.Cli
 BuildOptions is cli.Cli { out as "-o --out" }
 
 fn main() -> u8 {
@@ -68,16 +49,13 @@ fn perform(command: Command) -> Status {
   claim never uses files except [files.read, saving.save]
 
   match command {
-    :run(file, options) => {
-      save_to = Destination.of(options.save?.path())
-      run(prepare(file.path(), options.cells, save_to), options, save_to)
-    }
+    :run(file, options) => running.run_file(file.path(), options)
     :build(file, options) => {
       build(file.path(), :named(options.out.path()))
       :done
     }
     :show(file) => {
-      print_listing(Input.read(file.path()).into_graph())
+      show(file.path())
       :done
     }
   }
@@ -89,152 +67,9 @@ fn build(path: Path, save_to: Destination) {
   saving.save(save_to, image.encode(input.into_graph()))
 }
 
-// Returns the graph to run, unless there's a reason not to start.
-fn prepare(path: Path, pool_size: PoolSize, save_to: Destination) -> Graph
-    uses files.read, file_details.resolve_link {
-  claim if succeeds { result.cells.size <= pool_size }
-
-  saving.check_not_printed_to(save_to)
-  input = Input.read(path)
-  saving.check_not_source(save_to, input)
-  graph = input.into_graph()
-  if graph.cells.size > pool_size {
-    fail Refusal {
-      message: "the graph doesn't fit in the pool: it needs --cells {graph.cells.size} or more",
-    }
-  }
-
-  saving.check_before_run(save_to)
-  graph
-}
-
-fn run(graph: Graph, options: RunOptions, save_to: Destination) -> Status {
-  proved require graph.cells.size <= options.cells
-
-  // A run only says that it can be resumed once its graph is on the disk.
-  claim if succeeds and result is :out_of_cells | :rewrite_limit {
-    io.save(save_to.path(), _, _) returned _
-  }
-
-  // What it saves is an image of the graph that the rules had reached when it had to stop.
-  claim before io.save(_, bytes, _) {
-    any stopped: Run {
-      is_stopped(stopped, graph, options) and image.decode(bytes).resumes(stopped.end)
-    }
-  }
-
-  claim never uses files except [saving.save, Destination.keeps_image]
-
-  var machine = Machine(graph, options.cells)
-  limit = options.max_rewrites else Int.max_value()
-  outcome = if options.trace {
-    run_traced(edit machine, limit, options.items)
-  } else {
-    run_quietly(edit machine, limit, options.items)
-  }
-
-  // This is the run that the claim above speaks of.
-  spec so_far = Run {
-    start: graph.in_pool(options.cells),
-    end: machine.state(),
-    items: options.items,
-    rewrites: machine.rewrites,
-    collections: machine.collections,
-  }
-
-  prove if outcome is :out_of_cells | :rewrite_limit { is_stopped(so_far, graph, options) }
-  counts = counts_text(machine)
-  match outcome {
-    :answer(pieces) => {
-      Console.print("answer: {answer.text(pieces)}\n{counts}")
-      :done
-    }
-    :fault(failure) => {
-      Console.print(counts)
-      explain(:fault, "fault: {failure.text()}")
-    }
-    :out_of_cells => {
-      is_kept = leave_graph(machine, save_to, "out of cells")
-      Console.print(counts)
-      advice = how_to_resume(is_kept, save_to.path(), options.items, full_pool: options.cells)
-      explain(:out_of_cells, "out of cells{advice}")
-    }
-    :rewrite_limit => {
-      is_kept = leave_graph(machine, save_to, "reached the rewrite limit")
-      Console.print(counts)
-      advice = how_to_resume(is_kept, save_to.path(), options.items, full_pool: none)
-      explain(:rewrite_limit, "reached the rewrite limit{advice}")
-    }
-  }
-}
-
-spec fn is_stopped(stopped: Run, graph: Graph, options: RunOptions) -> Bool {
-  stopped.start == graph.in_pool(options.cells)
-    and stopped.items == options.items
-    and stopped.follows_rules()
-    and (stopped.end.is_full(options.items)
-      or stopped.rewrites == (options.max_rewrites else Int.max_value()))
-}
-
-fn run_quietly(edit machine: Machine, limit: Int, item_limit: ItemLimit) -> Outcome {
-  // The machine can't hang between rewrites, so a limit stops any program.
-  claim terminates
-
-  machine.run(limit, item_limit, (_, _) => {})
-}
-
-fn run_traced(edit machine: Machine, limit: Int, item_limit: ItemLimit) -> Outcome {
-  Console.print("rewrite  cycles  rule  graph")
-  var writer = notation.Writer()
-  print_trace_line(machine, "", edit writer)
-  machine.run(
-    limit,
-    item_limit,
-    (rewritten, operator) => print_trace_line(rewritten, operator.symbol, edit writer),
-  )
-}
-
-fn print_trace_line(machine: Machine, rule: Str, edit writer: notation.Writer) {
-  rewrites = "{machine.rewrites}".pad_start(7)
-  cycles = "{machine.memory.cycles}".pad_start(7)
-  Console.print("{rewrites} {cycles}  {rule.pad_end(4)}  {machine.expression(edit writer)}")
-}
-
-fn print_listing(graph: Graph) {
+fn show(path: Path) {
+  graph = Input.read(path).into_graph()
   Console.print("graph: {notation.expression(graph.root, graph.cells)}")
   Console.print("root: {notation.word_text(graph.root)}")
   for address, cell in graph.cells { Console.print(notation.cell_line(address, cell)) }
-}
-
-// Saves the graph, and returns whether the destination keeps it.
-fn leave_graph(take machine: Machine, destination: Destination, reason: Str) -> Bool {
-  claim before io.save(_, bytes, _) { image.decode(bytes).resumes(machine.state()) }
-
-  bytes = image.encode(machine.into_graph())
-  or_refuse(() => {
-    is_kept = destination.keeps_image()
-    saving.save(destination, bytes)
-    is_kept
-  }) catch cause {
-    fail Refusal { message: "{reason}, and couldn't save the graph: {cause.message}" }
-  }
-}
-
-fn how_to_resume(is_kept: Bool, path: Path, items: ItemLimit, full_pool: PoolSize?) -> Text {
-  if not is_kept { return "" }
-
-  var needed = List<Text>()
-  if full_pool is some(cells) { needed.push("--cells above {cells}") }
-  if items != default_items { needed.push("--items {items}") }
-
-  if needed.is_empty() { return ": to resume, run {path}" }
-  ": to resume, run {path} with {needed.join(" and ")}"
-}
-
-fn counts_text(machine: Machine) -> Text {
-  """
-    rewrites: {machine.rewrites}
-    memory cycles: {machine.memory.cycles}
-    collections: {machine.collections}
-    """
 }
