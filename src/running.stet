@@ -27,6 +27,12 @@ pub RunOptions is cli.Cli
 
 type RewriteLimit = Int where it >= 0, "can't be negative"
 
+// Why a run stopped with work still to do.
+table Stop      | status: Status | reason: Str {
+  out_of_cells  | :out_of_cells  | "out of cells"
+  rewrite_limit | :rewrite_limit | "reached the rewrite limit"
+}
+
 pub fn run_file(path: Path, options: RunOptions) -> Status {
   save_to = Destination.of(options.save?.path())
   graph = prepare(path, options.cells, save_to)
@@ -87,28 +93,17 @@ fn run(graph: Graph, options: RunOptions, save_to: Destination) -> Status {
   }
 
   prove if outcome is :out_of_cells | :rewrite_limit { is_stopped(so_far, graph, options) }
-  counts = counts_text(machine)
   match outcome {
     :answer(pieces) => {
-      Console.print("answer: {answer.text(pieces)}\n{counts}")
+      Console.print("answer: {answer.text(pieces)}\n{counts_text(machine)}")
       :done
     }
     :fault(failure) => {
-      Console.print(counts)
+      Console.print(counts_text(machine))
       explain(:fault, "fault: {failure.text()}")
     }
-    :out_of_cells => {
-      is_kept = leave_graph(machine, save_to, "out of cells")
-      Console.print(counts)
-      advice = how_to_resume(is_kept, save_to.path(), options.items, full_pool: options.cells)
-      explain(:out_of_cells, "out of cells{advice}")
-    }
-    :rewrite_limit => {
-      is_kept = leave_graph(machine, save_to, "reached the rewrite limit")
-      Console.print(counts)
-      advice = how_to_resume(is_kept, save_to.path(), options.items, full_pool: none)
-      explain(:rewrite_limit, "reached the rewrite limit{advice}")
-    }
+    :out_of_cells => stop_run(machine, :out_of_cells, options, save_to)
+    :rewrite_limit => stop_run(machine, :rewrite_limit, options, save_to)
   }
 }
 
@@ -144,29 +139,37 @@ fn print_trace_line(machine: Machine, rule: Str, edit writer: notation.Writer) {
   Console.print("{rewrites} {cycles}  {rule.pad_end(4)}  {machine.expression(edit writer)}")
 }
 
-// Saves the graph, and returns whether the destination keeps it.
-fn leave_graph(take machine: Machine, destination: Destination, reason: Str) -> Bool {
+// Saves the graph, and only then prints the counts and says how to resume.
+fn stop_run(
+  take machine: Machine,
+  stop: Stop,
+  options: RunOptions,
+  save_to: Destination,
+) -> Status {
   claim before io.save(_, bytes, _) { image.decode(bytes).resumes(machine.state()) }
 
+  counts = counts_text(machine)
   bytes = image.encode(machine.into_graph())
-  or_refuse(() => {
-    is_kept = destination.keeps_image()
-    saving.save(destination, bytes)
-    is_kept
+  is_kept = or_refuse(() => {
+    keeps_image = save_to.keeps_image()
+    saving.save(save_to, bytes)
+    keeps_image
   }) catch cause {
-    fail Refusal { message: "{reason}, and couldn't save the graph: {cause.message}" }
+    fail Refusal { message: "{stop.reason}, and couldn't save the graph: {cause.message}" }
   }
+
+  Console.print(counts)
+  advice = if is_kept { ": {how_to_resume(stop, options, save_to.path())}" } else { "" }
+  explain(stop.status, "{stop.reason}{advice}")
 }
 
-fn how_to_resume(is_kept: Bool, path: Path, items: ItemLimit, full_pool: PoolSize?) -> Text {
-  if not is_kept { return "" }
-
+fn how_to_resume(stop: Stop, options: RunOptions, path: Path) -> Text {
   var needed = List<Text>()
-  if full_pool is some(cells) { needed.push("--cells above {cells}") }
-  if items != default_items { needed.push("--items {items}") }
+  if stop is :out_of_cells { needed.push("--cells above {options.cells}") }
+  if options.items != default_items { needed.push("--items {options.items}") }
 
-  if needed.is_empty() { return ": to resume, run {path}" }
-  ": to resume, run {path} with {needed.join(" and ")}"
+  if needed.is_empty() { return "to resume, run {path}" }
+  "to resume, run {path} with {needed.join(" and ")}"
 }
 
 fn counts_text(machine: Machine) -> Text {
