@@ -1,34 +1,18 @@
 #!/bin/sh
 # Runs the built program, $PROGRAM, on long runs and deep graphs.
-set -eu
-
-examples=$(dirname "$0")/../examples
-
-# Runs the program, saves what it prints in out and err, and checks its exit code.
-expect_exit() {
-  expected=$1
-  shift
-  code=0
-  "$PROGRAM" "$@" > out 2> err || code=$?
-  [ "$code" = "$expected" ] || { echo "$*: exited with $code, not $expected: $(cat err)"; exit 1; }
-}
-
-field() { sed -n "s/^$1: //p" out; }
-
-expect_field() {
-  [ "$(field "$1")" = "$2" ] || { echo "expected $1: $2, but got: $(cat out)"; exit 1; }
-}
+. "$(dirname "$0")/helpers.sh"
 
 # 28 million rewrites are the same in a tiny pool as in a large one.
-expect_exit 0 run "$examples/fibonacci.lazy"
+cp "$examples/fibonacci.lazy" .
+expect_exit 0 run fibonacci.lazy
 expect_field answer 832040
 rewrites=$(field rewrites)
-expect_exit 0 run "$examples/fibonacci.lazy" --cells 300
+expect_exit 0 run fibonacci.lazy --cells 300
 expect_field answer 832040
 expect_field rewrites "$rewrites"
 
 # A million additions wait at once. The run stops twice, and its parts add up to the whole.
-printf 'sum n = if n == 0 then 0 else n + sum (n - 1)\nmain = sum 1000000\n' > deep.lazy
+sed 's/^main = .*/main = sum 1000000/' "$examples/sum.lazy" > deep.lazy
 expect_exit 0 run deep.lazy --cells 20000000
 rewrites=$(field rewrites)
 expect_exit 3 run deep.lazy --cells 1000

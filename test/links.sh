@@ -1,16 +1,13 @@
 #!/bin/sh
 # Runs the built program, $PROGRAM, in a folder that someone else has put a link in. Wherever that
 # leads, and whenever it appears, no file that the command didn't name may change or be made.
-set -eu
-
-program='sum n = if n == 0 then 0 else n + sum (n - 1)
-main = sum 1000'
+. "$(dirname "$0")/helpers.sh"
 
 set_up() {
   rm -rf home
   mkdir -p home/clone
   cd home/clone
-  echo "$program" > sum.lazy
+  cp "$examples/sum.lazy" .
   "$PROGRAM" build sum.lazy -o sum.grp
   echo precious > ../profile
   ln -s ../profile onward
@@ -20,24 +17,22 @@ set_up() {
 contents() { cksum ../profile sum.lazy sum.grp; ls -AR .. | grep -v '^stopped.grp$'; }
 
 # The run opens its program once it has started, and only then can the pipe be opened to write.
-link_before() { ln -s "$1" stopped.grp; "$PROGRAM" run sum.grp $2; }
+link_before() { ln -s "$1" stopped.grp; capture run sum.grp $2; }
 link_during() {
   timeout 60 sh -c '{ ln -s "$1" stopped.grp; cat sum.grp; } > pipe' sh "$1" &
-  "$PROGRAM" run pipe $2
+  capture run pipe $2
 }
 
-top=$PWD
 for target in ../profile "$top/home/profile" onward sum.lazy sum.grp missing ../missing; do
   for stop in "--cells 100" "--max-rewrites 5"; do
     for link in link_before link_during; do
       set_up
       before=$(contents)
-      code=0
-      $link "$target" "$stop" > "$top/out" 2> "$top/err" || code=$?
+      $link "$target" "$stop"
       wait
-      [ "$(contents)" = "$before" ] || { echo "$link $target $stop: a file was written"; exit 1; }
-      [ $code = 2 ] || { echo "$link $target $stop: exited with $code, not 2"; exit 1; }
-      grep -q 'stopped.grp: access is denied' "$top/err" || { cat "$top/err"; exit 1; }
+      [ "$(contents)" = "$before" ] || complain "wrote a file, given a link to $target"
+      expect_code 2
+      said | grep -q 'stopped.grp: access is denied' || complain "wasn't denied a link to $target"
       cd "$top"
     done
   done
@@ -46,13 +41,11 @@ done
 # A link that the command names is followed.
 set_up
 ln -s ../kept.grp stopped.grp
-code=0
-"$PROGRAM" run sum.lazy --cells 100 --save stopped.grp > "$top/out" 2> "$top/err" || code=$?
-test $code = 3
-"$PROGRAM" run ../kept.grp | grep -qx 'answer: 500500'
+expect_exit 3 run sum.lazy --cells 100 --save stopped.grp
+expect_resumes ../kept.grp
 
 # Whatever has the default name, it makes no difference until a run saves.
-outcome() { "$PROGRAM" run "$@" 2>&1 || echo "exit $?"; }
+outcome() { grp run "$@" 2>&1; echo "exit $(exit_code)"; }
 
 cd "$top"
 for make in 'ln -s stopped.grp' 'ln -s back' 'ln -s stopped.grp/x' 'ln -s sum.lazy/x' \

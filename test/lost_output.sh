@@ -1,26 +1,14 @@
 #!/bin/sh
-# Runs the built program, $PROGRAM, with a standard output that can't all be written. `ulimit -f`
-# stands in for a full disk.
-set -eu
+# Runs the built program, $PROGRAM, with a standard output that can't all be written.
+. "$(dirname "$0")/helpers.sh"
 
-printf 'sum n = if n == 0 then 0 else n + sum (n - 1)\nmain = sum 1000\n' > sum.lazy
+cp "$examples/sum.lazy" .
 lost="grp: couldn't write standard output"
 
-# Runs a command line, which may have redirections, with room for this many blocks in a file.
-grp() {
-  line=$2
-  code=0
-  said=$( (ulimit -f "$1"; eval "\"\$PROGRAM\" $line") 2>&1) || code=$?
-}
-
-expect() {
-  [ "$code $said" = "$1 $2" ] || { echo "$line: expected $1 $2, but got $code $said"; exit 1; }
-}
-
-grp 8 'run sum.lazy --trace --max-rewrites 200 > trace.txt'
-expect 2 "grp: reached the rewrite limit: to resume, run ./stopped.grp
+capture_with_room 8 'run sum.lazy --trace --max-rewrites 200 > trace.txt'
+expect_said 2 "grp: reached the rewrite limit: to resume, run ./stopped.grp
 $lost"
-"$PROGRAM" run stopped.grp | grep -qx 'answer: 500500'
+expect_resumes stopped.grp
 
 # However a command ends, losing any of its output adds one line and changes the exit code.
 printf 'down n = if n == 0 then 1 / 0 else down (n - 1)\nmain = down 100\n' > fault.lazy
@@ -30,17 +18,16 @@ printf 'main = 1 : main\n' > ones.lazy
 for command in 'show sum.lazy' 'run ones.lazy --items 100000' 'run fault.lazy --trace' \
   'run sum.lazy --trace --cells 50' 'run sum.lazy --trace --max-rewrites 50' 'run --help'; do
   cp sum.grp stopped.grp
-  grp unlimited "$command > whole"
-  usual_code=$code usual=$said
+  capture "$command > whole"
+  usual_code=$(exit_code) usual=$(said)
   mv stopped.grp usual.grp
   for output in '> out' '> /dev/full' '>&-' '1< whole'; do
     cp sum.grp stopped.grp
-    rm -f out
-    grp 2 "$command $output"
+    capture_with_room 2 "$command $output"
     if cmp -s whole out; then
-      expect $usual_code "$usual"
+      expect_said $usual_code "$usual"
     else
-      expect 2 "${usual:+$usual
+      expect_said 2 "${usual:+$usual
 }$lost"
     fi
 
@@ -49,26 +36,26 @@ for command in 'show sum.lazy' 'run ones.lazy --items 100000' 'run fault.lazy --
 done
 
 # A failed save is reported too.
-grp 1 'run sum.lazy --trace --cells 100 > /dev/full'
-expect 2 "grp: out of cells, and couldn't save the graph: ./stopped.grp: it's too large
+capture_with_room 1 'run sum.lazy --trace --cells 100 > /dev/full'
+expect_said 2 "grp: out of cells, and couldn't save the graph: ./stopped.grp: it's too large
 $lost"
 
 # An image that's lost there is a failed save.
-grp unlimited 'build sum.lazy -o /dev/stdout > /dev/full'
-expect 2 'grp: /dev/stdout: the disk is full'
+capture 'build sum.lazy -o /dev/stdout > /dev/full'
+expect_said 2 'grp: /dev/stdout: the disk is full'
 
 # A reader that leaves early ends the command quietly.
 mkfifo pipe
 for command in 'run sum.lazy --trace' 'run ones.lazy --items 1000000'; do
-  head -c 1 < pipe > out &
-  grp unlimited "$command > pipe"
+  head -c 1 < pipe > first_byte &
+  capture "$command > pipe"
   wait
-  expect 141 ''
+  expect_said 141 ''
 done
 
 # So does one that has gone before the first write, even if the caller ignores SIGPIPE.
 for action in - ''; do
   trap "$action" PIPE
-  grp unlimited 'show sum.lazy 3<> pipe > pipe 3<&-'
-  expect 141 ''
+  capture 'show sum.lazy 3<> pipe > pipe 3<&-'
+  expect_said 141 ''
 done

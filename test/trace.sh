@@ -2,7 +2,7 @@
 # Runs the built program, $PROGRAM, with long traces whose lines stay short. A line should cost what
 # it prints, however many rewrites came before it, so each of these takes a few seconds. They take
 # minutes if a line pays for the turns that the loop has already made.
-set -eu
+. "$(dirname "$0")/helpers.sh"
 
 check() {
   cat > loop.lazy <<END
@@ -12,11 +12,9 @@ even n = n == 0 || odd (n - 1)
 odd n = n != 0 && even (n - 1)
 main = $1
 END
-  "$PROGRAM" run loop.lazy --cells 4000000 > expected
-  timeout 60 "$PROGRAM" run loop.lazy --cells 4000000 --trace | tail -n 4 | cmp -s - expected || {
-    echo "$1: the trace took over 60 seconds, or changed the answer or the counts"
-    exit 1
-  }
+  expect_exit 0 run loop.lazy --cells 4000000
+  grp run loop.lazy --cells 4000000 --trace 2> err | tail -n 4 | cmp -s - out \
+    || complain "took over a minute, or changed the answer or the counts of $1"
 }
 
 # The loop's result is the answer, an operand, a condition, a function, or shared.
