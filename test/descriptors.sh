@@ -1,11 +1,13 @@
 #!/bin/sh
-# Runs the built program, $PROGRAM, with its save aimed at an image that it also has open as a
-# descriptor.
+# Runs the built program, $PROGRAM, with its save aimed at a descriptor, such as /dev/fd/3. That may
+# lead to an image, a text, an empty file or a pipe, or not be open.
 . "$(dirname "$0")/helpers.sh"
 
 cp "$examples/sum.lazy" .
 expect_exit 3 run sum.lazy --cells 100 --save old.grp
+expect_exit 0 build sum.lazy -o sum.grp
 
+# An image can't be replaced in one step through a descriptor, so it's kept.
 check_image_kept() {
   cp old.grp k.grp
   capture_with_room "$@"
@@ -68,6 +70,29 @@ done
 
 check_descriptor '/dev/fd/3/k.grp 3< .'
 
+# The reason for refusing mustn't land in the image either.
+for way in '/dev/stderr 2>> k.grp' '/dev/fd/2 2<> k.grp' '/dev/stdout >> k.grp 2>&1'; do
+  check_descriptor "$way"
+done
+
+# A text is kept too, and so is a damaged image.
+for command in "build sum.lazy -o" "run sum.lazy --cells 100 --save"; do
+  write_text k.grp
+  capture "$command /dev/fd/3 3>> k.grp"
+  expect_text_kept k.grp
+  expect_nothing_printed
+
+  head -c 10 sum.grp > k.grp
+  expect_exit 2 "$command /dev/fd/3 3>> k.grp"
+  head -c 10 sum.grp | cmp -s - k.grp || complain "changed the damaged image"
+done
+
+for mode in '>>' '<>'; do
+  write_text k.grp
+  capture "build sum.lazy -o /dev/stdout 1$mode k.grp"
+  expect_text_kept k.grp
+done
+
 # An empty file has nothing to lose.
 for way in '/dev/fd/3 3<>' '/dev/fd/3 3>>' '/dev/stdin <' '/dev/stdout >>'; do
   : > k.grp
@@ -75,7 +100,18 @@ for way in '/dev/fd/3 3<>' '/dev/fd/3 3>>' '/dev/stdin <' '/dev/stdout >>'; do
   [ $(exit_code) = 0 ] && cmp -s big.grp k.grp || complain "didn't save"
 done
 
-# The reason for refusing mustn't land in the image either.
-for way in '/dev/stderr 2>> k.grp' '/dev/fd/2 2<> k.grp' '/dev/stdout >> k.grp 2>&1'; do
-  check_descriptor "$way"
-done
+write_text k.grp
+capture 'build sum.lazy -o /dev/stdout > k.grp'
+cmp -s sum.grp k.grp || complain "didn't save to a file that the shell had emptied"
+
+capture 'run sum.lazy --max-rewrites 5 --save /dev/fd/3 3> kept'
+expect_said 4 'grp: reached the rewrite limit: to resume, run /dev/fd/3'
+
+# A caller may collect the output in a file that has no name.
+{ rm unnamed; capture 'build sum.lazy -o /dev/stdout >&3'; cmp sum.grp - <&4; } 3> unnamed 4< unnamed
+
+# A run is refused if the descriptor leads to a pipe, or isn't open.
+capture run sum.lazy --max-rewrites 5 --save /dev/fd/3 --trace 3>&1 | cat
+expect_refused "/dev/fd/3: it's a pipe, a socket or a device that can't be used here"
+capture 'run sum.lazy --save /dev/fd/9 9>&-'
+expect_refused '/dev/fd/9: no such file or folder'

@@ -25,7 +25,9 @@ capture_with_room() {
   room=unlimited
 }
 
-# The rest are about the last command that those ran.
+write_text() { echo precious > "$1"; }
+
+# The rest are about the last command that `grp` ran.
 exit_code() { cat "$top/code"; }
 said() { cat "$top/err"; }
 field() { sed -n "s/^$1: //p" "$top/out"; }
@@ -37,6 +39,7 @@ complain() {
 
 expect_code() { [ "$(exit_code)" = "$1" ] || complain "should have exited with $1"; }
 expect_field() { [ "$(field "$1")" = "$2" ] || complain "gave $1: $(field "$1"), not $2"; }
+expect_nothing_printed() { [ ! -s "$top/out" ] || complain "printed something"; }
 
 # It exited with $1, and $2 is all that it said.
 expect_said() {
@@ -47,7 +50,14 @@ expect_said() {
 # It printed nothing, and gave this reason.
 expect_refused() {
   expect_said 2 "grp: $1"
-  [ ! -s "$top/out" ] || complain "printed something"
+  expect_nothing_printed
+}
+
+# It refused to replace what `write_text` had put in this file.
+expect_text_kept() {
+  echo precious | cmp -s - "$1" || complain "changed the text"
+  expect_code 2
+  said | grep -q "would overwrite a file that isn't an image" || complain "gave the wrong reason"
 }
 
 # This image resumes to the answer of examples/sum.lazy.

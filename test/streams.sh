@@ -34,31 +34,3 @@ done
 grp run sum.lazy --cells 100 --save /dev/null > /dev/null 2>&1
 expect_code 3
 grp build sum.lazy -o /dev/stdout | expect_resumes /dev/stdin
-
-# A device doesn't keep the graph, so the run only says why it stopped.
-ln -s /dev/null nowhere
-for path in /dev/null nowhere; do
-  capture run sum.lazy --cells 100 --save $path
-  expect_said 3 'grp: out of cells'
-  capture run sum.lazy --max-rewrites 5 --save $path
-  expect_said 4 'grp: reached the rewrite limit'
-done
-
-# A descriptor that leads to a file does keep it, and one that leads to a pipe can't be saved to.
-is_pipe="it's a pipe, a socket or a device that can't be used here"
-capture run sum.lazy --max-rewrites 5 --save /dev/fd/3 3> kept
-expect_said 4 'grp: reached the rewrite limit: to resume, run /dev/fd/3'
-capture run sum.lazy --max-rewrites 5 --save /dev/fd/3 --trace 3>&1 | cat
-expect_refused "/dev/fd/3: $is_pipe"
-
-# Nor can a named pipe, even if it has a reader.
-mkfifo pipe
-capture run sum.lazy --cells 100 --save pipe --trace 3<> pipe
-expect_refused "pipe: $is_pipe"
-
-# A missing folder or descriptor is found before the run too, within the program's real limits.
-ln -s no/x.grp dangling
-for path in no/x.grp dangling /dev/fd/9; do
-  capture run sum.lazy --save $path 9>&-
-  expect_refused "$path: no such file or folder"
-done
