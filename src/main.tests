@@ -12,14 +12,47 @@ const square = "square x = x * x\nmain = square (3 + 4)\n"
 fn with_tool(scene: fn()) {
   scenarios.run(main, autostart: false, () => {
     write_file("square.grp", image.encode(graph_of("W * (+ 3 4)")))
-    write_file("sum.grp", image.encode(graph_of("I (S + I (+ 1 2))")))
+    write_file("double.grp", image.encode(graph_of("I (S + I (+ 1 2))")))
     write_file("square.lazy", square)
     scene()
   })
 }
 
+fn run_program(source: Str, options: Str = "") -> CommandResult {
+  write_file("p.lazy", source)
+  run_command("run p.lazy {options}")
+}
+
 fn counts(rewrites: Int, cycles: Int, collections: Int = 0) -> Text {
   "rewrites: {rewrites}\nmemory cycles: {cycles}\ncollections: {collections}\n"
+}
+
+fn answered(answer: Str, rewrites: Int, cycles: Int, collections: Int = 0) -> CommandResult {
+  CommandResult { stdout: "answer: {answer}\n" + counts(rewrites, cycles, collections) }
+}
+
+fn faulted(message: Str, rewrites: Int, cycles: Int) -> CommandResult {
+  CommandResult {
+    exit_code: 1,
+    stdout: counts(rewrites, cycles),
+    stderr: "grp: fault: {message}\n",
+  }
+}
+
+fn out_of_cells(advice: Str, rewrites: Int, cycles: Int, collections: Int) -> CommandResult {
+  CommandResult {
+    exit_code: 3,
+    stdout: counts(rewrites, cycles, collections),
+    stderr: "grp: out of cells: to resume, run {advice}\n",
+  }
+}
+
+fn at_limit(advice: Str, rewrites: Int, cycles: Int) -> CommandResult {
+  CommandResult {
+    exit_code: 4,
+    stdout: counts(rewrites, cycles),
+    stderr: "grp: reached the rewrite limit: to resume, run {advice}\n",
+  }
 }
 
 fn refused(message: Str) -> CommandResult {
@@ -28,7 +61,7 @@ fn refused(message: Str) -> CommandResult {
 
 test "a run prints its answer, rewrites and memory cycles, and saves nothing" with scenarios {
   with_tool(() => {
-    expect run_command("run square.grp") == CommandResult { stdout: "answer: 49\n" + counts(3, 10) }
+    expect run_command("run square.grp") == answered("49", 3, 10)
     expect read_file_bytes("stopped.grp") is none
 
     write_file("truth.grp", image.encode(graph_of("true")))
@@ -41,25 +74,17 @@ test "a run prints its answer, rewrites and memory cycles, and saves nothing" wi
 test "a fault exits with 1" with scenarios {
   with_tool(() => {
     write_file("zero.grp", image.encode(graph_of("/ 1 0")))
-    expect run_command("run zero.grp") == CommandResult {
-      exit_code: 1,
-      stdout: counts(0, 2),
-      stderr: "grp: fault: division by zero, in / 1 0\n",
-    }
+    expect run_command("run zero.grp") == faulted("division by zero, in / 1 0", 0, 2)
   })
 }
 
 test "a run that's out of cells leaves a graph that a larger pool finishes" with scenarios {
   with_tool(() => {
-    expect run_command("run sum.grp --cells 6") == CommandResult {
-      exit_code: 3,
-      stdout: counts(1, 15, 1),
-      stderr: "grp: out of cells: to resume, run ./stopped.grp with --cells above 6\n",
-    }
-
+    expect run_command("run double.grp --cells 6")
+      == out_of_cells("./stopped.grp with --cells above 6", 1, 15, 1)
     expect read_file_bytes("stopped.grp") == image.encode(graph_of("S + I (+ 1 2)"))
     expect run_command("run stopped.grp --cells 7").stdout.starts_with("answer: 6\nrewrites: 4\n")
-    expect run_command("run sum.grp").stdout.starts_with("answer: 6\nrewrites: 5\n")
+    expect run_command("run double.grp").stdout.starts_with("answer: 6\nrewrites: 5\n")
   })
 }
 
@@ -67,14 +92,9 @@ test "a pool may be too small to start, too small to rewrite, or just enough" wi
   with_tool(() => {
     expect run_program("main = S (+) I 4\n", "--cells 2")
       == refused("the graph doesn't fit in the pool: it needs --cells 3 or more")
-    expect run_command("run p.lazy --cells 4") == CommandResult {
-      exit_code: 3,
-      stdout: counts(0, 9, 1),
-      stderr: "grp: out of cells: to resume, run ./stopped.grp with --cells above 4\n",
-    }
-
-    expect run_command("run stopped.grp --cells 5")
-      == CommandResult { stdout: "answer: 8\n" + counts(3, 10) }
+    expect run_command("run p.lazy --cells 4")
+      == out_of_cells("./stopped.grp with --cells above 4", 0, 9, 1)
+    expect run_command("run stopped.grp --cells 5") == answered("8", 3, 10)
   })
 }
 
@@ -83,74 +103,51 @@ test "a run can be taken a rewrite at a time, in one file" with scenarios {
     step = "run square.grp --max-rewrites 1 --save square.grp"
     expect run_command(step).stderr == "grp: reached the rewrite limit: to resume, run square.grp\n"
     expect run_command(step).exit_code == 4
-    expect run_command(step) == CommandResult { stdout: "answer: 49\n" + counts(1, 3) }
+    expect run_command(step) == answered("49", 1, 3)
   })
 }
 
 test "a list shows 50 items, or as many as --items says" with scenarios {
   with_tool(() => {
     write_file("ones.grp", image.encode(graph_of("#0 where #0 = : 1 #0")))
-    expect run_command("run ones.grp")
-      == CommandResult { stdout: "answer: [{"1, ".repeat(50)}...]\n" + counts(0, 100) }
+    expect run_command("run ones.grp") == answered("[{"1, ".repeat(50)}...]", 0, 100)
     expect run_command("run ones.grp --items 1").stdout == "answer: [1, ...]\n" + counts(0, 2)
     expect run_command("run square.grp --items 1") == run_command("run square.grp")
   })
 }
 
-fn run_program(source: Str, options: Str = "") -> CommandResult {
-  write_file("p.lazy", source)
-  run_command("run p.lazy {options}")
-}
-
 test "nothing is evaluated inside an answer that's a function" with scenarios {
   with_tool(() => {
     expect run_program("loop n = loop (n + 1)\nmain = K (+) (loop 0)\n")
-      == CommandResult { stdout: "answer: a function\n" + counts(1, 3) }
+      == answered("a function", 1, 3)
   })
 }
 
 test "division rounds toward zero, and a remainder has the dividend's sign" with scenarios {
   with_tool(() => {
-    expect run_program("main = [-7 / 2, -7 % 2, 7 % -2]\n")
-      == CommandResult { stdout: "answer: [-3, -1, 1]\n" + counts(3, 15) }
+    expect run_program("main = [-7 / 2, -7 % 2, 7 % -2]\n") == answered("[-3, -1, 1]", 3, 15)
   })
 }
 
 test "a list is printed on one line, and what isn't shown isn't evaluated" with scenarios {
   with_tool(() => {
     expect run_program("main = [1 + 2, [true, []], (:) 1]")
-      == CommandResult { stdout: "answer: [3, [true, []], a function]\n" + counts(1, 14) }
+      == answered("[3, [true, []], a function]", 1, 14)
     expect run_program("ones = 1 : ones\nmain = [7, ones, 1 / 0]", "--items 4")
-      == CommandResult { stdout: "answer: [7, [1, 1, ...], ...]\n" + counts(0, 8) }
+      == answered("[7, [1, 1, ...], ...]", 0, 8)
     expect run_program("head = 9\nmain = [head, null [1 / 0], null []]")
-      == CommandResult { stdout: "answer: [9, false, true]\n" + counts(2, 12) }
-    expect run_program("main = [main]", "--items 2")
-      == CommandResult { stdout: "answer: [[[...], ...], ...]\n" + counts(0, 6) }
+      == answered("[9, false, true]", 2, 12)
+    expect run_program("main = [main]", "--items 2") == answered("[[[...], ...], ...]", 0, 6)
   })
 }
 
 test "a fault partway through a list prints no answer" with scenarios {
   with_tool(() => {
-    expect run_program("main = [1, head []]") == CommandResult {
-      exit_code: 1,
-      stdout: counts(0, 5),
-      stderr: "grp: fault: an empty list has no head or tail, in head []\n",
-    }
-
-    expect run_program("main = 1 : 2") == CommandResult {
-      exit_code: 1,
-      stdout: counts(0, 2),
-      stderr: "grp: fault: something that isn't a list was used as one\n",
-    }
+    expect run_program("main = [1, head []]")
+      == faulted("an empty list has no head or tail, in head []", 0, 5)
+    expect run_program("main = 1 : 2")
+      == faulted("something that isn't a list was used as one", 0, 2)
   })
-}
-
-fn faulted(message: Str, rewrites: Int, cycles: Int) -> CommandResult {
-  CommandResult {
-    exit_code: 1,
-    stdout: counts(rewrites, cycles),
-    stderr: "grp: fault: {message}\n",
-  }
 }
 
 test "a fault shows its operation after its message, at no cost" with scenarios {
@@ -171,12 +168,8 @@ test "a fault shows its operation after its message, at no cost" with scenarios 
 
 test "a fault shows values that were found before the run was resumed" with scenarios {
   with_tool(() => {
-    expect run_program("main = (30 + 1) * 3 % (2 - 2)", "--max-rewrites 2") == CommandResult {
-      exit_code: 4,
-      stdout: counts(2, 10),
-      stderr: "grp: reached the rewrite limit: to resume, run ./stopped.grp\n",
-    }
-
+    expect run_program("main = (30 + 1) * 3 % (2 - 2)", "--max-rewrites 2")
+      == at_limit("./stopped.grp", 2, 10)
     expect run_command("run stopped.grp") == faulted("division by zero, in % 93 0", 1, 5)
   })
 }
@@ -223,33 +216,22 @@ test "a value that depends on itself shows no operation" with scenarios {
 
 test "a run that stops in a list resumes from its first item, with any --items" with scenarios {
   with_tool(() => {
-    expect run_program("main = 1 + 1 : 2 + 2 : [3 + 3]", "--max-rewrites 2") == CommandResult {
-      exit_code: 4,
-      stdout: counts(2, 14),
-      stderr: "grp: reached the rewrite limit: to resume, run ./stopped.grp\n",
-    }
-
-    expect run_command("run stopped.grp")
-      == CommandResult { stdout: "answer: [2, 4, 6]\n" + counts(1, 9) }
-    expect run_command("run stopped.grp --items 1")
-      == CommandResult { stdout: "answer: [2, ...]\n" + counts(0, 2) }
+    expect run_program("main = 1 + 1 : 2 + 2 : [3 + 3]", "--max-rewrites 2")
+      == at_limit("./stopped.grp", 2, 14)
+    expect run_command("run stopped.grp") == answered("[2, 4, 6]", 1, 9)
+    expect run_command("run stopped.grp --items 1") == answered("[2, ...]", 0, 2)
   })
 }
 
 test "the advice on resuming repeats --items, unless it's 50" with scenarios {
   with_tool(() => {
-    expect run_program("main = [1+1, 2+2, 1/0]", "--items 2 --max-rewrites 1") == CommandResult {
-      exit_code: 4,
-      stdout: counts(1, 9),
-      stderr: "grp: reached the rewrite limit: to resume, run ./stopped.grp with --items 2\n",
-    }
-
-    expect run_command("run stopped.grp --items 2")
-      == CommandResult { stdout: "answer: [2, 4, ...]\n" + counts(1, 7) }
+    expect run_program("main = [1+1, 2+2, 1/0]", "--items 2 --max-rewrites 1")
+      == at_limit("./stopped.grp with --items 2", 1, 9)
+    expect run_command("run stopped.grp --items 2") == answered("[2, 4, ...]", 1, 7)
 
     advice = "grp: out of cells: to resume, run ./stopped.grp with --cells above 6"
-    expect run_command("run sum.grp --cells 6 --items 60").stderr == "{advice} and --items 60\n"
-    expect run_command("run sum.grp --cells 6 --items 50").stderr == "{advice}\n"
+    expect run_command("run double.grp --cells 6 --items 60").stderr == "{advice} and --items 60\n"
+    expect run_command("run double.grp --cells 6 --items 50").stderr == "{advice}\n"
   })
 }
 
@@ -295,13 +277,14 @@ test "what can't be run or saved is refused" with scenarios {
     write_file("short.grp", image.encode(graph_of("I 1"))[..30])
     expect run_command("run short.grp")
       == refused("short.grp is damaged: its size doesn't match its count of cells")
-    expect run_command("run sum.grp --cells 5")
+    expect run_command("run double.grp --cells 5")
       == refused("the graph doesn't fit in the pool: it needs --cells 6 or more")
-    expect run_command("run sum.grp --cells 6 --save x/y") == refused("x/y: no such file or folder")
+    expect run_command("run double.grp --cells 6 --save x/y")
+      == refused("x/y: no such file or folder")
     for option in [
       "--cells 0", "--cells 4294967297", "--max-rewrites -1", "--items 0", "--items 1000001",
     ] {
-      expect run_command("run sum.grp {option}").exit_code == 2
+      expect run_command("run double.grp {option}").exit_code == 2
     }
   })
 }
@@ -357,17 +340,18 @@ fn would_overwrite(path: Str) -> Text {
   "saving to {path} would overwrite a file that isn't an image"
 }
 
+const sum: [u8] = embed "../examples/sum.lazy"
+
 test "a command that names a text as its output is refused before it starts" with scenarios {
   with_tool(() => {
-    write_file("sum.lazy", "sum n = if n == 0 then 0 else n + sum (n - 1)\nmain = sum 1000\n")
+    write_file("sum.lazy", sum)
     write_file("notes.txt", "Lesson 3: sharing\n")
     write_file("square.grp", "")
     expect run_command("build square.lazy -o square.grp") == CommandResult {}
     expect run_command("build square.grp -o square.lazy") == refused(would_overwrite("square.lazy"))
     expect run_command("run sum.lazy --cells 1000 --save square.lazy")
       == refused(would_overwrite("square.lazy"))
-    expect run_command("run square.lazy --save square.grp")
-      == CommandResult { stdout: "answer: 49\n" + counts(3, 10) }
+    expect run_command("run square.lazy --save square.grp") == answered("49", 3, 10)
     expect run_command("run square.grp --trace --save notes.txt")
       == refused(would_overwrite("notes.txt"))
     expect read_file_bytes("square.lazy") == square.bytes
@@ -378,8 +362,7 @@ test "a text named stopped.grp is kept, and only matters to a run that stops" wi
   with_tool(() => {
     write_file("stopped.grp", "main = 1\n")
     write_file("zero.lazy", "main = 1 / 0\n")
-    expect run_command("run square.lazy")
-      == CommandResult { stdout: "answer: 49\n" + counts(3, 10) }
+    expect run_command("run square.lazy") == answered("49", 3, 10)
     expect run_command("run zero.lazy").exit_code == 1
 
     reason = would_overwrite("./stopped.grp")
@@ -392,7 +375,7 @@ test "a text named stopped.grp is kept, and only matters to a run that stops" wi
 test "a link named stopped.grp that leads to itself doesn't stop a run" with scenarios {
   with_tool(() => {
     main_host().run_function(() => file_details.make_symlink("stopped.grp", "stopped.grp"))
-    expect run_program("main = 6 * 7") == CommandResult { stdout: "answer: 42\n" + counts(1, 3) }
+    expect run_program("main = 6 * 7") == answered("42", 1, 3)
   })
 }
 
@@ -402,9 +385,9 @@ const signature: [u8] = [0x89, 0x47, 0x52, 0x41, 0x50, 0x48, 0x00, 0x01]
 const saves: List<(Text, Int, Text)> = [
   ("build square.lazy -o ./stopped.grp", 0, ""),
   ("build square.grp -o ./stopped.grp", 0, ""),
-  ("run sum.grp --cells 6 --save ./stopped.grp", 3, ""),
+  ("run double.grp --cells 6 --save ./stopped.grp", 3, ""),
   ("run square.lazy --max-rewrites 1 --trace --save ./stopped.grp", 4, ""),
-  ("run sum.grp --cells 6", 3, "out of cells, and couldn't save the graph: "),
+  ("run double.grp --cells 6", 3, "out of cells, and couldn't save the graph: "),
   (
     "run square.lazy --max-rewrites 1",
     4,
@@ -459,8 +442,7 @@ test "a file that can be written but not read is kept, whatever it holds" with s
     }
 
     expect run_command("run square.lazy --save ./stopped.grp") == refused(reason)
-    expect run_command("run square.lazy")
-      == CommandResult { stdout: "answer: 49\n" + counts(3, 10) }
+    expect run_command("run square.lazy") == answered("49", 3, 10)
 
     main_host().run_function(() => file_details.chmod("stopped.grp", 0o600))
     expect read_file_bytes("stopped.grp") == contents
@@ -476,22 +458,17 @@ test "a --save that can never work is refused before the run" with scenarios {
     expect run_command("run square.lazy --save lesson/notes.txt/x.grp")
       == refused("lesson/notes.txt/x.grp: it isn't a folder")
 
-    expect run_command("run square.lazy --max-rewrites 1 --save lesson/x.grp") == CommandResult {
-      exit_code: 4,
-      stdout: counts(1, 7),
-      stderr: "grp: reached the rewrite limit: to resume, run lesson/x.grp\n",
-    }
-
-    expect run_command("run lesson/x.grp")
-      == CommandResult { stdout: "answer: 49\n" + counts(2, 7) }
+    expect run_command("run square.lazy --max-rewrites 1 --save lesson/x.grp")
+      == at_limit("lesson/x.grp", 1, 7)
+    expect run_command("run lesson/x.grp") == answered("49", 2, 7)
   })
 }
 
 test "a full disk shows only at the save" with scenarios {
   with_tool(() => {
     main_host().set_disk_fault(:full)
-    expect run_command("run sum.grp --save x.grp").exit_code == 0
-    expect run_command("run sum.grp --cells 6 --save x.grp")
+    expect run_command("run double.grp --save x.grp").exit_code == 0
+    expect run_command("run double.grp --cells 6 --save x.grp")
       == refused("out of cells, and couldn't save the graph: x.grp: the disk is full")
   })
 }
@@ -499,16 +476,16 @@ test "a full disk shows only at the save" with scenarios {
 // Each link's name, and where it leads.
 const links: List<(Text, Path)> = [
   ("to_folder", "folder"),
-  ("to_image", "sum.grp"),
+  ("to_image", "double.grp"),
   ("to_pipe", "pipe"),
   ("to_new", "folder/new"),
   ("to_no_folder", "missing/new"),
-  ("to_below_image", "sum.grp/new"),
+  ("to_below_image", "double.grp/new"),
   ("to_itself", "to_itself"),
 ]
 
 test "a run starts just if an image can be saved where --save says" with scenarios {
-  first = each(["folder", "sum.grp", "pipe", "missing", "."] + links.map(((name, _)) => name))
+  first = each(["folder", "double.grp", "pipe", "missing", "."] + links.map(((name, _)) => name))
   path = first + each("", "/", "/.", "/new", "/new/", "/new/new", "/../new")
   with_tool(() => {
     write_file("folder/notes.txt", "")
@@ -534,7 +511,7 @@ test "a run starts just if an image can be saved where --save says" with scenari
 test "any other reason to refuse a command is given before its output is judged" with scenarios {
   with_tool(() => {
     expect run_command("build x -o square.lazy") == refused("x: no such file or folder")
-    expect run_command("run sum.grp --cells 5 --save square.lazy")
+    expect run_command("run double.grp --cells 5 --save square.lazy")
       == refused("the graph doesn't fit in the pool: it needs --cells 6 or more")
     write_file("stopped.grp", square)
     expect run_command("run stopped.grp")
@@ -600,11 +577,11 @@ test "show lists the bits of true and []" with scenarios {
 }
 
 test "whatever fails during a save, the file has the old graph or the new one" with scenarios {
-  with_tool(() => check_all_or_nothing("run sum.grp --cells 6 --save sum.grp"))
+  with_tool(() => check_all_or_nothing("run double.grp --cells 6 --save double.grp"))
 }
 
 test "two runs that stop at once leave one whole graph" with scenarios {
-  with_tool(() => check_concurrent("run sum.grp --cells 6", "run square.grp --max-rewrites 1"))
+  with_tool(() => check_concurrent("run double.grp --cells 6", "run square.grp --max-rewrites 1"))
 }
 
 const examples = embed "../examples/"
@@ -635,8 +612,7 @@ test "a program with its own head and tail costs what it did before there were l
     with scenarios {
   with_tool(() => {
     for (name, source) in examples { write_file("./{name}", source) }
-    expect run_command("run primes.lazy --cells 3000")
-      == CommandResult { stdout: "answer: 541\n" + counts(176_634, 759_942, 67) }
+    expect run_command("run primes.lazy --cells 3000") == answered("541", 176_634, 759_942, 67)
   })
 }
 
