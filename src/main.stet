@@ -19,7 +19,7 @@ data BuildOptions {
 Command is cli.Cli
 BuildOptions is cli.Cli { out as "-o --out" }
 
-fn main() -> u8 {
+pub fn main() -> u8 {
   // Any other exit code means that all of standard output was written.
   claim result is 2 | 141 or last Stdout.flush returned :done
   claim before Console.print(_) { Stdout.flush never called }
