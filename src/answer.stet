@@ -2,7 +2,7 @@
 // each piece, in this order, so a list is evaluated only as far as it's shown.
 part proofs/answer
 
-import ./arithmetic { Fault }
+import ./fault { Fault }
 import ./memory { term_for }
 import ./model { Distance, Slot }
 import ./printing { Printing, are_live, has_answer, has_bad_rest, is_due, printed }

@@ -1,19 +1,9 @@
-// The arithmetic unit, and the faults that stop a program for good.
+// The arithmetic unit.
+import ./fault { Fault }
 import ./operator { Operator }
 import ./word { Number, Word }
 
 must not panic
-
-pub table Fault    | message: Str {
-  overflow         | "a result doesn't fit in a 62-bit number"
-  division_by_zero | "division by zero"
-  not_a_number     | "arithmetic or a comparison was given something that isn't a number"
-  not_a_truth      | "a condition isn't true or false"
-  not_a_function   | "something that isn't a function was applied to an argument"
-  not_a_list       | "something that isn't a list was used as one"
-  empty_list       | "an empty list has no head or tail"
-  self_dependent   | "a value depends on itself"
-}
 
 pub inline fn calculate(operator: Operator, a: Number, b: Number) -> Word fails Fault {
   proved require operator.operands == 2

@@ -8,12 +8,12 @@
 part proofs/faults, proofs/walk
 
 import ./answer { ItemLimit, Pair, Piece, Reader, Value, has_value, terms_for }
-import ./arithmetic { Fault, calculate }
+import ./arithmetic { calculate }
+import ./fault { Failure, Fault, Operand, Operation, operand_in, type_fault }
 import ./graph { Graph, loaded_slots }
 import ./memory { Memory, PoolSize, term_for }
 import ./model { Distance, Slot, is_collection, is_node, is_term, redirect, redirect_slot, slot_of }
 import ./notation
-import ./operation { Failure, Operand, Operation, operand_in }
 import ./operator { Operator }
 import ./printing { has_answer }
 import ./resuming { is_copy }
@@ -255,7 +255,7 @@ inline fn Machine.walk(edit self) -> Found fails Failure {
         if @spine.size - @base < operator.arity {
           proof function_is_at_base(@task(), @walked(), operator)
           proof node_is_awaited(@task(), @walked().back_to_base())
-          if @waiting.last() is some(waiting) { fail @refusal(waiting.operator, @base) }
+          if @waiting.last() is some(waiting) { fail @type_failure(waiting.operator, @base) }
           return :done(:function)
         }
 
@@ -319,54 +319,11 @@ inline fn Machine.has_operands(edit self, operator: Operator) -> Bool fails Fail
       :number(_) if operator.operands == 2 => {}
       :truth(_) if operator is :choose => {}
       :empty if operator.takes_list() => {}
-      else => fail @refusal(operator, @spine.size)
+      else => fail @type_failure(operator, @spine.size)
     }
   }
 
   true
-}
-
-// The operator's arguments are on the spine, just below `top`.
-fn Machine.failure(self, fault: Fault, operator: Operator, top: Int) -> Failure {
-  proved require operator.operands > 0, operator.arity <= top <= @spine.size
-  claim result.fault == fault
-  claim result.operation
-    == call_on(@memory.slots, @walked().path[..top], operator).shown(@memory.slots)
-
-  first = operand_in(@memory, @spine[top - 1].argument)
-  if operator.operands < 2 {
-    return Failure { fault, operation: Operation.unary(operator, first) }
-  }
-
-  second = operand_in(@memory, @spine[top - 2].argument)
-  Failure { fault, operation: Operation.binary(operator, first, second) }
-}
-
-// The failure of an operator that has an operand of the wrong type.
-fn Machine.refusal(self, operator: Operator, top: Int) -> Failure {
-  proved require operator.operands > 0, operator.arity <= top <= @spine.size
-  claim result == refusal_on(@memory.slots, @walked().path[..top], operator)
-
-  @failure(wrong_operand(operator), operator, top)
-}
-
-fn Machine.misapplication(self, applied: Operand, argument: Word) -> Failure {
-  proved require @holds(argument)
-
-  Failure {
-    fault: :not_a_function,
-    operation: Operation.application(applied, operand_in(@memory, argument)),
-  }
-}
-
-fn wrong_operand(operator: Operator) -> Fault {
-  if operator is :choose {
-    :not_a_truth
-  } else if operator.takes_list() {
-    :not_a_list
-  } else {
-    :not_a_number
-  }
 }
 
 // Hands the value in focus to the operator that's waiting for it. Returns false if none is.
@@ -407,7 +364,7 @@ inline fn Machine.deliver_pair(edit self) -> Found fails Failure {
   waiting = @waiting.last() else return :done(:pair(@pair))
   if not waiting.operator.takes_list() {
     proof node_is_awaited(@task(), above)
-    fail @refusal(waiting.operator, @base)
+    fail @type_failure(waiting.operator, @base)
   }
 
   _ = @waiting.pop()
@@ -476,7 +433,7 @@ inline fn Machine.rewrite(edit self, operator: Operator) fails Failure {
     :add | :subtract | :multiply | :divide | :remainder | :equal | :unequal | :less | :at_most
         | :greater | :at_least => {
       value = calculate(operator, number_in(first), number_in(@argument(2))) catch fault {
-        fail @failure(fault, operator, @spine.size)
+        fail @operator_failure(fault, operator, @spine.size)
       }
 
       @forward(2, value)
@@ -585,5 +542,41 @@ inline fn Machine.forward(edit self, arity: Int, to: Word) fails Failure {
     step_back(before.task(), before.walked(), top)
     walk_survives(before.task(), @task(), above, address, target.meaning())
     prove @walked() == Walk { ..above, focus: target.meaning() }
+  }
+}
+
+// The rest of this file makes the failures that the walk and the rules report.
+
+// The operator's arguments are on the spine, just below `top`.
+fn Machine.operator_failure(self, fault: Fault, operator: Operator, top: Int) -> Failure {
+  proved require operator.operands > 0, operator.arity <= top <= @spine.size
+  claim result.fault == fault
+  claim result.operation
+    == call_on(@memory.slots, @walked().path[..top], operator).shown(@memory.slots)
+
+  first = operand_in(@memory, @spine[top - 1].argument)
+  if operator.operands < 2 {
+    return Failure { fault, operation: Operation.unary(operator, first) }
+  }
+
+  second = operand_in(@memory, @spine[top - 2].argument)
+  Failure { fault, operation: Operation.binary(operator, first, second) }
+}
+
+// The failure of an operator that has an operand of the wrong type.
+fn Machine.type_failure(self, operator: Operator, top: Int) -> Failure {
+  proved require operator.operands > 0, operator.arity <= top <= @spine.size
+  claim result == type_failure_on(@memory.slots, @walked().path[..top], operator)
+
+  @operator_failure(type_fault(operator), operator, top)
+}
+
+// The failure of applying something that isn't a function.
+fn Machine.misapplication(self, applied: Operand, argument: Word) -> Failure {
+  proved require @holds(argument)
+
+  Failure {
+    fault: :not_a_function,
+    operation: Operation.application(applied, operand_in(@memory, argument)),
   }
 }

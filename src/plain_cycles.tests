@@ -1,12 +1,12 @@
 // Checks the counts of cycles and collections, against a recursive evaluator that charges the
 // prices in README.md. The plain machine can't, since it has no forwarding cells and no collector.
 import ./answer { ItemLimit, Pair, Piece, Value }
-import ./arithmetic { Fault, calculate }
+import ./arithmetic { calculate }
 import ./compiler
+import ./fault { Failure, Fault }
 import ./graph { Graph }
 import ./helpers { Sample }
 import ./machine { Machine, Outcome }
-import ./operation { Failure }
 import ./operator { Operator }
 import ./random_programs { random_program }
 import ./word { Cell, Word }

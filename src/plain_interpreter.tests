@@ -1,10 +1,9 @@
 // Checks laziness and sharing against a textbook call-by-need interpreter, on random programs. The
 // interpreter has variables and thunks, and knows nothing of cells or combinators.
 import ./answer { ItemLimit }
-import ./arithmetic { Fault }
 import ./compiler
+import ./fault { Failure, Fault }
 import ./machine { Machine, Outcome }
-import ./operation { Failure }
 import ./plain_machine { check_against_plain, check_resuming, check_stepping }
 import ./random_programs { Expr, Program, random_program }
 

@@ -1,11 +1,11 @@
 // A slow and obvious machine to compare the real one with. It has endless memory and no forwarding
 // cells, and searches from the root for every rewrite.
 import ./answer { ItemLimit, Pair, Piece, Value }
-import ./arithmetic { Fault, calculate }
+import ./arithmetic { calculate }
+import ./fault { Failure, Fault, Operand, Operation }
 import ./graph { Graph }
 import ./helpers { Sample }
 import ./machine { Machine, Outcome }
-import ./operation { Failure, Operand, Operation }
 import ./operator { Operator }
 import ./word { Cell, Word }
 

@@ -3,8 +3,8 @@
 part proofs/copies, proofs/runs, proofs/same_faults
 
 import ./answer { Piece }
+import ./fault { Failure }
 import ./model { Distance, Slot, is_live, redirect, slot_of }
-import ./operation { Failure }
 import ./printing { due_at, has_answer, has_bad_rest, is_due, printed }
 import ./rules {
   Advance, Call, History, Rewrite, State, call_at, is_faulty, is_function, is_history, is_value,

@@ -3,11 +3,11 @@
 // compiled.
 part proofs/rules
 
-import ./arithmetic { Fault, calculate }
+import ./arithmetic { calculate }
+import ./fault { Failure, Fault, Operand, Operation }
 import ./model {
   Distance, Slot, count_used, is_collection, is_node, redirect, redirect_slot, redirected, slot_of,
 }
-import ./operation { Failure, Operand, Operation }
 import ./operator { Operator }
 import ./printing { has_bad_rest, is_due }
 import ./word { Address, Meaning }

@@ -19,8 +19,8 @@ proof fn applied_value_faults(state: State, walk: Walk) {
   }
 }
 
-spec fn refusal_on(slots: [Slot], path: [Address], operator: Operator) -> Failure {
-  Failure { fault: wrong_operand(operator), operation: call_on(slots, path, operator).shown(slots) }
+spec fn type_failure_on(slots: [Slot], path: [Address], operator: Operator) -> Failure {
+  Failure { fault: type_fault(operator), operation: call_on(slots, path, operator).shown(slots) }
 }
 
 proof fn awaited_value_faults(state: State, walk: Walk, operator: Operator) {
@@ -30,7 +30,7 @@ proof fn awaited_value_faults(state: State, walk: Walk, operator: Operator) {
   require is_walk(state, walk), walk.is_at(operator), operator is not :pair
 
   claim if is_wrong {
-    state.has_fault(refusal_on(state.slots, walk.path, operator))
+    state.has_fault(type_failure_on(state.slots, walk.path, operator))
   }
 
   redex_is_needed(state, walk, operator)
@@ -40,7 +40,7 @@ proof fn node_is_awaited(state: State, walk: Walk) {
   require is_walk(state, walk), walk.path.size == walk.base, not walk.is_looking(state.slots)
   require is_function(state.slots, walk.focus) or is_pair(state.slots, walk.focus)
   claim if walk.waiting.last() is some(last) {
-    state.has_fault(refusal_on(state.slots, walk.path, last.operator))
+    state.has_fault(type_failure_on(state.slots, walk.path, last.operator))
   }
 
   if walk.waiting.last() is some(last) {

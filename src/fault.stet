@@ -1,5 +1,4 @@
-// An operation that has faulted, as the fault's line shows it.
-import ./arithmetic { Fault }
+// The faults that stop a program for good, and the line that reports one.
 import ./memory { Memory, term_for }
 import ./model { is_term }
 import ./operator { Operator }
@@ -8,16 +7,39 @@ import ./word { Number, Word }
 
 must only panic explicitly
 
-// `list` is any list but [].
-pub type Operand = number(Number) | truth(Bool) | empty | list | function | unevaluated
+// A fault, and the operation that had it. A value that depends on itself has no operation, and nor
+// has an answer's rest that isn't a list.
+pub data Failure { fault: Fault, operation: Operation? = none }
+
+pub table Fault    | message: Str {
+  overflow         | "a result doesn't fit in a 62-bit number"
+  division_by_zero | "division by zero"
+  not_a_number     | "arithmetic or a comparison was given something that isn't a number"
+  not_a_truth      | "a condition isn't true or false"
+  not_a_function   | "something that isn't a function was applied to an argument"
+  not_a_list       | "something that isn't a list was used as one"
+  empty_list       | "an empty list has no head or tail"
+  self_dependent   | "a value depends on itself"
+}
 
 pub type Operation =
   | unary(Operator, Operand)
   | binary(Operator, Operand, Operand)
   | application(applied: Operand, argument: Operand)
 
-// A value that depends on itself has no operation, and nor has an answer's rest that isn't a list.
-pub data Failure { fault: Fault, operation: Operation? = none }
+// `list` is any list but [].
+pub type Operand = number(Number) | truth(Bool) | empty | list | function | unevaluated
+
+// The fault of an operator that has an operand of the wrong type.
+pub fn type_fault(operator: Operator) -> Fault {
+  if operator is :choose {
+    :not_a_truth
+  } else if operator.takes_list() {
+    :not_a_list
+  } else {
+    :not_a_number
+  }
+}
 
 // What a word is as the graph stands. This evaluates nothing, and takes no cycles.
 pub fn operand_in(memory: Memory, word: Word) -> Operand {
