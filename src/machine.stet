@@ -29,8 +29,8 @@ pub type Outcome = answer(List<Piece>) | fault(Failure) | out_of_cells | rewrite
 // A cell that the walk has passed through.
 type Step { address: Address, argument: Word }
 
-// An operator whose operand is being evaluated. `slot` is that operand's place on the spine.
-type Waiting { operator: Operator, base: Int, slot: Int }
+// An operator whose operand is being evaluated. `spine_index` is that operand's step.
+type Waiting { operator: Operator, base: Int, spine_index: Int }
 
 pub type Machine {
   pub readonly memory: Memory,
@@ -306,11 +306,11 @@ inline fn Machine.has_operands(edit self, operator: Operator) -> Bool fails Fail
   for position in 1..=operator.operands {
     invariant identical(self, old self)
 
-    slot = @spine.size - position
-    operand = @spine[slot].argument
+    spine_index = @spine.size - position
+    operand = @spine[spine_index].argument
     match operand.meaning() {
       :pointer(_) => {
-        @waiting.push(Waiting { operator, base: @base, slot })
+        @waiting.push(Waiting { operator, base: @base, spine_index })
         @base = @spine.size
         @focus = operand
         prove @walked().resumed() == before
@@ -341,7 +341,7 @@ inline fn Machine.deliver(edit self) -> Bool fails Failure {
   }
 
   waiting = @waiting.pop() else return false
-  @spine[waiting.slot].argument = @focus
+  @spine[waiting.spine_index].argument = @focus
   @base = waiting.base
   @focus = Word.of(:operator(waiting.operator))
   prove @walked() == before.resumed()

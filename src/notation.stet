@@ -67,18 +67,19 @@ fn Writer.count_uses(edit self, root: Word, cells: [Cell]) -> Map<Address, Int> 
   uses
 }
 
-type Piece = function(Word) | argument(Word) | closing_bracket
+type Pending = function(Word) | argument(Word) | closing_bracket
 
-// Writes the pieces, last first. It keeps its own stack, since a graph can be as deep as the pool.
+// Writes what's pending, last first. It keeps its own stack, since a graph can be as deep as the
+// pool.
 fn Writer.add_term(
   edit self,
   edit text: Text,
-  take pieces: List<Piece>,
+  take pending: List<Pending>,
   cells: [Cell],
   uses: Map<Address, Int>,
 ) {
-  while pieces.pop() is some(piece) {
-    word = match piece {
+  while pending.pop() is some(next) {
+    word = match next {
       :function(word) | :argument(word) => @past_forwards(word, cells)
       :closing_bracket => {
         text.add(")")
@@ -86,14 +87,14 @@ fn Writer.add_term(
       }
     }
 
-    if piece is :argument(_) { text.add(" ") }
+    if next is :argument(_) { text.add(" ") }
     if word.meaning() is :pointer(address) and uses.get(address) == 1 {
-      if piece is :argument(_) {
+      if next is :argument(_) {
         text.add("(")
-        pieces.push(:closing_bracket)
+        pending.push(:closing_bracket)
       }
 
-      pieces.extend([:argument(cells[address].argument), :function(cells[address].function)])
+      pending.extend([:argument(cells[address].argument), :function(cells[address].function)])
     } else {
       text.add(word_text(word))
     }

@@ -1,5 +1,5 @@
-// Which terms an answer needs the values of, in what order, and what it shows of each. `items` is
-// always the limit that --items sets. None of this is compiled.
+// Which terms an answer needs the values of, in what order, and what it shows of each. None of this
+// is compiled.
 part proofs/printing
 
 import ./answer { Piece }
@@ -16,8 +16,8 @@ pub spec fn Printing.items(self) -> Int {
 }
 
 // The term whose value is needed next. That's none at the end, and after the last item allowed.
-pub spec fn Printing.due(self, root: Meaning, items: Int) -> Meaning? {
-  if @pieces.size == 0 { root } else if @items() < items { @parts.last() } else { none }
+pub spec fn Printing.due(self, root: Meaning, item_limit: Int) -> Meaning? {
+  if @pieces.size == 0 { root } else if @items() < item_limit { @parts.last() } else { none }
 }
 
 spec fn Printing.is_at_rest(self) -> Bool {
@@ -46,45 +46,45 @@ spec fn Printing.piece_for(self, slots: [Slot], term: Meaning) -> Piece? {
 }
 
 // The first `count` pieces of the answer, if the graph gives that many without a rewrite.
-pub spec fn printed(state: State, items: Int, count: Int) -> Printing? {
-  claim if result is some(so_far) { so_far.items() <= max(items, 0) }
+pub spec fn printed(state: State, item_limit: Int, count: Int) -> Printing? {
+  claim if result is some(so_far) { so_far.items() <= max(item_limit, 0) }
 
   if count <= 0 { return Printing { pieces: [], parts: [] } }
-  earlier = try printed(state, items, count - 1)
-  earlier.after(state.slots, try earlier.due(state.root, items))
+  earlier = try printed(state, item_limit, count - 1)
+  earlier.after(state.slots, try earlier.due(state.root, item_limit))
 }
 
-pub spec fn due_at(state: State, items: Int, count: Int) -> Meaning? {
-  so_far = try printed(state, items, count)
-  so_far.due(state.root, items)
+pub spec fn due_at(state: State, item_limit: Int, count: Int) -> Meaning? {
+  so_far = try printed(state, item_limit, count)
+  so_far.due(state.root, item_limit)
 }
 
 // Printing comes to this term, with everything before it already evaluated.
-pub spec fn is_due(state: State, items: Int, goal: Meaning) -> Bool {
+pub spec fn is_due(state: State, item_limit: Int, goal: Meaning) -> Bool {
   opaque
 
-  any count: Distance { due_at(state, items, count.steps) == goal }
+  any count: Distance { due_at(state, item_limit, count.steps) == goal }
 }
 
-pub spec fn has_answer(state: State, items: Int, pieces: [Piece]) -> Bool {
+pub spec fn has_answer(state: State, item_limit: Int, pieces: [Piece]) -> Bool {
   opaque
 
-  printed(state, items, pieces.size) is some(whole)
+  printed(state, item_limit, pieces.size) is some(whole)
     and whole.pieces == pieces
-    and whole.due(state.root, items) is none
+    and whole.due(state.root, item_limit) is none
 }
 
 // Printing comes to a rest that's a value, but isn't a list.
-pub spec fn has_bad_rest(state: State, items: Int) -> Bool {
+pub spec fn has_bad_rest(state: State, item_limit: Int) -> Bool {
   opaque
 
-  any count: Distance { is_bad_rest_at(state, items, count.steps) }
+  any count: Distance { is_bad_rest_at(state, item_limit, count.steps) }
 }
 
-pub spec fn is_bad_rest_at(state: State, items: Int, count: Int) -> Bool {
-  printed(state, items, count) is some(so_far)
+pub spec fn is_bad_rest_at(state: State, item_limit: Int, count: Int) -> Bool {
+  printed(state, item_limit, count) is some(so_far)
     and so_far.is_at_rest()
-    and so_far.due(state.root, items) is some(rest)
+    and so_far.due(state.root, item_limit) is some(rest)
     and is_value(state.slots, rest)
     and not is_list(state.slots, rest)
 }
@@ -92,26 +92,26 @@ pub spec fn is_bad_rest_at(state: State, items: Int, count: Int) -> Bool {
 // A graph that has its answer has no other, and nothing more in it is ever evaluated.
 pub proof fn answer_is_final(
   state: State,
-  items: Int,
+  item_limit: Int,
   pieces: [Piece],
   other: [Piece],
   after: State,
 ) {
-  require has_answer(state, items, pieces)
-  claim if has_answer(state, items, other) { other == pieces }
-  claim not state.advances_to(after, items)
+  require has_answer(state, item_limit, pieces)
+  claim if has_answer(state, item_limit, other) { other == pieces }
+  claim not state.advances_to(after, item_limit)
 
-  printing_ends(state, items, pieces.size + 1, other.size)
-  printing_ends(state, items, other.size + 1, pieces.size)
+  printing_ends(state, item_limit, pieces.size + 1, other.size)
+  printing_ends(state, item_limit, other.size + 1, pieces.size)
   prove every count: Distance {
-    if due_at(state, items, count.steps) is some(goal) { is_value(state.slots, goal) }
+    if due_at(state, item_limit, count.steps) is some(goal) { is_value(state.slots, goal) }
   } by {
-    printing_ends(state, items, pieces.size + 1, count.steps)
-    printing_ends(state, items, max(count.steps, 0) + 1, pieces.size)
+    printing_ends(state, item_limit, pieces.size + 1, count.steps)
+    printing_ends(state, item_limit, max(count.steps, 0) + 1, pieces.size)
   }
 
   prove every advance: rules.Advance {
-    if state.advances_by(advance, after, items) { not is_value(state.slots, advance.goal) }
+    if state.advances_by(advance, after, item_limit) { not is_value(state.slots, advance.goal) }
   } by {
     rules.value_needs_nothing(
       state.rooted_at(advance.goal),

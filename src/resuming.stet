@@ -58,16 +58,18 @@ spec fn is_same_node(origins: [Address?], slot: Slot, original: Slot) -> Bool {
 }
 
 // What `Machine.run` claims of each of its calls.
-pub spec data Run { start: State, end: State, items: Int, rewrites: Int, collections: Int }
+pub spec data Run { start: State, end: State, item_limit: Int, rewrites: Int, collections: Int }
 
 pub spec fn Run.follows_rules(self) -> Bool {
-  @start.becomes(@end, @items, @rewrites, @collections)
+  @start.becomes(@end, @item_limit, @rewrites, @collections)
 }
 
 // Two runs of a graph have the same graph after the same number of rewrites, in any two pools.
 pub proof fn pool_makes_no_difference(one: Run, other: Run) {
   require one.follows_rules(), other.follows_rules()
-  require is_copy(one.start, other.start), one.items == other.items, one.rewrites == other.rewrites
+  require is_copy(one.start, other.start),
+    one.item_limit == other.item_limit,
+    one.rewrites == other.rewrites
   claim is_copy(one.end, other.end)
 
   prove every mine: History {
@@ -86,7 +88,7 @@ pub proof fn pool_makes_no_difference(one: Run, other: Run) {
 pub proof fn resuming_loses_nothing(stopped: Run, resumed: Run, whole: Run) {
   require stopped.follows_rules(), resumed.follows_rules(), whole.follows_rules()
   require is_copy(stopped.start, whole.start), is_copy(resumed.start, stopped.end)
-  require stopped.items == whole.items, resumed.items == whole.items
+  require stopped.item_limit == whole.item_limit, resumed.item_limit == whole.item_limit
   require whole.rewrites == stopped.rewrites + resumed.rewrites
   claim is_copy(resumed.end, whole.end)
 
@@ -104,33 +106,34 @@ pub proof fn resuming_loses_nothing(stopped: Run, resumed: Run, whole: Run) {
 }
 
 // A copy has an answer just when its original does, and it's the same one.
-pub proof fn copy_has_same_answer(state: State, original: State, items: Int, pieces: [Piece]) {
+pub proof fn copy_has_same_answer(state: State, original: State, item_limit: Int, pieces: [Piece]) {
   require is_copy(state, original)
   claim state.root == original.root or state.root is :pointer(_) and original.root is :pointer(_)
   claim is_function(state.slots, state.root) == is_function(original.slots, original.root)
-  claim has_answer(state, items, pieces) == has_answer(original, items, pieces)
+  claim has_answer(state, item_limit, pieces) == has_answer(original, item_limit, pieces)
 
   prove every copying: Copying {
     if is_copy_by(state, original, copying.origins) {
-      has_answer(state, items, pieces) == has_answer(original, items, pieces)
+      has_answer(state, item_limit, pieces) == has_answer(original, item_limit, pieces)
     }
   } by {
-    same_printing(state, original, copying.origins, items, pieces.size)
+    same_printing(state, original, copying.origins, item_limit, pieces.size)
   }
 }
 
 // Two runs of a graph that fault do so after the same rewrites and show the same, in any two pools.
 pub proof fn pool_changes_no_fault(one: Run, other: Run, mine: Failure, theirs: Failure) {
   require one.follows_rules(), other.follows_rules()
-  require is_copy(one.start, other.start), one.items == other.items
-  require one.end.answer_has_fault(mine, one.items), other.end.answer_has_fault(theirs, one.items)
+  require is_copy(one.start, other.start), one.item_limit == other.item_limit
+  require one.end.answer_has_fault(mine, one.item_limit),
+    other.end.answer_has_fault(theirs, one.item_limit)
   claim mine == theirs and one.rewrites == other.rewrites
 
   no_run_passes_fault(one, other, mine)
   no_run_passes_fault(other, one, theirs)
   pool_makes_no_difference(one, other)
-  copy_has_same_fault(one.end, other.end, one.items, mine)
-  one_fault_is_due(other.end, one.items, mine, theirs)
+  copy_has_same_fault(one.end, other.end, one.item_limit, mine)
+  one_fault_is_due(other.end, one.item_limit, mine, theirs)
 }
 
 // The same goes for a run that's stopped and resumed, and one that never stopped.
@@ -143,9 +146,9 @@ pub proof fn resuming_changes_no_fault(
 ) {
   require stopped.follows_rules(), resumed.follows_rules(), whole.follows_rules()
   require is_copy(stopped.start, whole.start), is_copy(resumed.start, stopped.end)
-  require stopped.items == whole.items, resumed.items == whole.items
-  require resumed.end.answer_has_fault(mine, whole.items)
-  require whole.end.answer_has_fault(theirs, whole.items)
+  require stopped.item_limit == whole.item_limit, resumed.item_limit == whole.item_limit
+  require resumed.end.answer_has_fault(mine, whole.item_limit)
+  require whole.end.answer_has_fault(theirs, whole.item_limit)
   claim mine == theirs
 
   no_run_passes_fault(whole, stopped, theirs)

@@ -162,17 +162,17 @@ pub spec fn State.rewrites_to(self, after: State) -> Bool {
 pub spec fn State.rooted_at(self, goal: Meaning) -> State { State { root: goal, slots: @slots } }
 
 // One rewrite toward the answer, which is one toward the value of what's due to be printed.
-pub spec fn State.advances_to(self, after: State, items: Int) -> Bool {
+pub spec fn State.advances_to(self, after: State, item_limit: Int) -> Bool {
   opaque
 
-  any advance: Advance { @advances_by(advance, after, items) }
+  any advance: Advance { @advances_by(advance, after, item_limit) }
 }
 
 pub spec data Advance { goal: Meaning, rewrite: Rewrite }
 
-pub spec fn State.advances_by(self, advance: Advance, after: State, items: Int) -> Bool {
+pub spec fn State.advances_by(self, advance: Advance, after: State, item_limit: Int) -> Bool {
   Advance { goal, rewrite } = advance
-  is_due(self, items, goal) and @rooted_at(goal).allows(rewrite) and @after(rewrite) == after
+  is_due(self, item_limit, goal) and @rooted_at(goal).allows(rewrite) and @after(rewrite) == after
 }
 
 // A rewrite changes no other application, except that those which shared the redex share its
@@ -206,11 +206,17 @@ pub spec fn State.collects_to(self, after: State) -> Bool {
 }
 
 // Whether exactly these many rewrites and collections, in some order, lead to the end.
-pub spec fn State.becomes(self, end: State, items: Int, rewrites: Int, collections: Int) -> Bool {
+pub spec fn State.becomes(
+  self,
+  end: State,
+  item_limit: Int,
+  rewrites: Int,
+  collections: Int,
+) -> Bool {
   opaque
 
   any history: History {
-    is_history(self, history.earlier, end, items, rewrites, collections)
+    is_history(self, history.earlier, end, item_limit, rewrites, collections)
   }
 }
 
@@ -220,7 +226,7 @@ pub spec fn is_history(
   start: State,
   earlier: [State],
   end: State,
-  items: Int,
+  item_limit: Int,
   rewrites: Int,
   collections: Int,
 ) -> Bool {
@@ -228,41 +234,44 @@ pub spec fn is_history(
 
   last = earlier.last() else return end == start and rewrites == 0 and collections == 0
   rest = earlier[..earlier.size - 1]
-  last.advances_to(end, items) and is_history(start, rest, last, items, rewrites - 1, collections)
-    or last.collects_to(end) and is_history(start, rest, last, items, rewrites, collections - 1)
+  last.advances_to(end, item_limit)
+      and is_history(start, rest, last, item_limit, rewrites - 1, collections)
+    or last.collects_to(end)
+      and is_history(start, rest, last, item_limit, rewrites, collections - 1)
 }
 
-pub spec fn State.answer_needs(self, at: Address, call: Call, items: Int) -> Bool {
+pub spec fn State.answer_needs(self, at: Address, call: Call, item_limit: Int) -> Bool {
   any goal: Meaning {
-    is_due(self, items, goal) and @rooted_at(goal).is_next(at, call)
+    is_due(self, item_limit, goal) and @rooted_at(goal).is_next(at, call)
   }
 }
 
-pub spec fn State.has_next(self, items: Int) -> Bool {
+pub spec fn State.has_next(self, item_limit: Int) -> Bool {
   opaque
 
   any at: Address {
-    redex_at(@slots, :pointer(at)) is some(call) and @answer_needs(at, call, items)
+    redex_at(@slots, :pointer(at)) is some(call) and @answer_needs(at, call, item_limit)
   }
 }
 
 // There's nothing to collect, and the next rewrite takes more cells than are free.
-pub spec fn State.is_full(self, items: Int) -> Bool {
+pub spec fn State.is_full(self, item_limit: Int) -> Bool {
   opaque
 
   @collects_to(self) and any at: Address {
     redex_at(@slots, :pointer(at)) is some(call)
-      and @answer_needs(at, call, items)
+      and @answer_needs(at, call, item_limit)
       and count_used(@slots) + call.operator.new_cells > @slots.size
   }
 }
 
-pub spec fn State.answer_has_fault(self, failure: Failure, items: Int) -> Bool {
+pub spec fn State.answer_has_fault(self, failure: Failure, item_limit: Int) -> Bool {
   opaque
 
-  failure == Failure { fault: :not_a_list } and has_bad_rest(self, items) or any goal: Meaning {
-    is_due(self, items, goal) and @rooted_at(goal).has_fault(failure)
-  }
+  failure == Failure { fault: :not_a_list } and has_bad_rest(self, item_limit)
+    or any goal: Meaning {
+      is_due(self, item_limit, goal) and @rooted_at(goal).has_fault(failure)
+    }
 }
 
 // Only a term that's needed can fault.

@@ -87,7 +87,7 @@ fn run(graph: Graph, options: RunOptions, save_to: Destination) -> Status {
   spec so_far = Run {
     start: graph.in_pool(options.cells),
     end: machine.state(),
-    items: options.items,
+    item_limit: options.items,
     rewrites: machine.rewrites,
     collections: machine.collections,
   }
@@ -109,7 +109,7 @@ fn run(graph: Graph, options: RunOptions, save_to: Destination) -> Status {
 
 spec fn is_stopped(stopped: Run, graph: Graph, options: RunOptions) -> Bool {
   stopped.start == graph.in_pool(options.cells)
-    and stopped.items == options.items
+    and stopped.item_limit == options.items
     and stopped.follows_rules()
     and (stopped.end.is_full(options.items)
       or stopped.rewrites == (options.max_rewrites else Int.max_value()))

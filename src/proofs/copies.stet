@@ -193,10 +193,16 @@ spec fn with_taken(origins: [Address?], mine: [Address], theirs: [Address]) -> [
   }
 }
 
-proof fn same_printing(state: State, original: State, origins: [Address?], items: Int, count: Int) {
+proof fn same_printing(
+  state: State,
+  original: State,
+  origins: [Address?],
+  item_limit: Int,
+  count: Int,
+) {
   require is_copy_by(state, original, origins)
   decreases count
-  claim match (printed(state, items, count), printed(original, items, count)) {
+  claim match (printed(state, item_limit, count), printed(original, item_limit, count)) {
     (some(mine), some(theirs)) => mine.pieces == theirs.pieces
       and mine.parts.size == theirs.parts.size
       and every at, part in mine.parts { origin_of(origins, part) == theirs.parts[at] }
@@ -205,9 +211,9 @@ proof fn same_printing(state: State, original: State, origins: [Address?], items
   }
 
   if count > 0 {
-    same_printing(state, original, origins, items, count - 1)
-    if due_at(state, items, count - 1) is some(term)
-        and due_at(original, items, count - 1) is some(origin) {
+    same_printing(state, original, origins, item_limit, count - 1)
+    if due_at(state, item_limit, count - 1) is some(term)
+        and due_at(original, item_limit, count - 1) is some(origin) {
       same_parts(state, original, origins, term, origin)
       same_call(state, original, origins, term, origin)
       same_pair(state, original, origins, term, origin)
@@ -219,22 +225,22 @@ proof fn same_goal(
   state: State,
   original: State,
   origins: [Address?],
-  items: Int,
+  item_limit: Int,
   mine: Meaning,
   theirs: Meaning,
 ) {
   require is_copy_by(state, original, origins)
-  require is_due(state, items, mine), not is_value(state.slots, mine)
-  require is_due(original, items, theirs), not is_value(original.slots, theirs)
+  require is_due(state, item_limit, mine), not is_value(state.slots, mine)
+  require is_due(original, item_limit, theirs), not is_value(original.slots, theirs)
   claim origin_of(origins, mine) == theirs
 
   prove every count: Distance {
-    if due_at(state, items, count.steps) == mine { origin_of(origins, mine) == theirs }
+    if due_at(state, item_limit, count.steps) == mine { origin_of(origins, mine) == theirs }
   } by {
-    same_printing(state, original, origins, items, count.steps)
-    if due_at(original, items, count.steps) is some(origin) {
+    same_printing(state, original, origins, item_limit, count.steps)
+    if due_at(original, item_limit, count.steps) is some(origin) {
       same_call(state, original, origins, mine, origin)
-      printing.one_goal_is_due(original, items, origin, theirs)
+      printing.one_goal_is_due(original, item_limit, origin, theirs)
     }
   }
 }
@@ -245,19 +251,19 @@ proof fn rewrites_keep_copy(
   original: State,
   after: State,
   original_after: State,
-  items: Int,
+  item_limit: Int,
 ) {
   require is_copy(state, original),
-    state.advances_to(after, items),
-    original.advances_to(original_after, items)
+    state.advances_to(after, item_limit),
+    original.advances_to(original_after, item_limit)
   claim is_copy(after, original_after)
 
   prove every copying: Copying {
     every mine: Advance {
       every theirs: Advance {
         if is_copy_by(state, original, copying.origins)
-            and state.advances_by(mine, after, items)
-            and original.advances_by(theirs, original_after, items) {
+            and state.advances_by(mine, after, item_limit)
+            and original.advances_by(theirs, original_after, item_limit) {
           is_copy(after, original_after)
         }
       }
@@ -267,7 +273,7 @@ proof fn rewrites_keep_copy(
     their_task = original.rooted_at(theirs.goal)
     rules.value_needs_nothing(task, mine.rewrite.at, mine.rewrite.call)
     rules.value_needs_nothing(their_task, theirs.rewrite.at, theirs.rewrite.call)
-    same_goal(state, original, copying.origins, items, mine.goal, theirs.goal)
+    same_goal(state, original, copying.origins, item_limit, mine.goal, theirs.goal)
     same_rewrite_is_next(task, their_task, copying.origins, mine.rewrite, theirs.rewrite)
     same_rule_keeps_copy(state, original, copying.origins, mine.rewrite, theirs.rewrite)
   }

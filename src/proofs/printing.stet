@@ -1,43 +1,46 @@
 // Why only one term is waited for, and why what's been printed outlasts rewrites and collections.
 part of printing
 
-proof fn printing_ends(state: State, items: Int, count: Int, more: Int) {
+proof fn printing_ends(state: State, item_limit: Int, count: Int, more: Int) {
   decreases more
-  claim if count <= more and printed(state, items, count) is none {
-    printed(state, items, more) is none
+  claim if count <= more and printed(state, item_limit, count) is none {
+    printed(state, item_limit, more) is none
   }
 
-  if 0 <= count < more { printing_ends(state, items, count, more - 1) }
+  if 0 <= count < more { printing_ends(state, item_limit, count, more - 1) }
 }
 
-pub proof fn one_goal_is_due(state: State, items: Int, goal: Meaning, other: Meaning) {
-  require is_due(state, items, goal), not is_value(state.slots, goal)
-  require is_due(state, items, other), not is_value(state.slots, other)
+pub proof fn one_goal_is_due(state: State, item_limit: Int, goal: Meaning, other: Meaning) {
+  require is_due(state, item_limit, goal), not is_value(state.slots, goal)
+  require is_due(state, item_limit, other), not is_value(state.slots, other)
   claim goal == other
 
   prove every one: Distance {
     every two: Distance {
-      if due_at(state, items, one.steps) == goal and due_at(state, items, two.steps) == other {
+      if due_at(state, item_limit, one.steps) == goal
+          and due_at(state, item_limit, two.steps) == other {
         goal == other
       }
     }
   } by {
-    printing_ends(state, items, max(one.steps, 0) + 1, two.steps)
-    printing_ends(state, items, max(two.steps, 0) + 1, one.steps)
+    printing_ends(state, item_limit, max(one.steps, 0) + 1, two.steps)
+    printing_ends(state, item_limit, max(two.steps, 0) + 1, one.steps)
   }
 }
 
-pub proof fn goal_hides_bad_rest(state: State, items: Int, goal: Meaning) {
-  require is_due(state, items, goal), not is_value(state.slots, goal)
-  claim not has_bad_rest(state, items)
+pub proof fn goal_hides_bad_rest(state: State, item_limit: Int, goal: Meaning) {
+  require is_due(state, item_limit, goal), not is_value(state.slots, goal)
+  claim not has_bad_rest(state, item_limit)
 
   prove every one: Distance {
     every two: Distance {
-      if due_at(state, items, one.steps) == goal { not is_bad_rest_at(state, items, two.steps) }
+      if due_at(state, item_limit, one.steps) == goal {
+        not is_bad_rest_at(state, item_limit, two.steps)
+      }
     }
   } by {
-    printing_ends(state, items, max(one.steps, 0) + 1, two.steps)
-    printing_ends(state, items, max(two.steps, 0) + 1, one.steps)
+    printing_ends(state, item_limit, max(one.steps, 0) + 1, two.steps)
+    printing_ends(state, item_limit, max(two.steps, 0) + 1, one.steps)
   }
 }
 
@@ -47,15 +50,15 @@ pub spec fn are_live(state: State, terms: [Meaning]) -> Bool {
   }
 }
 
-pub proof fn parts_are_live(state: State, items: Int, count: Int) {
+pub proof fn parts_are_live(state: State, item_limit: Int, count: Int) {
   require is_closed(state.slots), is_term(state.slots, state.root)
   decreases count
   claim is_live(state.slots, state.root, state.root)
-  claim if printed(state, items, count) is some(so_far) { are_live(state, so_far.parts) }
+  claim if printed(state, item_limit, count) is some(so_far) { are_live(state, so_far.parts) }
 
   if count > 0 {
-    parts_are_live(state, items, count - 1)
-    if due_at(state, items, count - 1) is some(term) { value_is_live(state, term) }
+    parts_are_live(state, item_limit, count - 1)
+    if due_at(state, item_limit, count - 1) is some(term) { value_is_live(state, term) }
   }
 }
 
@@ -79,16 +82,16 @@ proof fn value_is_live(state: State, term: Meaning) {
   model.part_is_live(state.slots, state.root, function, item)
 }
 
-pub proof fn printing_survives_collection(state: State, after: State, items: Int, count: Int) {
+pub proof fn printing_survives_collection(state: State, after: State, item_limit: Int, count: Int) {
   require is_closed(state.slots), is_term(state.slots, state.root), state.collects_to(after)
-  require printed(state, items, count) is not none
+  require printed(state, item_limit, count) is not none
   decreases count
-  claim printed(after, items, count) == printed(state, items, count)
+  claim printed(after, item_limit, count) == printed(state, item_limit, count)
 
   if count > 0 {
-    printing_survives_collection(state, after, items, count - 1)
-    parts_are_live(state, items, count - 1)
-    if due_at(state, items, count - 1) is some(term) { value_is_live(state, term) }
+    printing_survives_collection(state, after, item_limit, count - 1)
+    parts_are_live(state, item_limit, count - 1)
+    if due_at(state, item_limit, count - 1) is some(term) { value_is_live(state, term) }
   }
 }
 
@@ -133,19 +136,19 @@ pub proof fn printing_survives_rewrite(
   after: State,
   at: Address,
   target: Meaning,
-  items: Int,
+  item_limit: Int,
   count: Int,
 ) {
   require is_redirected(state.slots, after.slots, at, target)
   require after.root == redirect(state.root, at, target)
   decreases count
-  claim if printed(state, items, count) is some(so_far) {
-    printed(after, items, count) == so_far.redirected(at, target)
+  claim if printed(state, item_limit, count) is some(so_far) {
+    printed(after, item_limit, count) == so_far.redirected(at, target)
   }
 
   if count > 0 {
-    printing_survives_rewrite(state, after, at, target, items, count - 1)
-    if due_at(state, items, count - 1) is some(term) and is_value(state.slots, term) {
+    printing_survives_rewrite(state, after, at, target, item_limit, count - 1)
+    if due_at(state, item_limit, count - 1) is some(term) and is_value(state.slots, term) {
       value_survives(state.slots, after.slots, at, target, term)
     }
   }

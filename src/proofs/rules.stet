@@ -57,43 +57,43 @@ pub proof fn is_rewritten_by(state: State, rewrite: Rewrite, after: State) {
   claim state.rewrites_to(after)
 }
 
-pub proof fn is_advanced_by(state: State, advance: Advance, after: State, items: Int) {
-  require state.advances_by(advance, after, items)
-  claim state.advances_to(after, items)
+pub proof fn is_advanced_by(state: State, advance: Advance, after: State, item_limit: Int) {
+  require state.advances_by(advance, after, item_limit)
+  claim state.advances_to(after, item_limit)
 }
 
-pub proof fn history_begins(start: State, items: Int) {
-  claim start.becomes(start, items, 0, 0)
+pub proof fn history_begins(start: State, item_limit: Int) {
+  claim start.becomes(start, item_limit, 0, 0)
 
-  becomes_by(start, History { earlier: [] }, start, items, 0, 0)
+  becomes_by(start, History { earlier: [] }, start, item_limit, 0, 0)
 }
 
 pub proof fn history_goes_on(
   start: State,
   last: State,
   end: State,
-  items: Int,
+  item_limit: Int,
   rewrites: Int,
   collections: Int,
 ) {
-  spec goes_on = (if last.advances_to(end, items) {
-    start.becomes(end, items, rewrites + 1, collections)
-  }) and (if last.collects_to(end) { start.becomes(end, items, rewrites, collections + 1) })
+  spec goes_on = (if last.advances_to(end, item_limit) {
+    start.becomes(end, item_limit, rewrites + 1, collections)
+  }) and (if last.collects_to(end) { start.becomes(end, item_limit, rewrites, collections + 1) })
 
-  require start.becomes(last, items, rewrites, collections)
+  require start.becomes(last, item_limit, rewrites, collections)
 
   claim goes_on
 
   prove every history: History {
-    if is_history(start, history.earlier, last, items, rewrites, collections) { goes_on }
+    if is_history(start, history.earlier, last, item_limit, rewrites, collections) { goes_on }
   } by {
     longer = History { earlier: history.earlier + [last] }
-    if last.advances_to(end, items) {
-      becomes_by(start, longer, end, items, rewrites + 1, collections)
+    if last.advances_to(end, item_limit) {
+      becomes_by(start, longer, end, item_limit, rewrites + 1, collections)
     }
 
     if last.collects_to(end) {
-      becomes_by(start, longer, end, items, rewrites, collections + 1)
+      becomes_by(start, longer, end, item_limit, rewrites, collections + 1)
     }
   }
 }
@@ -102,12 +102,12 @@ pub proof fn becomes_by(
   start: State,
   history: History,
   end: State,
-  items: Int,
+  item_limit: Int,
   rewrites: Int,
   collections: Int,
 ) {
-  require is_history(start, history.earlier, end, items, rewrites, collections)
-  claim start.becomes(end, items, rewrites, collections)
+  require is_history(start, history.earlier, end, item_limit, rewrites, collections)
+  claim start.becomes(end, item_limit, rewrites, collections)
 }
 
 // Reporting a ring never ends a run that could have gone on.
@@ -152,23 +152,29 @@ pub proof fn faults_at(state: State, term: Meaning, failure: Failure) {
   claim state.has_fault(failure)
 }
 
-pub proof fn goal_faults_count(state: State, items: Int, goal: Meaning) {
-  require is_due(state, items, goal)
-  claim if has_bad_rest(state, items) {
-    state.answer_has_fault(Failure { fault: :not_a_list }, items)
+pub proof fn goal_faults_count(state: State, item_limit: Int, goal: Meaning) {
+  require is_due(state, item_limit, goal)
+  claim if has_bad_rest(state, item_limit) {
+    state.answer_has_fault(Failure { fault: :not_a_list }, item_limit)
   }
 
   claim every failure: Failure {
-    if state.rooted_at(goal).has_fault(failure) { state.answer_has_fault(failure, items) }
+    if state.rooted_at(goal).has_fault(failure) { state.answer_has_fault(failure, item_limit) }
   }
 }
 
-pub proof fn may_stop_before(state: State, items: Int, goal: Meaning, at: Address, call: Call) {
-  require is_due(state, items, goal), state.rooted_at(goal).is_next(at, call)
-  claim state.has_next(items)
+pub proof fn may_stop_before(
+  state: State,
+  item_limit: Int,
+  goal: Meaning,
+  at: Address,
+  call: Call,
+) {
+  require is_due(state, item_limit, goal), state.rooted_at(goal).is_next(at, call)
+  claim state.has_next(item_limit)
   claim if state.collects_to(state)
       and count_used(state.slots) + call.operator.new_cells > state.slots.size {
-    state.is_full(items)
+    state.is_full(item_limit)
   }
 }
 

@@ -118,7 +118,7 @@ proof fn collections_keep_copy(state: State, original: State, after: State, orig
 }
 
 spec fn Run.has_history(self, earlier: [State]) -> Bool {
-  is_history(@start, earlier, @end, @items, @rewrites, @collections)
+  is_history(@start, earlier, @end, @item_limit, @rewrites, @collections)
 }
 
 // The run without its last rewrite or collection.
@@ -136,7 +136,9 @@ spec fn Run.shortened(self, earlier: [State]) -> Run {
 
 proof fn histories_keep_copy(one: Run, mine: [State], other: Run, theirs: [State]) {
   require one.has_history(mine), other.has_history(theirs)
-  require is_copy(one.start, other.start), one.items == other.items, one.rewrites == other.rewrites
+  require is_copy(one.start, other.start),
+    one.item_limit == other.item_limit,
+    one.rewrites == other.rewrites
   decreases mine.size + theirs.size
   claim is_copy(one.end, other.end)
 
@@ -162,14 +164,14 @@ proof fn histories_keep_copy(one: Run, mine: [State], other: Run, theirs: [State
         shorter,
         theirs[..theirs.size - 1],
       )
-      rewrites_keep_copy(one.shortened(mine).end, shorter.end, one.end, other.end, one.items)
+      rewrites_keep_copy(one.shortened(mine).end, shorter.end, one.end, other.end, one.item_limit)
     }
   }
 }
 
 spec fn Run.starts_with(self, first: Run) -> Bool {
   first.start == @start
-    and first.items == @items
+    and first.item_limit == @item_limit
     and first.follows_rules()
     and @after(first).follows_rules()
 }
@@ -178,7 +180,7 @@ spec fn Run.after(self, first: Run) -> Run {
   Run {
     start: first.end,
     end: @end,
-    items: @items,
+    item_limit: @item_limit,
     rewrites: @rewrites - first.rewrites,
     collections: @collections - first.collections,
   }
@@ -205,7 +207,7 @@ proof fn history_splits(run: Run, earlier: [State], rewrites: Int) {
   claim run.splits_at(rewrites)
 
   if rewrites == run.rewrites {
-    rules.history_begins(run.end, run.items)
+    rules.history_begins(run.end, run.item_limit)
     return
   }
 
@@ -215,6 +217,8 @@ proof fn history_splits(run: Run, earlier: [State], rewrites: Int) {
     if first.rewrites == rewrites and shorter.starts_with(first) { run.splits_at(rewrites) }
   } by {
     rest = shorter.after(first)
-    rules.history_goes_on(rest.start, rest.end, run.end, run.items, rest.rewrites, rest.collections)
+    rules.history_goes_on(
+      rest.start, rest.end, run.end, run.item_limit, rest.rewrites, rest.collections,
+    )
   }
 }

@@ -96,26 +96,26 @@ proof fn goal_has_one_fault(state: State, failure: Failure, other: Failure) {
   }
 }
 
-proof fn one_fault_is_due(state: State, items: Int, failure: Failure, other: Failure) {
-  require state.answer_has_fault(failure, items), state.answer_has_fault(other, items)
+proof fn one_fault_is_due(state: State, item_limit: Int, failure: Failure, other: Failure) {
+  require state.answer_has_fault(failure, item_limit), state.answer_has_fault(other, item_limit)
   claim failure == other
 
   prove every goal: Meaning {
     every found: Failure {
-      if is_due(state, items, goal) and state.rooted_at(goal).has_fault(found) {
-        not has_bad_rest(state, items)
+      if is_due(state, item_limit, goal) and state.rooted_at(goal).has_fault(found) {
+        not has_bad_rest(state, item_limit)
       }
     }
   } by {
     goal_has_one_fault(state.rooted_at(goal), found, found)
-    printing.goal_hides_bad_rest(state, items, goal)
+    printing.goal_hides_bad_rest(state, item_limit, goal)
   }
 
   prove every one: Meaning {
     every two: Meaning {
-      if is_due(state, items, one)
+      if is_due(state, item_limit, one)
           and state.rooted_at(one).has_fault(failure)
-          and is_due(state, items, two)
+          and is_due(state, item_limit, two)
           and state.rooted_at(two).has_fault(other) {
         failure == other
       }
@@ -123,7 +123,7 @@ proof fn one_fault_is_due(state: State, items: Int, failure: Failure, other: Fai
   } by {
     goal_has_one_fault(state.rooted_at(one), failure, other)
     goal_has_one_fault(state.rooted_at(two), other, failure)
-    printing.one_goal_is_due(state, items, one, two)
+    printing.one_goal_is_due(state, item_limit, one, two)
   }
 }
 
@@ -140,24 +140,26 @@ proof fn rewritten_goal_has_no_fault(state: State, rewrite: Rewrite, failure: Fa
   }
 }
 
-proof fn fault_is_final(state: State, after: State, items: Int, failure: Failure) {
-  require state.advances_to(after, items)
-  claim not state.answer_has_fault(failure, items)
+proof fn fault_is_final(state: State, after: State, item_limit: Int, failure: Failure) {
+  require state.advances_to(after, item_limit)
+  claim not state.answer_has_fault(failure, item_limit)
 
   prove every advance: Advance {
-    if state.advances_by(advance, after, items) { not state.answer_has_fault(failure, items) }
+    if state.advances_by(advance, after, item_limit) {
+      not state.answer_has_fault(failure, item_limit)
+    }
   } by {
     task = state.rooted_at(advance.goal)
     rules.value_needs_nothing(task, advance.rewrite.at, advance.rewrite.call)
-    printing.goal_hides_bad_rest(state, items, advance.goal)
+    printing.goal_hides_bad_rest(state, item_limit, advance.goal)
     rewritten_goal_has_no_fault(task, advance.rewrite, failure)
     prove every goal: Meaning {
-      if is_due(state, items, goal) and state.rooted_at(goal).has_fault(failure) {
+      if is_due(state, item_limit, goal) and state.rooted_at(goal).has_fault(failure) {
         goal == advance.goal
       }
     } by {
       goal_has_one_fault(state.rooted_at(goal), failure, failure)
-      printing.one_goal_is_due(state, items, goal, advance.goal)
+      printing.one_goal_is_due(state, item_limit, goal, advance.goal)
     }
   }
 }
@@ -238,17 +240,17 @@ proof fn same_ring(state: State, original: State, origins: [Address?]) {
   }
 }
 
-proof fn same_bad_rest(state: State, original: State, origins: [Address?], items: Int) {
+proof fn same_bad_rest(state: State, original: State, origins: [Address?], item_limit: Int) {
   require is_copy_by(state, original, origins)
-  claim has_bad_rest(state, items) == has_bad_rest(original, items)
+  claim has_bad_rest(state, item_limit) == has_bad_rest(original, item_limit)
 
   prove every count: Distance {
-    printing.is_bad_rest_at(state, items, count.steps)
-      == printing.is_bad_rest_at(original, items, count.steps)
+    printing.is_bad_rest_at(state, item_limit, count.steps)
+      == printing.is_bad_rest_at(original, item_limit, count.steps)
   } by {
-    same_printing(state, original, origins, items, count.steps)
-    if due_at(state, items, count.steps) is some(term)
-        and due_at(original, items, count.steps) is some(origin) {
+    same_printing(state, original, origins, item_limit, count.steps)
+    if due_at(state, item_limit, count.steps) is some(term)
+        and due_at(original, item_limit, count.steps) is some(origin) {
       same_operand(state, original, origins, term, origin)
     }
   }
@@ -258,33 +260,35 @@ proof fn same_answer_fault(
   state: State,
   original: State,
   origins: [Address?],
-  items: Int,
+  item_limit: Int,
   failure: Failure,
 ) {
   require is_copy_by(state, original, origins)
-  claim state.answer_has_fault(failure, items) == original.answer_has_fault(failure, items)
+  claim state.answer_has_fault(failure, item_limit)
+    == original.answer_has_fault(failure, item_limit)
 
-  same_bad_rest(state, original, origins, items)
+  same_bad_rest(state, original, origins, item_limit)
   prove every count: Distance {
-    (if due_at(state, items, count.steps) is some(goal)
+    (if due_at(state, item_limit, count.steps) is some(goal)
         and state.rooted_at(goal).has_fault(failure) {
-      original.answer_has_fault(failure, items)
+      original.answer_has_fault(failure, item_limit)
     })
-      and (if due_at(original, items, count.steps) is some(origin)
+      and (if due_at(original, item_limit, count.steps) is some(origin)
           and original.rooted_at(origin).has_fault(failure) {
-            state.answer_has_fault(failure, items)
+            state.answer_has_fault(failure, item_limit)
           })
   } by {
-    same_printing(state, original, origins, items, count.steps)
-    if due_at(state, items, count.steps) is some(goal)
-        and due_at(original, items, count.steps) is some(origin) {
+    same_printing(state, original, origins, item_limit, count.steps)
+    if due_at(state, item_limit, count.steps) is some(goal)
+        and due_at(original, item_limit, count.steps) is some(origin) {
       same_goal_fault(state.rooted_at(goal), original.rooted_at(origin), origins, failure)
     }
   }
 }
 
-proof fn copy_has_same_fault(state: State, original: State, items: Int, failure: Failure) {
-  spec is_same = state.answer_has_fault(failure, items) == original.answer_has_fault(failure, items)
+proof fn copy_has_same_fault(state: State, original: State, item_limit: Int, failure: Failure) {
+  spec is_same =
+    state.answer_has_fault(failure, item_limit) == original.answer_has_fault(failure, item_limit)
 
   require is_copy(state, original)
 
@@ -293,14 +297,14 @@ proof fn copy_has_same_fault(state: State, original: State, items: Int, failure:
   prove every copying: Copying {
     if is_copy_by(state, original, copying.origins) { is_same }
   } by {
-    same_answer_fault(state, original, copying.origins, items, failure)
+    same_answer_fault(state, original, copying.origins, item_limit, failure)
   }
 }
 
 proof fn no_run_passes_fault(faulted: Run, other: Run, failure: Failure) {
-  require faulted.follows_rules(), other.follows_rules(), faulted.items == other.items
+  require faulted.follows_rules(), other.follows_rules(), faulted.item_limit == other.item_limit
   require is_copy(faulted.start, other.start) or is_copy(other.start, faulted.start)
-  require faulted.end.answer_has_fault(failure, faulted.items)
+  require faulted.end.answer_has_fault(failure, faulted.item_limit)
   claim other.rewrites <= faulted.rewrites
 
   prove every history: History {
@@ -311,9 +315,11 @@ proof fn no_run_passes_fault(faulted: Run, other: Run, failure: Failure) {
 }
 
 proof fn no_history_passes_fault(faulted: Run, other: Run, earlier: [State], failure: Failure) {
-  require faulted.follows_rules(), other.has_history(earlier), faulted.items == other.items
+  require faulted.follows_rules(),
+    other.has_history(earlier),
+    faulted.item_limit == other.item_limit
   require is_copy(faulted.start, other.start) or is_copy(other.start, faulted.start)
-  require faulted.end.answer_has_fault(failure, faulted.items)
+  require faulted.end.answer_has_fault(failure, faulted.item_limit)
   decreases earlier.size
   claim other.rewrites <= faulted.rewrites
 
@@ -325,7 +331,8 @@ proof fn no_history_passes_fault(faulted: Run, other: Run, earlier: [State], fai
   // Once it has made as many rewrites, it has the fault too, and can only collect.
   if shorter.rewrites == faulted.rewrites and other.rewrites > shorter.rewrites {
     rules.becomes_by(
-      shorter.start, history, shorter.end, shorter.items, shorter.rewrites, shorter.collections,
+      shorter.start, history, shorter.end, shorter.item_limit, shorter.rewrites,
+      shorter.collections,
     )
     (one, two) = if is_copy(faulted.start, other.start) {
       (faulted, shorter)
@@ -334,7 +341,7 @@ proof fn no_history_passes_fault(faulted: Run, other: Run, earlier: [State], fai
     }
 
     pool_makes_no_difference(one, two)
-    copy_has_same_fault(one.end, two.end, other.items, failure)
-    fault_is_final(shorter.end, other.end, other.items, failure)
+    copy_has_same_fault(one.end, two.end, other.item_limit, failure)
+    fault_is_final(shorter.end, other.end, other.item_limit, failure)
   }
 }

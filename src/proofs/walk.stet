@@ -58,7 +58,7 @@ spec fn Machine.moves_left(self) -> Int {
   fetches = Int(is_pointer(@focus))
   if @spine.size > @base { return fetches + 2 }
   last = @waiting.last() else return fetches
-  if @spine.get(last.slot) is some(step) and is_pointer(step.argument) {
+  if @spine.get(last.spine_index) is some(step) and is_pointer(step.argument) {
     fetches
   } else {
     fetches + 4
@@ -101,7 +101,7 @@ spec fn is_walk(state: State, walk: Walk) -> Bool {
 }
 
 spec fn is_awaited(slots: [Slot], walk: Walk, waiting: Waiting) -> Bool {
-  position = walk.path.size - waiting.slot
+  position = walk.path.size - waiting.spine_index
   0 <= waiting.base <= walk.path.size - waiting.operator.arity
     and 1 <= position <= waiting.operator.operands
     and argument_on(slots, walk.path, position) == walk.focus
