@@ -6,7 +6,7 @@ import ./word { Number, Word }
 must not panic
 
 pub inline fn calculate(operator: Operator, a: Number, b: Number) -> Word fails Fault {
-  proved require operator.operands == 2
+  proved require operator.takes_numbers()
 
   // A number is the exact result, and is refused only when there's none or it doesn't fit.
   claim if is_arithmetic(operator) {
@@ -37,7 +37,7 @@ pub inline fn calculate(operator: Operator, a: Number, b: Number) -> Word fails 
     :greater => Word.of(:truth(a > b))
     :at_least => Word.of(:truth(a >= b))
     :s | :k | :i | :b | :c | :w | :y | :choose | :pair | :head | :tail | :null =>
-      panic("only arithmetic has two operands")
+      panic("this operator doesn't take numbers")
   }
 }
 

@@ -1,4 +1,4 @@
-// Two ways for a test to make a graph: from its notation, or at random.
+// What the tests of the machine share. They make a graph from its notation, or at random.
 import random
 import ./graph { Graph }
 import ./operator { Operator }
@@ -128,3 +128,7 @@ pub fn Sample.list_graph(self) -> Graph {
 }
 
 pub fn Sample.graphs(self) -> List<Graph> { [@graph(), @list_graph()] }
+
+// The plain models use this, so that they don't share a slip in the operator's own method. The
+// codes are README.md's.
+pub fn takes_numbers(operator: Operator) -> Bool { 8 <= Int(operator) <= 18 }

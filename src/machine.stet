@@ -316,7 +316,7 @@ inline fn Machine.has_operands(edit self, operator: Operator) -> Bool fails Fail
         prove @walked().resumed() == before
         return false
       }
-      :number(_) if operator.operands == 2 => {}
+      :number(_) if operator.takes_numbers() => {}
       :truth(_) if operator is :choose => {}
       :empty if operator.takes_list() => {}
       else => fail @type_failure(operator, @spine.size)
@@ -447,7 +447,7 @@ inline fn Machine.rewrite(edit self, operator: Operator) fails Failure {
   prove if operator is :b | :c | :w { before.after(made) == @task() }
   prove if operator is :k | :i | :y | :choose { before.after(made) == @task() }
   prove if operator.takes_list() { before.after(made) == @task() }
-  prove if operator.operands == 2 { before.after(made) == @task() }
+  prove if operator.takes_numbers() { before.after(made) == @task() }
   proof rules.is_rewritten_by(before, made, @task())
 }
 

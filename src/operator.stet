@@ -34,4 +34,5 @@ pub fn Operator.from_symbol(symbol: Str) -> Operator? {
   Operator.all.first_where(operator => operator.symbol == symbol)
 }
 
+pub inline fn Operator.takes_numbers(self) -> Bool { @operands == 2 }
 pub inline fn Operator.takes_list(self) -> Bool { self is :head | :tail | :null }

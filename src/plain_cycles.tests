@@ -5,7 +5,7 @@ import ./arithmetic { calculate }
 import ./compiler
 import ./fault { Failure, Fault }
 import ./graph { Graph }
-import ./helpers { Sample }
+import ./helpers { Sample, takes_numbers }
 import ./machine { Machine, Outcome }
 import ./operator { Operator }
 import ./random_programs { random_program }
@@ -122,7 +122,7 @@ fn Meter.evaluate(edit self, word: Word, depth: Int) -> Value fails Outcome {
 
 fn check_operand(operator: Operator, value: Value) fails Outcome {
   if operator is :choose and value is not :truth(_) { fail faulted(:not_a_truth) }
-  if operator.operands == 2 and value is not :number(_) { fail faulted(:not_a_number) }
+  if takes_numbers(operator) and value is not :number(_) { fail faulted(:not_a_number) }
   if operator is :head | :tail | :null and value is not :empty | :pair(_) {
     fail faulted(:not_a_list)
   }

@@ -3,6 +3,7 @@
 import ./answer { ItemLimit }
 import ./compiler
 import ./fault { Failure, Fault }
+import ./helpers { takes_numbers }
 import ./machine { Machine, Outcome }
 import ./plain_machine { check_against_plain, check_resuming, check_stepping }
 import ./random_programs { Expr, Program, random_program }
@@ -189,7 +190,8 @@ fn Interpreter.check_report(edit self, report: Report, line: Str) {
 fn check_against_interpreter(program: Program, items: ItemLimit) -> Bool {
   graph = compiler.compile(program.source())
   var machine = Machine(graph, graph.cells.size + 20_000), calculations = 0
-  outcome = machine.run(10_000, items, (_, operator) => calculations += Int(operator.operands == 2))
+  outcome =
+    machine.run(10_000, items, (_, operator) => calculations += Int(takes_numbers(operator)))
 
   var interpreter = Interpreter { items_left: items }
   expected = interpreter.run(program) catch stuck {

@@ -4,7 +4,7 @@ import ./answer { ItemLimit, Pair, Piece, Value }
 import ./arithmetic { calculate }
 import ./fault { Failure, Fault, Operand, Operation }
 import ./graph { Graph }
-import ./helpers { Sample }
+import ./helpers { Sample, takes_numbers }
 import ./machine { Machine, Outcome }
 import ./operator { Operator }
 import ./word { Cell, Word }
@@ -87,7 +87,7 @@ fn Plain.next(self, word: Word, needed_by: [Int]) -> Next {
       return :stop(faulted(:not_a_truth, @call(operator, arguments)))
     }
 
-    if operator.operands == 2 and value is not :number(_) {
+    if takes_numbers(operator) and value is not :number(_) {
       return :stop(faulted(:not_a_number, @call(operator, arguments)))
     }
 
@@ -136,7 +136,7 @@ fn Plain.rewrite(edit self, operator: Operator, at: Int, arguments: [Word]) fail
     (:head, [list]) => @replace(at, @cell(@cell(list).function).argument)
     (:tail, [list]) => @replace(at, @cell(list).argument)
     (_, [a, b])
-        if (a.meaning(), b.meaning()) is (:number(m), :number(n)) and operator.operands == 2 => {
+        if (a.meaning(), b.meaning()) is (:number(m), :number(n)) and takes_numbers(operator) => {
       @replace(at, calculate(operator, m, n))
     }
     else => panic("no rule matches")

@@ -112,6 +112,12 @@ pub spec fn State.after(self, rewrite: Rewrite) -> State? {
   }
 }
 
+// This doesn't call the operator's own method, so that one slip can't change both.
+spec fn takes_numbers(operator: Operator) -> Bool {
+  operator is :add | :subtract | :multiply | :divide | :remainder
+    or operator is :equal | :unequal | :less | :at_most | :greater | :at_least
+}
+
 // The result of a rule that makes no application.
 pub spec fn Call.existing_result(self, slots: [Slot]) -> Meaning? {
   match (@operator, @arguments) {
@@ -120,7 +126,7 @@ pub spec fn Call.existing_result(self, slots: [Slot]) -> Meaning? {
     (:head, [list]) => pair_at(slots, list)?.0
     (:tail, [list]) => pair_at(slots, list)?.1
     (:null, [list]) => Meaning.truth(list is :empty)
-    (_, [:number(a), :number(b)]) if @operator.operands == 2 => {
+    (_, [:number(a), :number(b)]) if takes_numbers(@operator) => {
       word = calculate(@operator, a, b) catch _ { return none }
       word.meaning()
     }
@@ -319,7 +325,7 @@ spec fn is_fault_of(slots: [Slot], term: Meaning, fault: Fault) -> Bool {
   if call.operator is :head | :tail and call.arguments is [:empty] { return fault is :empty_list }
   if call.existing_result(slots) == term { return fault is :self_dependent }
   [:number(a), :number(b)] = call.arguments else return false
-  call.operator.operands == 2 and calculate(call.operator, a, b) fails found and found == fault
+  takes_numbers(call.operator) and calculate(call.operator, a, b) fails found and found == fault
 }
 
 // A redex is shown with the operands that it waits for, and any other cell with its two parts.
