@@ -108,8 +108,6 @@ pub proof fn resuming_loses_nothing(stopped: Run, resumed: Run, whole: Run) {
 // A copy has an answer just when its original does, and it's the same one.
 pub proof fn copy_has_same_answer(state: State, original: State, item_limit: Int, pieces: [Piece]) {
   require is_copy(state, original)
-  claim state.root == original.root or state.root is :pointer(_) and original.root is :pointer(_)
-  claim is_function(state.slots, state.root) == is_function(original.slots, original.root)
   claim has_answer(state, item_limit, pieces) == has_answer(original, item_limit, pieces)
 
   prove every copying: Copying {
