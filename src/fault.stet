@@ -1,11 +1,8 @@
 // The faults that stop a program for good, and the line that reports one.
-import ./memory { Memory, term_for }
-import ./model { is_term }
 import ./operator { Operator }
-import ./rules { operand_at }
-import ./word { Number, Word }
+import ./word { Number }
 
-must only panic explicitly
+must not panic
 
 // A fault, and the operation that had it. A value that depends on itself has no operation, and nor
 // has an answer's rest that isn't a list.
@@ -41,31 +38,6 @@ pub fn type_fault(operator: Operator) -> Fault {
   }
 }
 
-// What a word is as the graph stands. This evaluates nothing, and takes no cycles.
-pub fn operand_in(memory: Memory, word: Word) -> Operand {
-  spec term = term_for(memory.slots, word)
-  proved require memory.is_sound(), is_term(memory.slots, term)
-  claim result == operand_at(memory.slots, term)
-  claim terminates
-
-  // A value has two cells at most.
-  var head = memory.peek(word), arguments = 0
-  for _ in 0..2 {
-    :application(_, cell) = head else break
-    head = memory.peek(cell.function)
-    arguments += 1
-  }
-
-  match (head.word().meaning(), arguments) {
-    (:number(number), 0) => :number(number)
-    (:truth(truth), 0) => :truth(truth)
-    (:empty, 0) => :empty
-    (:operator(:pair), 2) => :list
-    (:operator(operator), _) if arguments < operator.arity => :function
-    else => :unevaluated
-  }
-}
-
 pub fn Failure.text(self) -> Text {
   operation = @operation else return @fault.message
   "{@fault.message}, in {operation.text()}"
@@ -79,7 +51,7 @@ pub fn Operation.text(self) -> Text {
   }
 }
 
-fn Operand.text(self) -> Text {
+pub fn Operand.text(self) -> Text {
   match self {
     :number(number) => "{number}"
     :truth(truth) => "{truth}"

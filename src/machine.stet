@@ -9,7 +9,7 @@ part proofs/faults, proofs/walk
 
 import ./answer { ItemLimit, Pair, Piece, Reader, Value, has_value, terms_for }
 import ./arithmetic { calculate }
-import ./fault { Failure, Fault, Operand, Operation, operand_in, type_fault }
+import ./fault { Failure, Fault, Operand, Operation, type_fault }
 import ./graph { Graph, loaded_slots }
 import ./memory { Memory, PoolSize, term_for }
 import ./model { Distance, Slot, is_collection, is_node, is_term, redirect, redirect_slot, slot_of }
@@ -18,7 +18,8 @@ import ./operator { Operator }
 import ./printing { has_answer }
 import ./resuming { is_copy }
 import ./rules {
-  Call, Rewrite, State, is_data, is_faulty, is_function, is_pair, is_value, needed_by, redex_at,
+  Call, Rewrite, State, is_data, is_faulty, is_function, is_pair, is_value, needed_by, operand_at,
+  redex_at,
 }
 import ./word { Address, Cell, Meaning, Number, Word }
 
@@ -578,5 +579,30 @@ fn Machine.misapplication(self, applied: Operand, argument: Word) -> Failure {
   Failure {
     fault: :not_a_function,
     operation: Operation.application(applied, operand_in(@memory, argument)),
+  }
+}
+
+// What a word is as the graph stands. This evaluates nothing, and takes no cycles.
+fn operand_in(memory: Memory, word: Word) -> Operand {
+  spec term = term_for(memory.slots, word)
+  proved require memory.is_sound(), is_term(memory.slots, term)
+  claim result == operand_at(memory.slots, term)
+  claim terminates
+
+  // A value has two cells at most.
+  var head = memory.peek(word), arguments = 0
+  for _ in 0..2 {
+    :application(_, cell) = head else break
+    head = memory.peek(cell.function)
+    arguments += 1
+  }
+
+  match (head.word().meaning(), arguments) {
+    (:number(number), 0) => :number(number)
+    (:truth(truth), 0) => :truth(truth)
+    (:empty, 0) => :empty
+    (:operator(:pair), 2) => :list
+    (:operator(operator), _) if arguments < operator.arity => :function
+    else => :unevaluated
   }
 }

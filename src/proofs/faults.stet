@@ -3,8 +3,8 @@ part of machine
 
 proof fn applied_value_faults(state: State, walk: Walk) {
   spec shown = Operation.application(
-    rules.operand_at(state.slots, walk.focus),
-    rules.operand_at(state.slots, argument_on(state.slots, walk.path, 1)),
+    operand_at(state.slots, walk.focus),
+    operand_at(state.slots, argument_on(state.slots, walk.path, 1)),
   )
 
   require is_walk(state, walk), is_data(state.slots, walk.focus)
