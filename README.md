@@ -1,12 +1,17 @@
 # grp, a graph reduction processor
 
-An invented processor that runs functional programs without a program counter. A program is a graph
-of binary cells, each a function applied to an argument. The processor walks to the next operation
-and overwrites that part of the graph, so a shared expression is evaluated once, and one that isn't
-needed is never evaluated.
+grp is an invented processor that runs functional programs without a program counter. It's for learners
+who know some functional programming, and want to see how a machine can run it. A program is a graph of
+binary cells, and each cell is a function applied to an argument. The processor walks to the next
+operation and overwrites that part of the graph with its result. So a shared expression is evaluated
+once, and one that isn't needed is never evaluated.
 
-Build it with `stet build -o tmp/grp`, and put tmp/ on your PATH.
+## Running a program
+Build the command in this folder, and run an example. `--trace` prints the graph after each rewrite, and
+the last four lines give the answer and what it cost.
 
+    $ stet build -o tmp/grp
+    $ export PATH="$PWD/tmp:$PATH"
     $ cat examples/square.lazy
     -- Both uses of x point to one cell, so 3 + 4 is added once. Run it with --trace to watch.
     square x = x * x
@@ -21,52 +26,6 @@ Build it with `stet build -o tmp/grp`, and put tmp/ on your PATH.
     rewrites: 3
     memory cycles: 10
     collections: 0
-
-`run` takes a program's text or an image of its cells. `build` saves that image, and `show` lists it.
-
-    $ grp build examples/square.lazy -o square.grp
-    $ grp show square.grp
-    graph: W * (+ 3 4)
-    root: #0
-        #0  0000000000000004 0000000000000008  #1 #2
-        #1  0000000000000016 000000000000002a  W *
-        #2  000000000000000c 0000000000000011  #3 4
-        #3  0000000000000022 000000000000000d  + 3
-
-The pool has a million cells, or as many as `--cells` says. A run that fills it, or that reaches
-`--max-rewrites`, stops between rewrites and saves its graph in stopped.grp, or where `--save` says.
-That's an ordinary image, since the graph is all the state that there is.
-
-    $ grp run examples/sum.lazy --cells 1000
-    rewrites: 4901
-    memory cycles: 62863
-    collections: 23
-    grp: out of cells: to resume, run ./stopped.grp with --cells above 1000
-    $ grp run stopped.grp --cells 4000
-    answer: 500500
-    rewrites: 6105
-    memory cycles: 29592
-    collections: 1
-
-A save replaces a file only if it's empty or begins with an image's eight-byte signature. If `--out` or
-`--save` names a file that holds anything else, or can't be read, the command is refused, and a run
-doesn't start. If that file is the default, or turns up during the run, it's kept and the save fails.
-
-    $ grp build square.grp -o examples/square.lazy
-    grp: saving to examples/square.lazy would overwrite a file that isn't an image
-
-A save through a descriptor, such as /dev/stdout or /dev/fd/3, can't replace a file in one step. So it's
-refused in the same way unless the file is empty. `build` can also write to a pipe.
-
-A run is also refused before it starts if `--save` names a folder, a pipe, or a file whose folder is
-missing or isn't a folder.
-
-It exits with 0 for an answer, 1 for a fault such as a division by zero, 2 for a file or an option
-that it can't use, 3 when it's out of cells, and 4 at the rewrite limit.
-
-If any of its standard output was lost, it ends with `grp: couldn't write standard output` and exits
-with 2. A fault still gives its line first, and a stopped run still saves its graph and says how to
-resume. A reader that leaves early, as in `| head`, ends it quietly with 141.
 
 ## The language
 A program is a list of definitions, and its answer is `main`: a number, `true`, `false`, a list or a
@@ -129,6 +88,63 @@ An operand is shown as a number, `true`, `false`, `[]`, `(a list)` or `(a functi
 just to be shown, so one that has no value yet is `_`, and `true + (1 + 2)` shows `+ true _`. No operation
 is shown for a value that depends on itself, or for an answer whose rest isn't a list.
 
+## The commands
+### Images
+`run` takes a program's text or an image of its cells. `build` saves that image, and `show` lists it.
+
+    $ grp build examples/square.lazy -o square.grp
+    $ grp show square.grp
+    graph: W * (+ 3 4)
+    root: #0
+        #0  0000000000000004 0000000000000008  #1 #2
+        #1  0000000000000016 000000000000002a  W *
+        #2  000000000000000c 0000000000000011  #3 4
+        #3  0000000000000022 000000000000000d  + 3
+
+### Stopping and resuming
+The pool has a million cells, or as many as `--cells` says. A run that fills it, or that reaches
+`--max-rewrites`, stops between rewrites and saves its graph in stopped.grp, or where `--save` says.
+That's an ordinary image, since the graph is all the state that there is.
+
+    $ grp run examples/sum.lazy --cells 1000
+    rewrites: 4901
+    memory cycles: 62863
+    collections: 23
+    grp: out of cells: to resume, run ./stopped.grp with --cells above 1000
+    $ grp run stopped.grp --cells 4000
+    answer: 500500
+    rewrites: 6105
+    memory cycles: 29592
+    collections: 1
+
+### What a save may replace
+A save replaces a file only if it's empty or begins with an image's eight-byte signature. That may be
+another program's image, a damaged one or the command's own input. If `--out` or `--save` names a file
+that holds anything else, or can't be read, the command is refused, and a run doesn't start. If that file
+is the default, or turns up during the run, it's kept, and only the save fails.
+
+    $ grp build square.grp -o examples/square.lazy
+    grp: saving to examples/square.lazy would overwrite a file that isn't an image
+
+A save through a descriptor, such as /dev/stdout or /dev/fd/3, can't replace a file in one step. So it's
+refused in the same way unless the file is empty. `build` can also write to a pipe.
+
+A run is also refused before it starts if `--save` names a folder, a pipe, or a file whose folder is
+missing or isn't a folder.
+
+### Exit codes
+| Code | Meaning |
+|-|-|
+| 0 | The command finished, and a run printed its answer. |
+| 1 | The program had a fault, such as a division by zero. |
+| 2 | The command couldn't use a file or an option, or some of its standard output was lost. |
+| 3 | The run was out of cells. |
+| 4 | The run reached `--max-rewrites`. |
+| 141 | The reader of its output left early, as in `\| head`. This has no message. |
+
+If output was lost, the last message is `grp: couldn't write standard output`. A fault still gives its
+line first, and a stopped run still saves its graph and says how to resume.
+
 ## The machine
 The compiler replaces variables with combinators, which leaves only these rules.
 
@@ -163,13 +179,28 @@ what K does.
 **Collections.** When a rewrite needs more cells than are free, the processor frees those that the
 root doesn't lead to. It's out of cells only if that's not enough.
 
-**Speed.** Expect 40 to 60 million rewrites a second, and far fewer when the pool is nearly full of
-live cells. Filling the default pool takes over a second, and filling ten million cells most of a
-minute. A run that keeps only a few hundred of a million cells free can take minutes, so give it a
-larger pool. Compiled code grows with up to the cube of the number of local variables in use at once,
-which matters from about a hundred.
+## Speed and limits
+Expect 40 to 60 million rewrites a second. In a roomy pool, a list of a million items takes seconds at most.
 
-## What's proved, and what's tested
+**Filling the default pool can take over a minute, with nothing printed.** A pool that's nearly full of
+live cells isn't out of cells, so it's collected again and again, for a few cells each time. This program
+has no base case, and takes one to three minutes to run out. If a correct program is that slow, give it
+more `--cells`.
+
+    fib n = if n < 2 then n else fib (n - 1) + fib (n - 2)
+    total n = fib (n % 10) + total (n + 1)
+    main = total 0
+
+**Sharing a partly applied function can make its loop fill the pool.** This program runs out of the default
+million cells, though with `main = [wait 7 1000000, wait 7 1]` it runs in 100.
+
+    wait x n = if n == 0 then x else wait x (n - 1)
+    main = let w = wait 7 in [w 1000000, w 1]
+
+**Many local variables are costly.** Compiled code grows with up to the cube of the number that are in use
+at once, which matters from about a hundred.
+
+## What's proved
 The machine is proved against a plain description of its graph and its rules, which is in
 src/model.stet, src/rules.stet, src/printing.stet and src/resuming.stet. These hold for every graph, every
 pool and every `--items`:
@@ -202,30 +233,27 @@ It's also proved that no command writes a file except by a save, and that every 
 check of the file that it would replace. And `run` and `show` exit with 0, 1, 3 or 4 only if all that they
 printed on standard output was written. For `--help`, and an image that's saved there, that's only tested.
 
-The machine's proofs start from a graph, and end before anything is printed. These are only tested:
-- That the compiler's graph means what the text does, with its sharing and laziness. 8,000 random
-  programs, with lists, globals, hidden names and every operator, print the same answer as a call-by-need
-  interpreter, and never with more arithmetic. One that faults shows the same operation, though an
-  operand that it didn't need may be `_`.
-- That bad text is refused and doesn't crash the compiler. A plain grammar judges every short program
-  over a sample of words, and 10,000 damaged ones. Others have their characters damaged.
-- Memory cycles, and that a collection is made only when a rewrite is short of cells. A separate meter
-  agrees at every rewrite of 48,000 runs, which use every rule.
-- That the tags, and the operators' codes and symbols, are the ones above.
-- Reading the options and the file, what's printed, and the exit codes. That includes a list's brackets
-  and `...`, the text of a fault's line, and leaving out "to resume" for a device.
-- That a million items take only seconds, and that older programs keep their counts.
-- That "to resume" gives the options that lead to the same answer or fault.
-- That a save goes to the right file, isn't mixed with what's printed, and leaves the old image or the
-  new one, whole. It's tried by names, links and descriptors, on a disk that fills. A failed save through
-  a descriptor may leave part of an image in a file that was empty.
-- That a `--save` with no folder to go in, or that names a folder or a pipe, is refused before the run, and
-  that a link named stopped.grp matters only to a save.
-- That a save's check passes a file only if it's empty or begins with an image's signature. It's tried on
-  random contents, near misses of the signature, unreadable files, links, and files that change during a
-  run. It can't see a change that another program makes while the image itself is being written.
+## What's only tested
+The machine's proofs start from a graph, and end before anything is printed. The rest is only tested.
+- **Compiling.** Tests check that a graph means what its text does, with its sharing and laziness. 8,000
+  random programs give the same answer or fault as a call-by-need interpreter, and never do more
+  arithmetic, though an operand that a fault didn't need may be `_`. Tests also check that bad text is
+  refused without a crash. A plain grammar judges every short program over a sample of words, and 10,000
+  damaged ones.
+- **Costs and codes.** A separate meter agrees on the memory cycles, and on when to collect, at every
+  rewrite of 48,000 runs. Other tests check the tags and the operators' codes and symbols, and run
+  programs with a million items or cells against a time limit.
+- **Input and output.** Tests run the whole command to check how it reads its options and its file, what
+  it prints and its exit codes. They follow its advice on resuming, and get the same answer or fault.
+- **Saving.** Tests check that a save goes to the right file, replaces only an empty file or an image,
+  isn't mixed with what's printed, and leaves the old image or the new one, whole. They also check that a
+  `--save` that can never work is refused before the run. They try links, descriptors, devices, full
+  disks, and files that change during a run. There are two gaps. A failed save through a descriptor may
+  leave part of an image in a file that was empty, and a save replaces whatever another program puts
+  there while the image itself is being written.
 
-On 40,000 random graphs, the machine is also compared with a plain one, and resumed after every stop.
+As a check on the proofs, the machine is also compared with a plain one on 40,000 random graphs, and
+resumed after every stop.
 
 The addresses that the machine and its pool use are proved to be in range. Those in the compiler, in
 the printing of a graph and in the copy that's made for saving are checked at run time, and so is the
